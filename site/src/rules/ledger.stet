@@ -1,0 +1,108 @@
+// Where every milligram of leaf is, and which burrow each leaf has entered. Other modules can only
+// change a Ledger through these methods, so its rules hold whatever the worms and the gardener do.
+
+pub const burrow_count = 2160
+pub const most_leaves = 9000
+
+pub type BurrowId = Int where 0 <= it < burrow_count
+pub type LeafId = Int where 0 <= it < most_leaves
+
+// Some or all of one leaf.
+pub type Milligrams = Int where 0 <= it <= 10_000
+
+// What's left of a leaf above and below the ground.
+pub data Account { above: Milligrams = 0, below: Milligrams = 0, burrow: BurrowId? = none }
+
+pub fn Account.is_empty(self) -> Bool { @above == 0 and @below == 0 }
+
+pub type Ledger {
+  pub readonly leaves: List<Account>,
+  pub readonly castings: List<Size>,
+  pub readonly fallen: Size,
+} where leaves.size == most_leaves and castings.size == burrow_count
+  // All that has ever fallen is on the surface, underground or in castings.
+  claim @fallen
+    == @leaves.sum(leaf => leaf.above) + @leaves.sum(leaf => leaf.below) + @castings.sum()
+  // Nothing gets underground except through a burrow.
+  claim every leaf in @leaves { leaf.below == 0 or leaf.burrow is not none }
+
+pub fn Ledger.new() -> Ledger {
+  claim result.fallen == 0
+
+  Ledger {
+    leaves: List.filled(most_leaves, Account {}),
+    castings: List.filled(burrow_count, 0),
+    fallen: 0,
+  }
+}
+
+spec fn are_others_alike(before: Ledger, after: Ledger, leaf: LeafId) -> Bool {
+  every other in 0..most_leaves { other == leaf or after.leaves[other] == before.leaves[other] }
+}
+
+// Records a new leaf. An id can be used again, but only once nothing is left of its last leaf.
+pub fn Ledger.add(edit self, leaf: LeafId, mass: Milligrams) -> Bool {
+  spec before = old @leaves[leaf]
+  claim result == (before.above + before.below == 0)
+  claim if result {
+    @leaves[leaf] == Account { above: mass } and @fallen == old @fallen + mass
+  }
+
+  claim if not result { identical(self, old self) }
+  claim are_others_alike(old self, self, leaf) and @castings == old @castings
+
+  if not @leaves[leaf].is_empty() { return false }
+  @leaves[leaf] = Account { above: mass }
+  @fallen += mass
+  true
+}
+
+// Pulls up to `amount` of a leaf into a burrow, unless it has already entered another.
+pub fn Ledger.draw_in(edit self, leaf: LeafId, burrow: BurrowId, amount: Milligrams) -> Bool {
+  spec before = old @leaves[leaf]
+  claim result == (before.burrow is none or before.burrow == burrow)
+  claim if result { @leaves[leaf].burrow == burrow } else { identical(self, old self) }
+  claim if result { @leaves[leaf].above == max(before.above - amount, 0) }
+  claim are_others_alike(old self, self, leaf) and @castings == old @castings
+
+  // No worm can steal a leaf out of another's burrow, or lose any of it on the way down.
+  claim before.burrow is none or @leaves[leaf].burrow == before.burrow
+  claim @leaves[leaf].above + @leaves[leaf].below == before.above + before.below
+
+  account = @leaves[leaf]
+  if account.burrow is some(entered) and entered != burrow { return false }
+  moved = min(amount, account.above)
+  @leaves[leaf] = Account { above: account.above - moved, below: account.below + moved, burrow }
+  true
+}
+
+// Turns up to `amount` of a leaf's buried part into castings, beside the burrow that it entered.
+pub fn Ledger.digest(edit self, leaf: LeafId, amount: Milligrams) {
+  spec before = old @leaves[leaf]
+  claim @leaves[leaf].below == max(before.below - amount, 0)
+  claim @leaves[leaf].above == before.above and @leaves[leaf].burrow == before.burrow
+  claim are_others_alike(old self, self, leaf) and @fallen == old @fallen
+  claim every other in 0..burrow_count {
+    before.burrow == other or @castings[other] == (old @castings)[other]
+  }
+
+  account = @leaves[leaf]
+  burrow = account.burrow else return
+  eaten = min(amount, account.below)
+  @leaves[leaf].below -= eaten
+  @castings[burrow] += eaten
+}
+
+// The whole lawn's leaf matter, in milligrams.
+pub data Tally { surface: Int = 0, underground: Int = 0, castings: Int = 0, fallen: Int = 0 }
+
+pub fn Ledger.tally(self) -> Tally {
+  claim result.surface + result.underground + result.castings == result.fallen == @fallen
+
+  Tally {
+    surface: @leaves.sum(leaf => leaf.above),
+    underground: @leaves.sum(leaf => leaf.below),
+    castings: @castings.sum(),
+    fallen: @fallen,
+  }
+}
