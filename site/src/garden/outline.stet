@@ -1,0 +1,62 @@
+// The points around each leaf's edge that a worm can feel, and how wide the leaf is at each.
+// They're measured from the leaves' shapes when the page is built.
+import math { tau }
+import shading { Vec2, direction }
+import ./species { Shape, Species }
+
+// Both are in the leaf's own coordinates.
+pub data EdgePoint { at: Vec2, width: F32 }
+
+// Every outline begins here, at the end of the stalk.
+pub const stalk = 0
+
+const spacing: F32 = 0.24
+const mouthful: F32 = 0.13
+const rays = 180
+const samples = 72
+
+const outlines: List<List<EdgePoint>> = Species.all.map(kind => trace_edge(kind.shape()))
+
+pub fn of(kind: Species) -> [EdgePoint] { outlines[Int(kind)] }
+
+// Goes once around the leaf, and keeps every tip, with evenly spaced points between the tips.
+fn trace_edge(shape: Shape) -> List<EdgePoint> {
+  rim = List.filled_by(rays, ray => edge_toward(shape, direction(F32(ray) * tau / rays) * -1))
+  var points = List<EdgePoint>()
+  for ray, at in rim {
+    is_due = points.last().map(last => (at - last.at).length() >= spacing) else true
+    if is_due or is_tip(rim, ray) { points.push(EdgePoint { at, width: width_at(shape, at) }) }
+  }
+
+  points
+}
+
+// The last place that the leaf covers, on the way out from its middle.
+fn edge_toward(shape: Shape, heading: Vec2) -> Vec2 {
+  var radius: F32 = 1.1
+  while radius > 0 and not shape.covers(heading * radius) { radius -= 0.04 }
+  while shape.covers(heading * (radius + 0.005)) { radius += 0.005 }
+  heading * radius
+}
+
+fn is_tip(rim: [Vec2], ray: Int) -> Bool {
+  radius = rim[ray].length()
+  for apart in 1..=6 {
+    if rim[(ray + apart) % rays].length() > radius { return false }
+    if rim[(ray - apart).floor_mod(rays)].length() >= radius { return false }
+  }
+
+  true
+}
+
+// How much leaf crosses a circle of one mouthful around a point. That's little at a stalk or a tip,
+// half of the circle on a flat side, and more in a notch.
+fn width_at(shape: Shape, at: Vec2) -> F32 {
+  turn: F32 = tau / samples
+  var width: F32 = 0
+  for sample in 0..samples {
+    if shape.covers(at + direction(F32(sample) * turn) * mouthful) { width += mouthful * turn }
+  }
+
+  width
+}
