@@ -1,0 +1,8 @@
+// The ground that the lawn covers, in millimeters. It's divided into cells, with a burrow in each.
+import shading { Vec2, vec2 }
+
+pub const columns = 60
+pub const rows = 36
+pub const cell_size: F32 = 90
+pub const size: Vec2 = vec2(cell_size * columns, cell_size * rows)
+pub const middle: Vec2 = size / 2

@@ -1,0 +1,36 @@
+// The moon and the gardener's lantern. Everything is painted in its own colors first and lit
+// afterward, so that it all shares one light.
+import shading { Camera2d, Rgb, Vec2, exp, noise, rgb, saturate, smoothstep, vec2 }
+
+const moonlight = rgb(0.3, 0.45, 0.95)
+const flame = rgb(1.9, 1.35, 0.72)
+
+// Where the moon throws the shadow of something that's one millimeter high.
+pub const shadow_slant: Vec2 = vec2(0.6, 0.8)
+
+// `pixel` is the width of one, in millimeters.
+pub data Night { view: Camera2d, pixel: F32, time: F32, lantern: Vec2, lantern_radius: F32 }
+
+// How much of a pixel a shape covers, given how many millimeters outside it the pixel is.
+pub fn Night.coverage(self, outside: F32) -> F32 { saturate(0.5 - outside / @pixel) }
+
+pub fn Night.lantern_glow(self, at: Vec2) -> F32 {
+  falloff = 1 + (at - @lantern).length_squared() / (@lantern_radius * @lantern_radius)
+  1 / (falloff * falloff)
+}
+
+// The moon shines through thin clouds, which drift by.
+fn Night.moon_glow(self, at: Vec2) -> F32 {
+  0.75 + 0.5 * smoothstep(0.2, 0.8, noise(at / 700 + vec2(0.03, 0.011) * @time))
+}
+
+// The color on the screen of something that was painted at `uv`.
+pub fn Night.light(self, paint: Rgb, uv: Vec2) -> Rgb {
+  at = @view.top_left + @view.size * uv
+  flicker = 0.94 + 0.12 * noise(vec2(@time * 3, 0))
+  vignette = 1.15 - (uv - 0.5).length_squared() * 0.9
+  lit = paint * (moonlight * @moon_glow(at) + flame * (@lantern_glow(at) * flicker)) * vignette
+
+  // Bright colors fade gently toward white, as they do on film.
+  lit.map(amount => max(1 - exp(amount * -1.5), 0).pow(1.3))
+}

@@ -1,0 +1,64 @@
+// The soil, and the grass that grows in it. Whatever stands up is drawn leaning up the screen.
+import gpu
+import graphics { Fragment }
+import shading {
+  Camera2d, Quad, Rgb, Rgba, Vec2, abs, direction, floor, mix, noise, random, rgb, sin, smoothstep,
+  vec2,
+}
+import ./night { Night }
+
+const clump_spacing: F32 = 22
+const blades_per_clump = 5
+
+pub fn soil_color(at: Vec2) -> Rgb {
+  grit = noise(at.rotate(direction(0.6)) / 2.6)
+  moss = smoothstep(0.25, 0.65, noise(at / 130) * 0.7 + noise(at / 17) * 0.3)
+  rgb(0.055, 0.08, 0.05).mix(rgb(0.02, 0.07, 0.04), moss) * (0.7 + grit * 0.6)
+}
+
+// `span` goes from its root to its tip, and `vigor` is a random number from 0 to 1.
+pub data Blade { root: Vec2, span: Vec2, vigor: F32 }
+
+// The blades that are in view, from the top down, so that nearer ones are drawn over farther ones.
+pub fn grass_in(view: Camera2d) -> gpu.Buffer<Blade> {
+  first = (view.top_left / clump_spacing).map(floor) - 2
+  columns = (view.size.x / clump_spacing + 5).to_int_clamped(1, 1000)
+  rows = (view.size.y / clump_spacing + 5).to_int_clamped(1, 1000)
+  gpu.Buffer.filled_by(columns * rows * blades_per_clump, number => {
+    (clump, blade) = (u32.wrap(number) / blades_per_clump, u32.wrap(number) % blades_per_clump)
+    grow_blade(first + vec2(F32(clump % u32(columns)), F32(clump / u32(columns))), blade)
+  })
+}
+
+fn grow_blade(cell: Vec2, blade: u32) -> Blade {
+  clump_seed = (cell.x + cell.y * 300 + 1000).to_int_clamped(0, 100_000) * 64
+  seed = clump_seed + Int(blade % blades_per_clump) * 4
+  root = (cell + vec2(random(clump_seed + 62), random(clump_seed + 63))) * clump_spacing
+  lean = (random(seed) - 0.5) * 1.8
+  length = mix(14, 36, random(seed + 1)) * (0.6 + noise(root / 130) * 0.8)
+  Blade {
+    root: root + vec2(lean * 7, 0),
+    span: direction(lean - 1.5) * length,
+    vigor: random(seed + 2),
+  }
+}
+
+const half_room: F32 = 5
+
+pub fn Blade.quad(self, night: Night) -> Quad {
+  breeze = sin(night.time * 1.3 - @root.x / 170 - @root.y / 260 + @vigor * 1.5) * 0.09
+  span = @span.rotate(direction(breeze))
+  down = span.normalize_or_zero().perpendicular() * half_room
+  Quad { center: @root + span / 2, across: span / 2, down }
+}
+
+pub fn Blade.color_at(self, pixel: Fragment, night: Night) -> Rgba {
+  height = pixel.uv.x
+  arch = (height * (1 - height) * 4 - 0.5) * -@span.x * 0.17
+  across = (pixel.uv.y * 2 - 1) * half_room - arch
+  outside = abs(across) - 1.5 * (1 - height * height * height)
+  green = rgb(0.04, 0.2, 0.11).mix(rgb(0.17, 0.3, 0.14), @vigor * @vigor)
+  (green * (0.25 + height * 0.85 - across * 0.08)).with_alpha(
+    night.coverage(outside) * smoothstep(0, 0.15, height)
+  )
+}
