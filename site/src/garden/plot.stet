@@ -6,3 +6,9 @@ pub const rows = 36
 pub const cell_size: F32 = 90
 pub const size: Vec2 = vec2(cell_size * columns, cell_size * rows)
 pub const middle: Vec2 = size / 2
+
+// The nearest place that's at least half a cell inside the lawn's edge.
+pub fn keep_inside(at: Vec2) -> Vec2 {
+  margin = vec2(cell_size, cell_size) / 2
+  at.max(margin).min(size - margin)
+}

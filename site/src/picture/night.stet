@@ -2,14 +2,20 @@
 // afterward, so that it all shares one light.
 import shading { Camera2d, Rgb, Vec2, exp, noise, rgb, saturate, smoothstep, vec2 }
 
-const moonlight = rgb(0.3, 0.45, 0.95)
-const flame = rgb(1.9, 1.35, 0.72)
+const moonlight = rgb(0.24, 0.36, 0.95)
+const flame = rgb(1.9, 1.2, 0.55)
 
 // Where the moon throws the shadow of something that's one millimeter high.
 pub const shadow_slant: Vec2 = vec2(0.6, 0.8)
 
 // `pixel` is the width of one, in millimeters.
 pub data Night { view: Camera2d, pixel: F32, time: F32, lantern: Vec2, lantern_radius: F32 }
+
+// Whether something that's centered here might reach into the picture.
+pub fn Night.shows(self, at: Vec2) -> Bool {
+  inside = at - @view.top_left
+  -200 < inside.x < @view.size.x + 200 and -200 < inside.y < @view.size.y + 200
+}
 
 // How much of a pixel a shape covers, given how many millimeters outside it the pixel is.
 pub fn Night.coverage(self, outside: F32) -> F32 { saturate(0.5 - outside / @pixel) }

@@ -3,6 +3,8 @@ import browser
 import graphics { Frame, RenderPass }
 import shading { black, transparent }
 import ../world { World }
+import ../garden/lawn { Lawn }
+import ./leaves
 import ./night { Night }
 import ./turf
 
@@ -20,7 +22,7 @@ pub fn draw(world: World, canvas: HTMLCanvasElement) {
 
   paint = frame.render_to_texture(frame.width, frame.height, transparent, (edit pass) => {
     pass.camera = view
-    draw_turf(edit pass, night)
+    draw_layers(edit pass, world.lawn, night)
   })
 
   frame.render_to_screen(black, (edit pass) => {
@@ -28,12 +30,11 @@ pub fn draw(world: World, canvas: HTMLCanvasElement) {
   })
 }
 
-fn draw_turf(edit pass: RenderPass, night: Night) {
-  pass.fill(pixel => turf.soil_color(pixel.position_2d()))
-  pass.draw_quads(
-    turf.grass_in(night.view),
-    :alpha,
-    blade => blade.quad(night),
-    (pixel, blade) => blade.color_at(pixel, night),
-  )
+fn draw_layers(edit pass: RenderPass, lawn: Lawn, night: Night) {
+  loose = lawn.litter.loose
+    .filter(id => night.shows(lawn.litter.leaves[id].at))
+    .map(id => lawn.litter.leaves[id])
+  turf.draw(edit pass, night)
+  leaves.draw(edit pass, loose.filter(leaf => not leaf.is_airborne()), night)
+  leaves.draw(edit pass, loose.filter(leaf => leaf.is_airborne()), night)
 }

@@ -1,6 +1,6 @@
 // The soil, and the grass that grows in it. Whatever stands up is drawn leaning up the screen.
 import gpu
-import graphics { Fragment }
+import graphics { Fragment, RenderPass }
 import shading {
   Camera2d, Quad, Rgb, Rgba, Vec2, abs, direction, floor, mix, noise, random, rgb, sin, smoothstep,
   vec2,
@@ -10,17 +10,17 @@ import ./night { Night }
 const clump_spacing: F32 = 22
 const blades_per_clump = 5
 
-pub fn soil_color(at: Vec2) -> Rgb {
+fn soil_color(at: Vec2) -> Rgb {
   grit = noise(at.rotate(direction(0.6)) / 2.6)
   moss = smoothstep(0.25, 0.65, noise(at / 130) * 0.7 + noise(at / 17) * 0.3)
   rgb(0.055, 0.08, 0.05).mix(rgb(0.02, 0.07, 0.04), moss) * (0.7 + grit * 0.6)
 }
 
 // `span` goes from its root to its tip, and `vigor` is a random number from 0 to 1.
-pub data Blade { root: Vec2, span: Vec2, vigor: F32 }
+data Blade { root: Vec2, span: Vec2, vigor: F32 }
 
 // The blades that are in view, from the top down, so that nearer ones are drawn over farther ones.
-pub fn grass_in(view: Camera2d) -> gpu.Buffer<Blade> {
+fn grass_in(view: Camera2d) -> gpu.Buffer<Blade> {
   first = (view.top_left / clump_spacing).map(floor) - 2
   columns = (view.size.x / clump_spacing + 5).to_int_clamped(1, 1000)
   rows = (view.size.y / clump_spacing + 5).to_int_clamped(1, 1000)
@@ -45,14 +45,14 @@ fn grow_blade(cell: Vec2, blade: u32) -> Blade {
 
 const half_room: F32 = 5
 
-pub fn Blade.quad(self, night: Night) -> Quad {
+fn Blade.quad(self, night: Night) -> Quad {
   breeze = sin(night.time * 1.3 - @root.x / 170 - @root.y / 260 + @vigor * 1.5) * 0.09
   span = @span.rotate(direction(breeze))
   down = span.normalize_or_zero().perpendicular() * half_room
   Quad { center: @root + span / 2, across: span / 2, down }
 }
 
-pub fn Blade.color_at(self, pixel: Fragment, night: Night) -> Rgba {
+fn Blade.color_at(self, pixel: Fragment, night: Night) -> Rgba {
   height = pixel.uv.x
   arch = (height * (1 - height) * 4 - 0.5) * -@span.x * 0.17
   across = (pixel.uv.y * 2 - 1) * half_room - arch
@@ -60,5 +60,15 @@ pub fn Blade.color_at(self, pixel: Fragment, night: Night) -> Rgba {
   green = rgb(0.04, 0.2, 0.11).mix(rgb(0.17, 0.3, 0.14), @vigor * @vigor)
   (green * (0.25 + height * 0.85 - across * 0.08)).with_alpha(
     night.coverage(outside) * smoothstep(0, 0.15, height)
+  )
+}
+
+pub fn draw(edit pass: RenderPass, night: Night) {
+  pass.fill(pixel => soil_color(pixel.position_2d()))
+  pass.draw_quads(
+    grass_in(night.view),
+    :alpha,
+    blade => blade.quad(night),
+    (pixel, blade) => blade.color_at(pixel, night),
   )
 }

@@ -1,0 +1,45 @@
+// One leaf, and how it moves while it's loose.
+import math { tau }
+import shading { Vec2, direction, sin, vec2 }
+import ../rules/ledger { Milligrams }
+import ./dice { Dice }
+import ./plot
+import ./species { Species }
+
+const fall_speed: F32 = 210
+
+pub data Leaf {
+  species: Species,
+  radius: F32,  // Half of its length.
+  mass: Milligrams,
+  quirk: F32,  // A random number from 0 to 1, which makes it look and flutter its own way.
+  at: Vec2,
+  angle: F32,
+  height: F32 = 0,
+  velocity: Vec2 = Vec2.zero(),
+  age: F32 = 0,
+}
+
+pub fn Leaf.new(species: Species, at: Vec2, edit dice: Dice) -> Leaf {
+  scale = dice.between(0.72, 1.08)
+  Leaf {
+    species,
+    radius: species.length * scale / 2,
+    mass: (species.mass * scale * scale).to_int_clamped(1, 10_000),
+    quirk: dice.between(0, 1),
+    at: plot.keep_inside(at),
+    angle: dice.between(0, tau),
+  }
+}
+
+pub fn Leaf.is_airborne(self) -> Bool { @height > 0 }
+
+// A falling leaf swings from side to side, and loses the speed that it was thrown with.
+pub fn Leaf.flutter(edit self, seconds: F32) {
+  @age += seconds
+  swing = direction(@quirk * 40) * (sin(@age * 3.4 + @quirk * 90) * min(@height, 110))
+  @at = plot.keep_inside(@at + (@velocity + swing) * seconds)
+  @velocity = @velocity / (1 + seconds * 1.5)
+  @angle += (@quirk - 0.5) * 4 * seconds
+  @height = max(@height - fall_speed * seconds, 0)
+}
