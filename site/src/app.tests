@@ -1,5 +1,6 @@
-import shading { Vec2, direction }
+import shading { Vec2, direction, vec2 }
 import test_tabs { BrowserTab, TestColor, css, open_blank_tab, open_tab, wait }
+import ./picture/worms
 import ./world { World }
 
 with test_tabs
@@ -11,6 +12,14 @@ fn open_lawn() -> BrowserTab {
   tab.visit("/")
   wait(50ms)
   tab
+}
+
+// A software GPU is slow, so only the last frames are drawn.
+fn let_pass(tab: BrowserTab, time: Duration) {
+  tab.set_gpu_drawing(false)
+  wait(time - 35ms)
+  tab.set_gpu_drawing(true)
+  wait(35ms)
 }
 
 // The page's world always starts from the same seed, so a twin of it says where things should be.
@@ -34,12 +43,14 @@ fn is_in_lantern_light(world: World, place: Vec2) -> Bool {
 }
 
 fn is_clear_of_leaves(world: World, place: Vec2) -> Bool {
-  world.lawn.litter.leaves.all(leaf => (leaf.at - place).length() > leaf.radius)
+  world.lawn.litter.leaves.all(leaf => not leaf.covers(place))
 }
 
 fn is_green(color: TestColor) -> Bool { color.g > color.r and color.g > color.b }
 
 fn is_autumnal(color: TestColor) -> Bool { color.r > 100 and color.r > color.b * 2 }
+
+fn is_pink(color: TestColor) -> Bool { color.r > color.g + 15 and color.b > 80 }
 
 // Things may lie over each other, so a few of the places are allowed to show something else.
 fn expect_mostly(
@@ -50,10 +61,14 @@ fn expect_mostly(
 ) {
   lit = places.filter(place => is_in_lantern_light(world, place))
   expect lit.size >= 4
-  expect lit.count(place => looks_right(color_of(tab, world, place))) * 4 >= lit.size * 3
+
+  // Reading a pixel is slow, so a dozen have to do.
+  sample = lit[..min(lit.size, 12)]
+  expect sample.count(place => looks_right(color_of(tab, world, place))) * 4 >= sample.size * 3
 }
 
 test "leaves are drawn where they lie, with green grass between them" {
+  set_time_limit(2m)
   (tab, world) = (open_lawn(), twin_after(50ms))
   expect_mostly(tab, world, world.lawn.litter.leaves.map(leaf => leaf.at), is_autumnal)
 
@@ -61,18 +76,37 @@ test "leaves are drawn where they lie, with green grass between them" {
   expect_mostly(tab, world, spiral.filter(place => is_clear_of_leaves(world, place)), is_green)
 }
 
-fn colors_along(tab: BrowserTab, x: F64, y: F64) -> List<TestColor> {
-  List.filled_by(20, step => tab.color_at(css("canvas"), x + F64(step) * 9.0, y))
+// Adds up the red in a few places on the grass, at this distance from the middle of the window.
+fn grass_warmth(tab: BrowserTab, world: World, distance: F32) -> Int {
+  ring = List.filled_by(
+    99,
+    turn => world.camera.center + direction(F32(turn)) * vec2(distance, distance * 0.6),
+  )
+  ring
+    .filter(place => is_clear_of_leaves(world, place))[..5]
+    .sum(place => color_of(tab, world, place).r)
 }
 
-test "the lawn is brightest under the lantern" {
-  tab = open_lawn()
-  (middle, corner) = (colors_along(tab, 390.0, 300.0), colors_along(tab, 10.0, 580.0))
-  expect middle.sum(color => color.r) > corner.sum(color => color.r) * 3 / 2
+test "the grass is brightest under the lantern" {
+  set_time_limit(2m)
+  (tab, world) = (open_lawn(), twin_after(50ms))
+  expect grass_warmth(tab, world, 190) > grass_warmth(tab, world, 640) * 3 / 2
 }
 
 test "a browser with no GPU is told so" {
   tab = open_tab("/")
   wait(50ms)
   expect tab.is_visible("This page needs WebGPU.")
+}
+
+fn worm_middles(world: World) -> List<Vec2> {
+  stretched = world.lawn.worms.filter(worm => (worm.head() - worm.burrow()).length() > 50)
+  stretched.map(worm => worms.pose_of(worm).spine(0.5))
+}
+
+test "worms are drawn where they've stretched to" {
+  set_time_limit(2m)
+  (tab, world) = (open_lawn(), twin_after(4050ms))
+  let_pass(tab, 4s)
+  expect_mostly(tab, world, worm_middles(world), is_pink)
 }

@@ -34,6 +34,11 @@ pub fn Leaf.new(species: Species, at: Vec2, edit dice: Dice) -> Leaf {
 
 pub fn Leaf.is_airborne(self) -> Bool { @height > 0 }
 
+pub fn Leaf.covers(self, place: Vec2) -> Bool {
+  offset = (place - @at) / @radius
+  offset.length() < 1.1 and @species.shape().covers(offset.rotate(direction(-@angle)))
+}
+
 // A falling leaf swings from side to side, and loses the speed that it was thrown with.
 pub fn Leaf.flutter(edit self, seconds: F32) {
   @age += seconds

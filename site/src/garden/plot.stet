@@ -12,3 +12,9 @@ pub fn keep_inside(at: Vec2) -> Vec2 {
   margin = vec2(cell_size, cell_size) / 2
   at.max(margin).min(size - margin)
 }
+
+// Cells are numbered in rows, from the top left.
+pub fn center_of(cell: Int) -> Vec2 {
+  (column, row) = (cell % columns, cell / columns)
+  (vec2(F32(column), F32(row)) + 0.5) * cell_size
+}

@@ -7,6 +7,7 @@ import ../garden/lawn { Lawn }
 import ./leaves
 import ./night { Night }
 import ./turf
+import ./worms
 
 // Nothing stays on the GPU between frames, so the world carries on unharmed if the GPU is lost.
 pub fn draw(world: World, canvas: HTMLCanvasElement) {
@@ -34,7 +35,14 @@ fn draw_layers(edit pass: RenderPass, lawn: Lawn, night: Night) {
   loose = lawn.litter.loose
     .filter(id => night.shows(lawn.litter.leaves[id].at))
     .map(id => lawn.litter.leaves[id])
+  poses = lawn.worms.filter_map(worm => if worm.is_out() and night.shows(worm.burrow()) {
+    some(worms.pose_of(worm))
+  } else {
+    none
+  })
+
   turf.draw(edit pass, night)
   leaves.draw(edit pass, loose.filter(leaf => not leaf.is_airborne()), night)
+  worms.draw(edit pass, poses, night)
   leaves.draw(edit pass, loose.filter(leaf => leaf.is_airborne()), night)
 }

@@ -1,0 +1,61 @@
+// A worm's body, and how it moves. behavior.stet decides what it does.
+import shading { Vec2, mix, sin, vec2 }
+import ../rules/body { Body, Spot, farthest, units_per_millimeter }
+import ../rules/ledger { BurrowId }
+import ./dice { Dice }
+import ./plot
+
+pub type Activity = resting | searching(goal: Vec2) | retreating
+
+pub data Worm {
+  id: BurrowId,
+  body: Body,
+  girth: F32,          // Its width in millimeters, when it isn't stretched.
+  phase: F32,          // How far its muscles are through their cycle, as an angle.
+  slackness: F32 = 1,  // From 0 when it's taut to 1 when it lies in loose curves.
+  activity: Activity = :resting,
+  patience: F32,  // How many more seconds it will spend on this activity.
+}
+
+pub fn Worm.new(id: BurrowId, edit dice: Dice) -> Worm {
+  maturity = dice.between(0, 1)
+  burrow = plot.center_of(id) + dice.within(plot.cell_size * 0.4)
+  length = (mix(125, 200, maturity) * units_per_millimeter).to_int_clamped(0, farthest)
+  Worm {
+    id,
+    body: Body(spot_at(burrow), length),
+    girth: mix(6.5, 10, maturity),
+    phase: dice.between(0, 300),
+    patience: dice.between(-3, 9),
+  }
+}
+
+fn spot_at(place: Vec2) -> Spot {
+  Spot {
+    x: (place.x * units_per_millimeter).round().to_int_clamped(-farthest, farthest),
+    y: (place.y * units_per_millimeter).round().to_int_clamped(-farthest, farthest),
+  }
+}
+
+fn place_of(spot: Spot) -> Vec2 { vec2(F32(spot.x), F32(spot.y)) / units_per_millimeter }
+
+pub fn Worm.burrow(self) -> Vec2 { place_of(@body.tail) }
+
+pub fn Worm.head(self) -> Vec2 { place_of(@body.head) }
+
+pub fn Worm.length(self) -> F32 { F32(@body.length) / units_per_millimeter }
+
+pub fn Worm.is_out(self) -> Bool { @body.head != @body.tail }
+
+pub fn Worm.begin(edit self, take activity: Activity, patience: F32 = 0) {
+  (@activity, @patience) = (activity, patience)
+}
+
+// Moves the head in pulses, by about `distance` a call. Returns whether it has arrived.
+pub fn Worm.creep_toward(edit self, goal: Vec2, distance: F32) -> Bool {
+  gap = (goal - @head()).length()
+  stride = distance * (1 + 0.6 * sin(@phase * 2))
+  if gap <= stride { return @body.stretch_to(spot_at(goal)) }
+  _ = @body.stretch_to(spot_at(@head().mix(goal, stride / gap)))
+  false
+}

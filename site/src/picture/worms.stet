@@ -1,0 +1,108 @@
+// Paints each worm as a ribbon along a curve, shaded to look round and wet.
+import gpu
+import graphics { RenderPass }
+import math { pi }
+import shading {
+  Rgba, Vec2, Vec3, Vec4, abs, black, cos, exp, mix, rgb, saturate, sin, smoothstep, sqrt, vec3,
+}
+import ../garden/worm { Worm }
+import ./night { Night, shadow_slant }
+
+const segments = 28
+
+// `bends` has the heights of three waves across the straight line from the burrow to the head, and
+// `length` is about that of the curve that they make.
+pub type Pose { burrow: Vec2, head: Vec2, bends: Vec3, length: F32, radius: F32, phase: F32 }
+
+// The waves only take up length that the worm has to spare. A curve is no longer than
+// hypot(reach, slack) if the squares of its weights add up to at most 1.
+pub fn pose_of(worm: Worm) -> Pose {
+  reach = (worm.head() - worm.burrow()).length()
+  spare = sqrt(max(worm.length() * worm.length() - reach * reach, 0))
+  slack = min(spare, reach * 1.05) * worm.slackness
+  weights =
+    vec3(sin(worm.phase * 0.13) * 0.6, sin(worm.phase * 0.31) * 0.8, cos(worm.phase * 0.31) * 0.6)
+  Pose {
+    burrow: worm.burrow(),
+    head: worm.head(),
+    bends: weights / vec3(1, 2, 3) * (slack * sqrt(2) / pi),
+    length: reach.hypot(slack * weights.length()),
+    radius: worm.girth * mix(0.62, 0.44, reach / worm.length()),
+    phase: worm.phase,
+  }
+}
+
+// `progress` runs from 0 at the burrow to 1 at the head.
+pub fn Pose.spine(self, progress: F32) -> Vec2 {
+  angle = progress * pi
+  sideways = (@head - @burrow).normalize_or_zero().perpendicular()
+  @burrow.mix(@head, progress)
+    + sideways * @bends.dot(vec3(sin(angle), sin(2 * angle), sin(3 * angle)))
+}
+
+// A place on the ribbon. `offset` goes out to it from the spine.
+data Skin { from_head: F32, offset: Vec2 }
+
+fn Pose.corner(self, number: Size, shift: Vec2, night: Night) -> (Vec4, Skin) {
+  segment = number / 2
+  progress = F32(segment) / segments
+  forward = (@spine(progress + 0.02) - @spine(progress - 0.02)).normalize_or_zero()
+  side: F32 = if number % 2 == 0 { -1 } else { 1 }
+  offset = forward.perpendicular() * (side * (@radius * 1.6 + night.pixel))
+  (
+    night.view.project(@spine(progress) + offset + shift),
+    Skin { from_head: (1 - progress) * @length, offset },
+  )
+}
+
+// The pale band that a grown worm has, from 0 to 1.
+fn Pose.saddle(self, from_head: F32) -> F32 { smoothstep(1.5, 1, abs(from_head / @radius - 9)) }
+
+// The head tapers to a blunt point, and swellings travel back from it.
+fn Pose.radius_at(self, from_head: F32) -> F32 {
+  taper = sqrt(saturate(1 - exp(-from_head / (@radius * 2.6))))
+  tail = sqrt(saturate((@length - from_head) / @radius + 0.25))
+  swelling = 1 + 0.09 * sin(from_head / 9 - @phase * 2) + 0.13 * @saddle(from_head)
+  max(@radius * taper * tail * swelling, 0.01)
+}
+
+fn Pose.color_at(self, skin: Skin, night: Night) -> Rgba {
+  radius = @radius_at(skin.from_head)
+  slope = skin.offset / radius
+  normal = Vec3.of(slope, sqrt(saturate(1 - slope.length_squared()))).normalize_or_zero()
+  flesh = rgb(0.5, 0.12, 0.13).mix(rgb(0.8, 0.36, 0.28), smoothstep(0, 75, skin.from_head))
+  saddle = @saddle(skin.from_head)
+
+  // The rings fade out when they're too fine for the pixels.
+  groove =
+    smoothstep(0.2, 1, cos(skin.from_head * 2.3)) * (1 - saddle) * smoothstep(1.4, 0.6, night.pixel)
+  shade = (0.25 + 0.8 * saturate(normal.dot(vec3(-0.25, -0.33, 0.91)))) * (1 - groove * 0.28)
+  gleam = saturate(normal.dot(vec3(-0.2, -0.26, 0.945))).powi(40) * (0.65 - groove * 0.5)
+  emergence = smoothstep(-2, 13, @length - skin.from_head)
+  color = (flesh.mix(rgb(0.95, 0.52, 0.3), saddle) * shade + gleam) * emergence
+  color.with_alpha(night.coverage(skin.offset.length() - radius))
+}
+
+fn Pose.shadow_at(self, skin: Skin) -> Rgba {
+  black.with_alpha(smoothstep(1.55, 0.6, skin.offset.length() / @radius_at(skin.from_head)) * 0.75)
+}
+
+pub fn draw(edit pass: RenderPass, poses: [Pose], night: Night) {
+  buffer = gpu.Buffer.of(poses)
+  pass.draw(
+    :triangle_strip,
+    2 * segments + 2,
+    poses.size,
+    :alpha,
+    (number, worm) => buffer.items()[worm].corner(number, shadow_slant * 2.5, night),
+    (_, skin, worm) => buffer.items()[worm].shadow_at(skin),
+  )
+  pass.draw(
+    :triangle_strip,
+    2 * segments + 2,
+    poses.size,
+    :alpha,
+    (number, worm) => buffer.items()[worm].corner(number, Vec2.zero(), night),
+    (_, skin, worm) => buffer.items()[worm].color_at(skin, night),
+  )
+}
