@@ -1,42 +1,112 @@
-// What a worm does with its night. Speeds are in millimeters a second.
+// What a worm does with its night. Each activity has a function, which takes one step of it and
+// returns what the worm does next. Speeds are in millimeters a second.
 import math { tau }
 import shading { Vec2, direction }
+import ../rules/memory { Memory }
 import ./dice { Dice }
-import ./worm { Worm }
+import ./litter { Edge, Litter }
+import ./worm { Activity, Hold, Survey, Worm }
 
 const searching_speed: F32 = 38
+const feeling_speed: F32 = 21
 const retreating_speed: F32 = 70
 
-pub fn step(edit worm: Worm, seconds: F32, edit dice: Dice) {
+// A worm feels at least this many points before it chooses one, if it can reach that many.
+const thoroughness = 8
+
+pub fn step(edit worm: Worm, litter: Litter, seconds: F32, edit dice: Dice) {
   worm.patience -= seconds
   worm.phase += seconds * 3
-  match worm.activity {
+  worm.activity = match replace(edit worm.activity, :resting) {
     :resting => rest(edit worm, edit dice)
-    :searching(goal) => search(edit worm, goal, seconds, edit dice)
+    :searching(goal) => search(edit worm, goal, litter, seconds, edit dice)
+    :approaching(edge) => approach(edit worm, edge, litter, seconds, edit dice)
+    :feeling(survey) => feel(edit worm, survey, litter, seconds)
+    :gripping(hold) => grip(edit worm, hold, litter, seconds)
     :retreating => retreat(edit worm, seconds, edit dice)
   }
 }
 
-fn rest(edit worm: Worm, edit dice: Dice) {
-  if worm.patience > 0 { return }
+fn rest(edit worm: Worm, edit dice: Dice) -> Activity {
+  if worm.patience > 0 { return :resting }
 
   // The phase starts afresh while it can't be seen, so that it never grows too large to add to.
   worm.phase = dice.between(0, 300)
-  goal = worm.burrow() + direction(dice.between(0, tau)) * (worm.length() * dice.between(0.4, 0.8))
-  worm.begin(:searching(goal), dice.between(8, 16))
+  worm.patience = dice.between(8, 16)
+  :searching(
+    worm.burrow() + direction(dice.between(0, tau)) * (worm.length() * dice.between(0.5, 0.85))
+  )
 }
 
-// The worm sweeps around its burrow, a short arc at a time.
-fn search(edit worm: Worm, goal: Vec2, seconds: F32, edit dice: Dice) {
-  if worm.patience <= 0 { return worm.begin(:retreating) }
-  if not worm.creep_toward(goal, searching_speed * seconds) { return }
+// The worm sweeps around its burrow, a short arc at a time, and pauses to sense for a leaf.
+fn search(edit worm: Worm, goal: Vec2, litter: Litter, seconds: F32, edit dice: Dice) -> Activity {
+  if worm.patience <= 0 { return :retreating }
+  if not worm.creep_toward(goal, searching_speed * seconds) { return :searching(goal) }
+  if litter.edge_near(goal) is some(edge) and worm.can_reach(litter.place_of(edge)) {
+    worm.patience = 30
+    return :approaching(edge)
+  }
 
   heading = (goal - worm.burrow()).normalize_or_zero().rotate(direction(dice.between(-0.8, 0.8)))
-  worm.activity = :searching(worm.burrow() + heading * (worm.length() * dice.between(0.45, 0.95)))
+  :searching(worm.burrow() + heading * (worm.length() * dice.between(0.45, 0.95)))
 }
 
-fn retreat(edit worm: Worm, seconds: F32, edit dice: Dice) {
-  if worm.creep_toward(worm.burrow(), retreating_speed * seconds) {
-    worm.begin(:resting, dice.between(3, 14))
-  }
+fn has_lost(worm: Worm, goal: Vec2) -> Bool { worm.patience <= 0 or not worm.can_reach(goal) }
+
+fn approach(
+  edit worm: Worm,
+  edge: Edge,
+  litter: Litter,
+  seconds: F32,
+  edit dice: Dice,
+) -> Activity {
+  goal = litter.place_of(edge)
+  if has_lost(worm, goal) { return :retreating }
+  if not worm.creep_toward(goal, searching_speed * seconds) { return :approaching(edge) }
+
+  is_clockwise = dice.chance(0.5)
+  memory = Memory(litter.touch(edge))
+  :feeling(Survey { memory, next: litter.beside(edge, is_clockwise), is_clockwise })
+}
+
+fn feel(edit worm: Worm, take survey: Survey, litter: Litter, seconds: F32) -> Activity {
+  goal = litter.place_of(survey.next)
+  if has_lost(worm, goal) { return settle(worm, survey) else turn_back(survey, litter) }
+  if not worm.creep_toward(goal, feeling_speed * seconds) { return :feeling(survey) }
+
+  survey.memory.feel(litter.touch(survey.next))
+  survey.next = litter.beside(survey.next, survey.is_clockwise)
+  if survey.memory.felt.size < thoroughness { return :feeling(survey) }
+  settle(worm, survey) else :feeling(survey)
+}
+
+// Goes for the narrowest point so far, if that fits the worm's hole.
+fn settle(worm: Worm, survey: Survey) -> Activity? {
+  handhold = try survey.memory.handhold(worm.hole)
+  :gripping(Hold {
+    memory: survey.memory,
+    edge: Edge { leaf: survey.next.leaf, point: handhold.point },
+  })
+}
+
+// A worm that runs out of reach tries the other way around the leaf, once.
+fn turn_back(take survey: Survey, litter: Litter) -> Activity {
+  if survey.has_turned { return :retreating }
+  survey.has_turned = true
+  survey.is_clockwise = not survey.is_clockwise
+  survey.next = litter.beside(survey.next, survey.is_clockwise)
+  :feeling(survey)
+}
+
+fn grip(edit worm: Worm, take hold: Hold, litter: Litter, seconds: F32) -> Activity {
+  goal = litter.place_of(hold.edge)
+  if has_lost(worm, goal) { return :retreating }
+  _ = worm.creep_toward(goal, searching_speed * seconds)
+  :gripping(hold)
+}
+
+fn retreat(edit worm: Worm, seconds: F32, edit dice: Dice) -> Activity {
+  if not worm.creep_toward(worm.burrow(), retreating_speed * seconds) { return :retreating }
+  worm.patience = dice.between(3, 14)
+  :resting
 }

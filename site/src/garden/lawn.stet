@@ -21,6 +21,6 @@ pub fn Lawn.new(seed: u32) -> Lawn {
 
 pub fn Lawn.step(edit self, seconds: F32) {
   autumn.step(edit @litter, seconds, edit @dice)
-  for edit worm in @worms { behavior.step(edit worm, seconds, edit @dice) }
+  for edit worm in @worms { behavior.step(edit worm, @litter, seconds, edit @dice) }
   @litter.step(seconds)
 }

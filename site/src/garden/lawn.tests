@@ -1,6 +1,6 @@
 import ./plot
 
-pub fn run_for(edit lawn: Lawn, seconds: Int) {
+fn run_for(edit lawn: Lawn, seconds: Int) {
   for _ in 0..seconds * 10 { lawn.step(0.1) }
 }
 

@@ -3,6 +3,7 @@ import math { tau }
 import shading { Vec2, direction, sin, vec2 }
 import ../rules/ledger { Milligrams }
 import ./dice { Dice }
+import ./outline
 import ./plot
 import ./species { Species }
 
@@ -33,6 +34,11 @@ pub fn Leaf.new(species: Species, at: Vec2, edit dice: Dice) -> Leaf {
 }
 
 pub fn Leaf.is_airborne(self) -> Bool { @height > 0 }
+
+// Where one of the points of its outline is on the lawn.
+pub fn Leaf.place_of(self, point: u8) -> Vec2 {
+  @at + outline.of(@species)[point].at.rotate(direction(@angle)) * @radius
+}
 
 pub fn Leaf.covers(self, place: Vec2) -> Bool {
   offset = (place - @at) / @radius

@@ -1,11 +1,23 @@
 // All the leaves on the lawn, and the ledger that accounts for them.
+import shading { Vec2 }
 import ../rules/ledger { LeafId, Ledger }
+import ../rules/memory { Touch }
+import ./cells { Cells }
 import ./leaf { Leaf }
+import ./outline
+
+// A worm notices a leaf whose edge is this near to its head.
+const sensing_range: F32 = 22
+
+// One of the points around one leaf.
+pub data Edge { leaf: LeafId, point: u8 }
 
 pub type Litter {
   pub readonly ledger: Ledger = Ledger(),
   pub readonly leaves: List<Leaf> = [],   // By id.
   pub readonly loose: List<LeafId> = [],  // Later ones lie on top of earlier ones.
+  cells: Cells = Cells(),
+  seconds_to_sorting: F32 = 0,
 }
 
 pub fn Litter.new() -> Litter { Litter {} }
@@ -22,5 +34,47 @@ pub fn Litter.step(edit self, seconds: F32) {
   for id in @loose {
     edit leaf = @leaves[id]
     if leaf.is_airborne() { leaf.flutter(seconds) }
+  }
+
+  @seconds_to_sorting -= seconds
+  if @seconds_to_sorting <= 0 { @sort_into_cells() }
+}
+
+// Leaves move slowly, so this needn't be done at every step.
+fn Litter.sort_into_cells(edit self) {
+  @seconds_to_sorting = 0.5
+  @cells.clear()
+  for id in @loose { @cells.add(id, @leaves[id].at) }
+}
+
+// The nearest point of any leaf that a worm could sense from here.
+pub fn Litter.edge_near(self, at: Vec2) -> Edge? {
+  var nearest: Edge? = none, least_gap = sensing_range
+  for id in @cells.near(at) {
+    leaf = @leaves[id]
+    if leaf.is_airborne() or (leaf.at - at).length() > leaf.radius + sensing_range { continue }
+    for point in 0..u8(outline.of(leaf.species).size) {
+      gap = (leaf.place_of(point) - at).length()
+      if gap < least_gap { (nearest, least_gap) = (Edge { leaf: id, point }, gap) }
+    }
+  }
+
+  nearest
+}
+
+pub fn Litter.place_of(self, edge: Edge) -> Vec2 { @leaves[edge.leaf].place_of(edge.point) }
+
+pub fn Litter.touch(self, edge: Edge) -> Touch {
+  leaf = @leaves[edge.leaf]
+  millimeters = outline.of(leaf.species)[edge.point].width * leaf.radius
+  Touch { point: edge.point, width: u16((millimeters * 10).round().to_int_clamped(0, 9999)) }
+}
+
+// The next point around the same leaf.
+pub fn Litter.beside(self, edge: Edge, is_clockwise: Bool) -> Edge {
+  count = outline.of(@leaves[edge.leaf].species).size
+  Edge {
+    ..edge,
+    point: u8((Int(edge.point) + (if is_clockwise { 1 } else { -1 })).floor_mod(count)),
   }
 }

@@ -1,6 +1,6 @@
 import shading { vec2 }
 
-pub fn cherry_leaf(x: F32, y: F32) -> Leaf {
+fn cherry_leaf(x: F32, y: F32) -> Leaf {
   Leaf { species: :cherry, radius: 50, mass: 600, quirk: 0.5, at: vec2(x, y), angle: 0 }
 }
 

@@ -2,15 +2,30 @@
 import shading { Vec2, mix, sin, vec2 }
 import ../rules/body { Body, Spot, farthest, units_per_millimeter }
 import ../rules/ledger { BurrowId }
+import ../rules/memory { Memory, Width }
 import ./dice { Dice }
+import ./litter { Edge }
 import ./plot
 
-pub type Activity = resting | searching(goal: Vec2) | retreating
+// A worm's progress along a leaf's edge.
+pub data Survey { memory: Memory, next: Edge, is_clockwise: Bool, has_turned: Bool = false }
+
+// The point that a worm has chosen, and what it felt before it chose.
+pub data Hold { memory: Memory, edge: Edge }
+
+pub type Activity =
+  | resting
+  | searching(goal: Vec2)
+  | approaching(Edge)
+  | feeling(Survey)
+  | gripping(Hold)
+  | retreating
 
 pub data Worm {
   id: BurrowId,
   body: Body,
-  girth: F32,          // Its width in millimeters, when it isn't stretched.
+  girth: F32,  // Its width in millimeters, when it isn't stretched.
+  hole: Width,
   phase: F32,          // How far its muscles are through their cycle, as an angle.
   slackness: F32 = 1,  // From 0 when it's taut to 1 when it lies in loose curves.
   activity: Activity = :resting,
@@ -25,6 +40,7 @@ pub fn Worm.new(id: BurrowId, edit dice: Dice) -> Worm {
     id,
     body: Body(spot_at(burrow), length),
     girth: mix(6.5, 10, maturity),
+    hole: u16(mix(80, 125, maturity).to_int_clamped(0, 1000)),
     phase: dice.between(0, 300),
     patience: dice.between(-3, 9),
   }
@@ -47,9 +63,7 @@ pub fn Worm.length(self) -> F32 { F32(@body.length) / units_per_millimeter }
 
 pub fn Worm.is_out(self) -> Bool { @body.head != @body.tail }
 
-pub fn Worm.begin(edit self, take activity: Activity, patience: F32 = 0) {
-  (@activity, @patience) = (activity, patience)
-}
+pub fn Worm.can_reach(self, place: Vec2) -> Bool { @body.can_reach(spot_at(place)) }
 
 // Moves the head in pulses, by about `distance` a call. Returns whether it has arrived.
 pub fn Worm.creep_toward(edit self, goal: Vec2, distance: F32) -> Bool {

@@ -1,0 +1,63 @@
+import shading { vec2 }
+import ../rules/body { Body, Spot }
+import ../rules/ledger { BurrowId }
+import ./leaf { Leaf }
+
+// A few worms around one cherry leaf, whose stalk ends at (450, 500) and whose tip is at (550,
+// 500).
+data Patch { worms: List<Worm>, litter: Litter, dice: Dice }
+
+fn patch_with(worms: List<Worm>, seed: u32) -> Patch {
+  var litter = Litter()
+  litter.add(Leaf {
+    species: :cherry,
+    radius: 50,
+    mass: 600,
+    quirk: 0.5,
+    at: vec2(500, 500),
+    angle: 0,
+  })
+
+  Patch { worms, litter, dice: Dice(seed) }
+}
+
+// A worm that's 130 mm long, and is on its way to `goal`.
+fn worm_at(id: BurrowId, x: Int, y: Int, goal: Vec2) -> Worm {
+  body = Body(Spot { x: x * 100, y: y * 100 }, 13_000)
+  Worm { id, body, girth: 8, hole: 100, phase: F32(id), activity: :searching(goal), patience: 10 }
+}
+
+fn Patch.run_until(edit self, is_done: fn(Patch) -> Bool) -> Bool {
+  for _ in 0..60 * 30 {
+    @litter.step(1.0 / 30.0)
+    for edit worm in @worms { step(edit worm, @litter, 1.0 / 30.0, edit @dice) }
+    if is_done(self) { return true }
+  }
+
+  false
+}
+
+test "a worm that meets a leaf's broad side feels its way to an end" (seed: u32) {
+  var patch = patch_with([worm_at(0, 500, 590, vec2(500, 530))], seed)
+  expect patch.run_until(now => now.worms[0].activity is :gripping(_))
+
+  :gripping(hold) = patch.worms[0].activity else panic("it isn't gripping")
+  expect hold.memory.felt.size >= 8 and hold.memory.felt[0].width > 150
+  expect hold.memory.felt.all(touch => patch.litter.touch(hold.edge).width <= touch.width)
+  expect (patch.litter.place_of(hold.edge).x - 500).abs() > 35
+}
+
+test "a worm takes the tip when the narrower stalk is out of its reach" (seed: u32) {
+  var patch = patch_with([worm_at(0, 640, 500, vec2(540, 520))], seed)
+  expect patch.run_until(now => now.worms[0].activity is :gripping(_))
+
+  :gripping(hold) = patch.worms[0].activity else panic("it isn't gripping")
+  expect (patch.litter.place_of(hold.edge) - vec2(550, 500)).length() < 1
+}
+
+test "a worm leaves a leaf if nothing that it can reach fits its hole" (seed: u32) {
+  var patch = patch_with([Worm { ..worm_at(0, 640, 500, vec2(540, 520)), hole: 40 }], seed)
+  expect patch.run_until(now => now.worms[0].activity is :feeling(_))
+  expect patch.run_until(now => now.worms[0].activity is not :feeling(_))
+  expect patch.worms[0].activity is :retreating
+}
