@@ -1,7 +1,7 @@
 // What a worm does with its night. Each activity has a function, which takes one step of it and
 // returns what the worm does next. Speeds are in millimeters a second.
 import math { tau }
-import shading { Vec2, direction }
+import shading { Vec2, direction, sin, smoothstep }
 import ../rules/memory { Memory }
 import ./dice { Dice }
 import ./litter { Edge, Litter }
@@ -10,20 +10,24 @@ import ./worm { Activity, Hold, Survey, Worm }
 const searching_speed: F32 = 38
 const feeling_speed: F32 = 21
 const retreating_speed: F32 = 70
+const snapping_speed: F32 = 650
 
 // A worm feels at least this many points before it chooses one, if it can reach that many.
 const thoroughness = 8
 
-pub fn step(edit worm: Worm, litter: Litter, seconds: F32, edit dice: Dice) {
+pub fn step(edit worm: Worm, edit litter: Litter, seconds: F32, edit dice: Dice) {
   worm.patience -= seconds
-  worm.phase += seconds * 3
+  worm.flex(seconds)
   worm.activity = match replace(edit worm.activity, :resting) {
     :resting => rest(edit worm, edit dice)
     :searching(goal) => search(edit worm, goal, litter, seconds, edit dice)
     :approaching(edge) => approach(edit worm, edge, litter, seconds, edit dice)
     :feeling(survey) => feel(edit worm, survey, litter, seconds)
-    :gripping(hold) => grip(edit worm, hold, litter, seconds)
-    :retreating => retreat(edit worm, seconds, edit dice)
+    :gripping(hold) => grip(edit worm, hold, litter, seconds, edit dice)
+    :tugging(hold) => tug(edit worm, hold, edit litter, seconds, edit dice)
+    :feeding => feed(edit worm)
+    :retreating => retreat(edit worm, retreating_speed * seconds, edit dice) else :retreating
+    :snapping_back => retreat(edit worm, snapping_speed * seconds, edit dice) else :snapping_back
   }
 }
 
@@ -60,6 +64,7 @@ fn approach(
   seconds: F32,
   edit dice: Dice,
 ) -> Activity {
+  if not litter.is_lying(edge.leaf) { return :retreating }
   goal = litter.place_of(edge)
   if has_lost(worm, goal) { return :retreating }
   if not worm.creep_toward(goal, searching_speed * seconds) { return :approaching(edge) }
@@ -70,13 +75,17 @@ fn approach(
 }
 
 fn feel(edit worm: Worm, take survey: Survey, litter: Litter, seconds: F32) -> Activity {
+  if not litter.is_lying(survey.next.leaf) { return :retreating }
   goal = litter.place_of(survey.next)
   if has_lost(worm, goal) { return settle(worm, survey) else turn_back(survey, litter) }
   if not worm.creep_toward(goal, feeling_speed * seconds) { return :feeling(survey) }
 
   survey.memory.feel(litter.touch(survey.next))
   survey.next = litter.beside(survey.next, survey.is_clockwise)
-  if survey.memory.felt.size < thoroughness { return :feeling(survey) }
+
+  // There's no time to be thorough once a neighbor is making off with the leaf.
+  is_leaving = litter.leaves[survey.next.leaf].holders > 0
+  if survey.memory.felt.size < thoroughness and not is_leaving { return :feeling(survey) }
   settle(worm, survey) else :feeling(survey)
 }
 
@@ -98,15 +107,55 @@ fn turn_back(take survey: Survey, litter: Litter) -> Activity {
   :feeling(survey)
 }
 
-fn grip(edit worm: Worm, take hold: Hold, litter: Litter, seconds: F32) -> Activity {
+fn grip(
+  edit worm: Worm,
+  take hold: Hold,
+  litter: Litter,
+  seconds: F32,
+  edit dice: Dice,
+) -> Activity {
+  if not litter.is_lying(hold.edge.leaf) { return :retreating }
   goal = litter.place_of(hold.edge)
   if has_lost(worm, goal) { return :retreating }
-  _ = worm.creep_toward(goal, searching_speed * seconds)
-  :gripping(hold)
+  if not worm.creep_toward(goal, searching_speed * seconds) { return :gripping(hold) }
+
+  worm.patience = dice.between(24, 48)
+  :tugging(hold)
 }
 
-fn retreat(edit worm: Worm, seconds: F32, edit dice: Dice) -> Activity {
-  if not worm.creep_toward(worm.burrow(), retreating_speed * seconds) { return :retreating }
+// The worm heaves in time with its muscles. It loses its grip if the leaf is dragged beyond its
+// reach, or when it tires, which is much sooner in a tug of war.
+fn tug(
+  edit worm: Worm,
+  take hold: Hold,
+  edit litter: Litter,
+  seconds: F32,
+  edit dice: Dice,
+) -> Activity {
+  if worm.patience <= 0 or not litter.is_lying(hold.edge.leaf) { return :snapping_back }
+  if not worm.stretch_to(litter.place_of(hold.edge)) { return :snapping_back }
+
+  homeward = worm.burrow() - worm.head()
+  if homeward.length() < worm.girth / 2 {
+    litter.plant(hold.edge, worm.id, worm.burrow())
+    worm.patience = dice.between(12, 40)
+    return :feeding
+  }
+
+  if litter.leaves[hold.edge.leaf].holders > 1 { worm.patience -= 2 * seconds }
+  strength = worm.girth * (0.3 + 2.4 * smoothstep(-0.3, 1, sin(worm.phase)))
+  litter.pull(hold.edge, homeward.normalize_or_zero() * strength)
+  :tugging(hold)
+}
+
+fn feed(edit worm: Worm) -> Activity {
+  _ = worm.body.stretch_to(worm.body.tail)
+  if worm.patience > 0 { :feeding } else { :resting }
+}
+
+// Returns none until the worm is home.
+fn retreat(edit worm: Worm, distance: F32, edit dice: Dice) -> Activity? {
+  if not worm.creep_toward(worm.burrow(), distance) { return none }
   worm.patience = dice.between(3, 14)
   :resting
 }

@@ -30,7 +30,7 @@ fn worm_at(id: BurrowId, x: Int, y: Int, goal: Vec2) -> Worm {
 fn Patch.run_until(edit self, is_done: fn(Patch) -> Bool) -> Bool {
   for _ in 0..60 * 30 {
     @litter.step(1.0 / 30.0)
-    for edit worm in @worms { step(edit worm, @litter, 1.0 / 30.0, edit @dice) }
+    for edit worm in @worms { step(edit worm, edit @litter, 1.0 / 30.0, edit @dice) }
     if is_done(self) { return true }
   }
 
@@ -60,4 +60,51 @@ test "a worm leaves a leaf if nothing that it can reach fits its hole" (seed: u3
   expect patch.run_until(now => now.worms[0].activity is :feeling(_))
   expect patch.run_until(now => now.worms[0].activity is not :feeling(_))
   expect patch.worms[0].activity is :retreating
+}
+
+test "a worm drags a leaf home, stands it up, and in time turns it all into castings" {
+  var patch = patch_with([worm_at(5, 500, 590, vec2(500, 530))], 1)
+  expect patch.run_until(now => now.litter.tufts.any(tuft => tuft.uprightness() == 1))
+  expect patch.litter.loose.is_empty() and patch.litter.tufts[0].at == vec2(500, 590)
+  expect 100 < patch.litter.ledger.tally().underground < 200
+
+  for _ in 0..340 { patch.litter.step(1) }
+  expect patch.litter.tufts.is_empty() and patch.litter.ledger.castings[5] == 600
+}
+
+// A worm that already has hold of whichever point of the leaf is nearest to `at`.
+fn holding(worm: Worm, litter: Litter, at: Vec2) -> Worm {
+  edge = litter.edge_near(at) else panic("there's no leaf there")
+  Worm {
+    ..worm,
+    activity: :tugging(Hold { memory: Memory(litter.touch(edge)), edge }),
+    patience: 99,
+  }
+}
+
+test "the stouter worm wins a tug of war, when the other is stretched to its full length" {
+  var patch = patch_with([], 1)
+  patch.litter.step(0)
+  patch.worms = [
+    holding(Worm { ..worm_at(1, 350, 500, Vec2.zero()), girth: 6.5 }, patch.litter, vec2(450, 500)),
+    holding(Worm { ..worm_at(2, 650, 500, Vec2.zero()), girth: 10 }, patch.litter, vec2(550, 500)),
+  ]
+  expect patch.run_until(now => now.litter.leaves[0].holders == 2)
+  expect patch.run_until(now => now.worms[0].activity is :snapping_back)
+  expect 128 < (patch.worms[0].head() - vec2(350, 500)).length() <= 130
+
+  expect patch.run_until(now => not now.litter.tufts.is_empty())
+  expect patch.litter.ledger.leaves[0].burrow == 2
+}
+
+test "when two worms get a leaf home in the same step, only one has it" {
+  var patch = patch_with([], 1)
+  patch.litter.step(0)
+  patch.worms = [
+    holding(worm_at(1, 450, 500, Vec2.zero()), patch.litter, vec2(450, 500)),
+    holding(worm_at(2, 550, 500, Vec2.zero()), patch.litter, vec2(550, 500)),
+  ]
+  expect patch.run_until(_ => true)
+  expect patch.litter.tufts.map(tuft => tuft.burrow) == [1]
+  expect patch.worms[0].activity is :feeding and patch.worms[1].activity is :snapping_back
 }

@@ -21,6 +21,8 @@ pub fn Lawn.new(seed: u32) -> Lawn {
 
 pub fn Lawn.step(edit self, seconds: F32) {
   autumn.step(edit @litter, seconds, edit @dice)
-  for edit worm in @worms { behavior.step(edit worm, @litter, seconds, edit @dice) }
+
+  // The leaves move first, so that each step ends with the worms' mouths on their handholds.
   @litter.step(seconds)
+  for edit worm in @worms { behavior.step(edit worm, edit @litter, seconds, edit @dice) }
 }

@@ -16,3 +16,43 @@ test "thousands of worms come out, and each keeps its tail in its own cell of th
 
   expect seen_out.size == 2160 == plot.columns * plot.rows
 }
+
+fn check_worm(worm: Worm, litter: Litter) {
+  expect (worm.head() - worm.burrow()).length() <= worm.length() + 0.001
+  :tugging(hold) = worm.activity else return
+
+  width = litter.touch(hold.edge).width
+  expect width <= worm.hole and hold.memory.felt.all(touch => width <= touch.width)
+  expect hold.memory.felt.has(litter.touch(hold.edge))
+  expect (worm.head() - litter.place_of(hold.edge)).length() < 0.02
+}
+
+// The leaves that can be seen have to be the ones that the ledger knows.
+fn check_leaves(lawn: Lawn) {
+  (litter, accounts) = (lawn.litter, lawn.litter.ledger.leaves)
+  for id in litter.loose {
+    expect accounts[id].above == litter.leaves[id].mass and accounts[id].burrow is none
+  }
+
+  for tuft in litter.tufts {
+    expect accounts[tuft.leaf].burrow == tuft.burrow and tuft.at == lawn.worms[tuft.burrow].burrow()
+  }
+
+  seen = litter.loose + litter.tufts.map(tuft => tuft.leaf)
+  expect seen.size == Set.of(seen).size == accounts.count(account => not account.is_empty())
+}
+
+test "the lawn clears itself in six minutes, and keeps every rule meanwhile" {
+  set_time_limit(3m)
+  var lawn = Lawn(1)
+  carpet = lawn.litter.loose.size
+  for _ in 0..120 {
+    run_for(edit lawn, 3)
+    for worm in lawn.worms { check_worm(worm, lawn.litter) }
+    check_leaves(lawn)
+  }
+
+  tally = lawn.litter.ledger.tally()
+  expect carpet > 4000 and lawn.litter.loose.size < carpet / 10
+  expect tally.castings > tally.fallen / 2
+}

@@ -1,10 +1,11 @@
 // All the leaves on the lawn, and the ledger that accounts for them.
 import shading { Vec2 }
-import ../rules/ledger { LeafId, Ledger }
+import ../rules/ledger { BurrowId, LeafId, Ledger }
 import ../rules/memory { Touch }
 import ./cells { Cells }
 import ./leaf { Leaf }
 import ./outline
+import ./tuft { Tuft }
 
 // A worm notices a leaf whose edge is this near to its head.
 const sensing_range: F32 = 22
@@ -16,6 +17,8 @@ pub type Litter {
   pub readonly ledger: Ledger = Ledger(),
   pub readonly leaves: List<Leaf> = [],   // By id.
   pub readonly loose: List<LeafId> = [],  // Later ones lie on top of earlier ones.
+  pub readonly tufts: List<Tuft> = [],    // From the top of the lawn down.
+  free_ids: List<LeafId> = [],
   cells: Cells = Cells(),
   seconds_to_sorting: F32 = 0,
 }
@@ -24,20 +27,30 @@ pub fn Litter.new() -> Litter { Litter {} }
 
 // Does nothing if the lawn already has as many leaves as it can hold.
 pub fn Litter.add(edit self, leaf: Leaf) {
-  id = LeafId.of(@leaves.size) else return
+  id = @free_ids.pop() else (LeafId.of(@leaves.size) else return)
   if not @ledger.add(id, leaf.mass) { panic("a new leaf was given an id that's in use") }
-  @leaves.push(leaf)
+  if id == @leaves.size { @leaves.push(leaf) } else { @leaves[id] = leaf }
   @loose.push(id)
 }
 
 pub fn Litter.step(edit self, seconds: F32) {
   for id in @loose {
     edit leaf = @leaves[id]
-    if leaf.is_airborne() { leaf.flutter(seconds) }
+    if leaf.is_airborne() { leaf.flutter(seconds) } else { leaf.slide(seconds) }
   }
 
+  @eat_tufts(seconds)
   @seconds_to_sorting -= seconds
   if @seconds_to_sorting <= 0 { @sort_into_cells() }
+}
+
+fn Litter.eat_tufts(edit self, seconds: F32) {
+  for edit tuft in @tufts {
+    tuft.step(edit @ledger, @leaves[tuft.leaf].mass, seconds)
+    if @ledger.leaves[tuft.leaf].is_empty() { @free_ids.push(tuft.leaf) }
+  }
+
+  @tufts.retain(tuft => not @ledger.leaves[tuft.leaf].is_empty())
 }
 
 // Leaves move slowly, so this needn't be done at every step.
@@ -52,7 +65,7 @@ pub fn Litter.edge_near(self, at: Vec2) -> Edge? {
   var nearest: Edge? = none, least_gap = sensing_range
   for id in @cells.near(at) {
     leaf = @leaves[id]
-    if leaf.is_airborne() or (leaf.at - at).length() > leaf.radius + sensing_range { continue }
+    if (leaf.at - at).length() > leaf.radius + sensing_range or not @is_lying(id) { continue }
     for point in 0..u8(outline.of(leaf.species).size) {
       gap = (leaf.place_of(point) - at).length()
       if gap < least_gap { (nearest, least_gap) = (Edge { leaf: id, point }, gap) }
@@ -77,4 +90,21 @@ pub fn Litter.beside(self, edge: Edge, is_clockwise: Bool) -> Edge {
     ..edge,
     point: u8((Int(edge.point) + (if is_clockwise { 1 } else { -1 })).floor_mod(count)),
   }
+}
+
+// Whether a leaf is there for the taking: it has landed, and hasn't entered a burrow.
+pub fn Litter.is_lying(self, id: LeafId) -> Bool {
+  not @leaves[id].is_airborne() and @ledger.leaves[id].burrow is none
+}
+
+pub fn Litter.pull(edit self, edge: Edge, force: Vec2) {
+  @leaves[edge.leaf].pull_by(edge.point, force)
+}
+
+// Starts a lying leaf down the burrow that's at `at`.
+pub fn Litter.plant(edit self, edge: Edge, burrow: BurrowId, at: Vec2) {
+  if not @is_lying(edge.leaf) or not @ledger.draw_in(edge.leaf, burrow, 1) { return }
+  @loose.retain(id => id != edge.leaf)
+  position = @tufts.partition_point(tuft => tuft.at.y <= at.y)
+  @tufts.insert(position, Tuft { leaf: edge.leaf, grip: edge.point, burrow, at })
 }

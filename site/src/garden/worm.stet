@@ -19,7 +19,10 @@ pub type Activity =
   | approaching(Edge)
   | feeling(Survey)
   | gripping(Hold)
+  | tugging(Hold)
+  | feeding
   | retreating
+  | snapping_back
 
 pub data Worm {
   id: BurrowId,
@@ -65,11 +68,21 @@ pub fn Worm.is_out(self) -> Bool { @body.head != @body.tail }
 
 pub fn Worm.can_reach(self, place: Vec2) -> Bool { @body.can_reach(spot_at(place)) }
 
+// Returns false, and stays as it is, if the place is out of reach.
+pub fn Worm.stretch_to(edit self, place: Vec2) -> Bool { @body.stretch_to(spot_at(place)) }
+
 // Moves the head in pulses, by about `distance` a call. Returns whether it has arrived.
 pub fn Worm.creep_toward(edit self, goal: Vec2, distance: F32) -> Bool {
   gap = (goal - @head()).length()
   stride = distance * (1 + 0.6 * sin(@phase * 2))
-  if gap <= stride { return @body.stretch_to(spot_at(goal)) }
-  _ = @body.stretch_to(spot_at(@head().mix(goal, stride / gap)))
+  if gap <= stride { return @stretch_to(goal) }
+  _ = @stretch_to(@head().mix(goal, stride / gap))
   false
+}
+
+// Small worms wriggle faster than large ones, and any worm straightens as it takes the strain.
+pub fn Worm.flex(edit self, seconds: F32) {
+  is_startled = @activity is :snapping_back
+  @phase += seconds * (if is_startled { 200 } else { 25 }) / @girth
+  @slackness = mix(@slackness, if @activity is :tugging(_) { 0.15 } else { 1 }, min(seconds * 5, 1))
 }
