@@ -1,5 +1,6 @@
 import shading { Vec2, direction, vec2 }
 import test_tabs { BrowserTab, TestColor, css, open_blank_tab, open_tab, wait }
+import ./picture/tufts
 import ./picture/worms
 import ./world { World }
 
@@ -17,7 +18,10 @@ fn open_lawn() -> BrowserTab {
 // A software GPU is slow, so only the last frames are drawn.
 fn let_pass(tab: BrowserTab, time: Duration) {
   tab.set_gpu_drawing(false)
-  wait(time - 35ms)
+  tab.set_frame_rate(20)
+  wait(time - 150ms)
+  tab.set_frame_rate(60)
+  wait(115ms)
   tab.set_gpu_drawing(true)
   wait(35ms)
 }
@@ -43,7 +47,7 @@ fn is_in_lantern_light(world: World, place: Vec2) -> Bool {
 }
 
 fn is_clear_of_leaves(world: World, place: Vec2) -> Bool {
-  world.lawn.litter.leaves.all(leaf => not leaf.covers(place))
+  world.lawn.litter.loose.all(id => not world.lawn.litter.leaves[id].covers(place))
 }
 
 fn is_green(color: TestColor) -> Bool { color.g > color.r and color.g > color.b }
@@ -109,4 +113,16 @@ test "worms are drawn where they've stretched to" {
   (tab, world) = (open_lawn(), twin_after(4050ms))
   let_pass(tab, 4s)
   expect_mostly(tab, world, worm_middles(world), is_pink)
+}
+
+test "leaves that have been pulled in stand up from their burrows" {
+  set_time_limit(3m)
+  (tab, world) = (open_lawn(), twin_after(40_050ms))
+  let_pass(tab, 40s)
+
+  standing = world.lawn.litter.tufts.filter(tuft => tuft.uprightness() == 1)
+  axes = standing.map(tuft => (tuft.at, tufts.cone_of(tuft, world.lawn.litter).axis(40)))
+  expect axes.all(((_, axis)) => axis.y < -0.5)
+  middles = axes.map(((base, axis)) => base + axis * 30)
+  expect_mostly(tab, world, middles.filter(place => is_clear_of_leaves(world, place)), is_autumnal)
 }

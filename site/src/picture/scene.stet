@@ -4,8 +4,11 @@ import graphics { Frame, RenderPass }
 import shading { black, transparent }
 import ../world { World }
 import ../garden/lawn { Lawn }
+import ../garden/leaf { Leaf }
+import ../garden/litter { Litter }
 import ./leaves
 import ./night { Night }
+import ./tufts
 import ./turf
 import ./worms
 
@@ -32,17 +35,34 @@ pub fn draw(world: World, canvas: HTMLCanvasElement) {
 }
 
 fn draw_layers(edit pass: RenderPass, lawn: Lawn, night: Night) {
-  loose = lawn.litter.loose
-    .filter(id => night.shows(lawn.litter.leaves[id].at))
-    .map(id => lawn.litter.leaves[id])
-  poses = lawn.worms.filter_map(worm => if worm.is_out() and night.shows(worm.burrow()) {
-    some(worms.pose_of(worm))
-  } else {
-    none
-  })
-
+  (lying, falling) = leaves_in_view(lawn.litter, night)
   turf.draw(edit pass, night)
-  leaves.draw(edit pass, loose.filter(leaf => not leaf.is_airborne()), night)
-  worms.draw(edit pass, poses, night)
-  leaves.draw(edit pass, loose.filter(leaf => leaf.is_airborne()), night)
+  leaves.draw(edit pass, lying, night)
+  worms.draw(edit pass, worms_in_view(lawn, night), night)
+  tufts.draw(edit pass, tufts_in_view(lawn.litter, night), night)
+  leaves.draw(edit pass, falling, night)
+}
+
+fn leaves_in_view(litter: Litter, night: Night) -> (List<Leaf>, List<Leaf>) {
+  var lying = List<Leaf>(), falling = List<Leaf>()
+  for id in litter.loose {
+    leaf = litter.leaves[id]
+    if not night.shows(leaf.at) { continue }
+    if leaf.is_airborne() { falling.push(leaf) } else { lying.push(leaf) }
+  }
+
+  (lying, falling)
+}
+
+fn worms_in_view(lawn: Lawn, night: Night) -> List<worms.Pose> {
+  var poses = List<worms.Pose>()
+  for worm in lawn.worms {
+    if worm.is_out() and night.shows(worm.burrow()) { poses.push(worms.pose_of(worm)) }
+  }
+
+  poses
+}
+
+fn tufts_in_view(litter: Litter, night: Night) -> List<tufts.Cone> {
+  litter.tufts.filter(tuft => night.shows(tuft.at)).map(tuft => tufts.cone_of(tuft, litter))
 }
