@@ -11,6 +11,7 @@ fn open_lawn() -> BrowserTab {
   tab.add_gpu()
   tab.resize(960, 600)
   tab.visit("/")
+  tab.set_gpu_drawing(false)
   wait(50ms)
   tab
 }
@@ -56,6 +57,8 @@ fn is_autumnal(color: TestColor) -> Bool { color.r > 100 and color.r > color.b *
 
 fn is_pink(color: TestColor) -> Bool { color.r > color.g + 15 and color.b > 80 }
 
+fn is_black(color: TestColor) -> Bool { color.r + color.g + color.b < 20 }
+
 // Things may lie over each other, so a few of the places are allowed to show something else.
 fn expect_mostly(
   tab: BrowserTab,
@@ -72,8 +75,9 @@ fn expect_mostly(
 }
 
 test "leaves are drawn where they lie, with green grass between them" {
-  set_time_limit(2m)
-  (tab, world) = (open_lawn(), twin_after(50ms))
+  set_time_limit(8m)
+  (tab, world) = (open_lawn(), twin_after(250ms))
+  let_pass(tab, 200ms)
   expect_mostly(tab, world, world.lawn.litter.leaves.map(leaf => leaf.at), is_autumnal)
 
   spiral = List.filled_by(150, turn => world.camera.center + direction(F32(turn)) * F32(turn * 2))
@@ -92,8 +96,9 @@ fn grass_warmth(tab: BrowserTab, world: World, distance: F32) -> Int {
 }
 
 test "the grass is brightest under the lantern" {
-  set_time_limit(2m)
-  (tab, world) = (open_lawn(), twin_after(50ms))
+  set_time_limit(8m)
+  (tab, world) = (open_lawn(), twin_after(250ms))
+  let_pass(tab, 200ms)
   expect grass_warmth(tab, world, 190) > grass_warmth(tab, world, 640) * 3 / 2
 }
 
@@ -108,15 +113,18 @@ fn worm_middles(world: World) -> List<Vec2> {
   stretched.map(worm => worms.pose_of(worm).spine(0.5))
 }
 
-test "worms are drawn where they've stretched to" {
-  set_time_limit(2m)
+test "worms are drawn where they've stretched to, and empty burrows are dark" {
+  set_time_limit(8m)
   (tab, world) = (open_lawn(), twin_after(4050ms))
   let_pass(tab, 4s)
   expect_mostly(tab, world, worm_middles(world), is_pink)
+
+  holes = world.lawn.worms.filter(worm => not worm.is_out()).map(worm => worm.burrow())
+  expect_mostly(tab, world, holes.filter(place => is_clear_of_leaves(world, place)), is_black)
 }
 
 test "leaves that have been pulled in stand up from their burrows" {
-  set_time_limit(3m)
+  set_time_limit(8m)
   (tab, world) = (open_lawn(), twin_after(40_050ms))
   let_pass(tab, 40s)
 

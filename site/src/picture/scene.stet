@@ -1,11 +1,13 @@
 // Draws the lawn in layers, from the soil upward, and then lights it.
 import browser
+import gpu
 import graphics { Frame, RenderPass }
 import shading { black, transparent }
 import ../world { World }
 import ../garden/lawn { Lawn }
 import ../garden/leaf { Leaf }
 import ../garden/litter { Litter }
+import ./burrows { Burrow }
 import ./leaves
 import ./night { Night }
 import ./tufts
@@ -24,8 +26,16 @@ pub fn draw(world: World, canvas: HTMLCanvasElement) {
     lantern_radius: world.camera.span * 0.5,
   }
 
+  holes = burrows_in_view(world.lawn, night)
+  richness_map = frame.render_to_texture(256, 256, transparent, (edit pass) => {
+    pass.camera = view
+    burrows.draw_richness(edit pass, holes)
+  })
+
   paint = frame.render_to_texture(frame.width, frame.height, transparent, (edit pass) => {
     pass.camera = view
+    turf.draw(edit pass, richness_map, night)
+    burrows.draw(edit pass, holes, night)
     draw_layers(edit pass, world.lawn, night)
   })
 
@@ -36,7 +46,6 @@ pub fn draw(world: World, canvas: HTMLCanvasElement) {
 
 fn draw_layers(edit pass: RenderPass, lawn: Lawn, night: Night) {
   (lying, falling) = leaves_in_view(lawn.litter, night)
-  turf.draw(edit pass, night)
   leaves.draw(edit pass, lying, night)
   worms.draw(edit pass, worms_in_view(lawn, night), night)
   tufts.draw(edit pass, tufts_in_view(lawn.litter, night), night)
@@ -65,4 +74,13 @@ fn worms_in_view(lawn: Lawn, night: Night) -> List<worms.Pose> {
 
 fn tufts_in_view(litter: Litter, night: Night) -> List<tufts.Cone> {
   litter.tufts.filter(tuft => night.shows(tuft.at)).map(tuft => tufts.cone_of(tuft, litter))
+}
+
+fn burrows_in_view(lawn: Lawn, night: Night) -> gpu.Buffer<Burrow> {
+  var found = List<Burrow>()
+  for worm in lawn.worms {
+    if night.shows(worm.burrow()) { found.push(burrows.burrow_of(worm, lawn.litter)) }
+  }
+
+  gpu.Buffer.of(found)
 }

@@ -1,6 +1,6 @@
 // The soil, and the grass that grows in it. Whatever stands up is drawn leaning up the screen.
 import gpu
-import graphics { Fragment, RenderPass }
+import graphics { Fragment, RenderPass, Texture }
 import shading {
   Camera2d, Quad, Rgb, Rgba, Vec2, abs, direction, floor, mix, noise, random, rgb, sin, smoothstep,
   vec2,
@@ -10,27 +10,39 @@ import ./night { Night }
 const clump_spacing: F32 = 22
 const blades_per_clump = 5
 
-fn soil_color(at: Vec2) -> Rgb {
-  grit = noise(at.rotate(direction(0.6)) / 2.6)
-  moss = smoothstep(0.25, 0.65, noise(at / 130) * 0.7 + noise(at / 17) * 0.3)
-  rgb(0.055, 0.08, 0.05).mix(rgb(0.02, 0.07, 0.04), moss) * (0.7 + grit * 0.6)
+// From 0 on poor turf to about 1 where many leaves have been eaten. The noise roughens its edges.
+fn richness_at(at: Vec2, richness_map: Texture, view: Camera2d) -> F32 {
+  richness_map.sample((at - view.top_left) / view.size).r * (0.7 + noise(at / 23) * 0.6)
 }
 
-// `span` goes from its root to its tip, and `vigor` is a random number from 0 to 1.
-data Blade { root: Vec2, span: Vec2, vigor: F32 }
+fn soil_color(at: Vec2, richness: F32) -> Rgb {
+  tilted = at.rotate(direction(0.6))
+  grit = noise(tilted / 2.6)
+  moss = smoothstep(0.25, 0.65, noise(at / 130) * 0.7 + noise(at / 17) * 0.3)
+  poor = rgb(0.05, 0.085, 0.05).mix(rgb(0.02, 0.075, 0.04), moss)
+
+  // The slope of the noise toward the moon lights the earth as if it were in clods.
+  relief = noise((tilted + vec2(0.5, 2)) / 6) - noise(tilted / 6)
+  rich = rgb(0.042, 0.03, 0.016) * (1 + relief * 1.6)
+  poor.mix(rich, smoothstep(0.16, 0.4, richness + (grit - 0.5) * 0.14)) * (0.7 + grit * 0.6)
+}
+
+// `span` goes from its root to its tip, and `quirk` is a random number from 0 to 1.
+data Blade { root: Vec2, span: Vec2, quirk: F32, color: Rgb }
 
 // The blades that are in view, from the top down, so that nearer ones are drawn over farther ones.
-fn grass_in(view: Camera2d) -> gpu.Buffer<Blade> {
+fn grass_in(view: Camera2d, richness_map: Texture) -> gpu.Buffer<Blade> {
   first = (view.top_left / clump_spacing).map(floor) - 2
   columns = (view.size.x / clump_spacing + 5).to_int_clamped(1, 1000)
   rows = (view.size.y / clump_spacing + 5).to_int_clamped(1, 1000)
   gpu.Buffer.filled_by(columns * rows * blades_per_clump, number => {
     (clump, blade) = (u32.wrap(number) / blades_per_clump, u32.wrap(number) % blades_per_clump)
-    grow_blade(first + vec2(F32(clump % u32(columns)), F32(clump / u32(columns))), blade)
+    sown = sow_blade(first + vec2(F32(clump % u32(columns)), F32(clump / u32(columns))), blade)
+    sown.fed(richness_at(sown.root, richness_map, view))
   })
 }
 
-fn grow_blade(cell: Vec2, blade: u32) -> Blade {
+fn sow_blade(cell: Vec2, blade: u32) -> Blade {
   clump_seed = (cell.x + cell.y * 300 + 1000).to_int_clamped(0, 100_000) * 64
   seed = clump_seed + Int(blade % blades_per_clump) * 4
   root = (cell + vec2(random(clump_seed + 62), random(clump_seed + 63))) * clump_spacing
@@ -39,14 +51,26 @@ fn grow_blade(cell: Vec2, blade: u32) -> Blade {
   Blade {
     root: root + vec2(lean * 7, 0),
     span: direction(lean - 1.5) * length,
-    vigor: random(seed + 2),
+    quirk: random(seed + 2),
+    color: rgb(0.04, 0.2, 0.11).mix(rgb(0.17, 0.3, 0.14), random(seed + 3).powi(2)),
+  }
+}
+
+// Castings bury most of the grass, and what's left grows taller and greener.
+fn Blade.fed(self, richness: F32) -> Blade {
+  lushness = smoothstep(0.05, 0.5, richness)
+  survival = if @quirk > 0.93 { 1 } else { smoothstep(0.1, 0, richness - 0.15 - @quirk * 0.3) }
+  Blade {
+    ..self,
+    span: @span * (survival * (1 + lushness * 0.3)),
+    color: @color.mix(rgb(0.09, 0.36, 0.06), lushness * 0.8),
   }
 }
 
 const half_room: F32 = 5
 
 fn Blade.quad(self, night: Night) -> Quad {
-  breeze = sin(night.time * 1.3 - @root.x / 170 - @root.y / 260 + @vigor * 1.5) * 0.09
+  breeze = sin(night.time * 1.3 - @root.x / 170 - @root.y / 260 + @quirk * 1.5) * 0.09
   span = @span.rotate(direction(breeze))
   down = span.normalize_or_zero().perpendicular() * half_room
   Quad { center: @root + span / 2, across: span / 2, down }
@@ -57,16 +81,19 @@ fn Blade.color_at(self, pixel: Fragment, night: Night) -> Rgba {
   arch = (height * (1 - height) * 4 - 0.5) * -@span.x * 0.17
   across = (pixel.uv.y * 2 - 1) * half_room - arch
   outside = abs(across) - 1.5 * (1 - height * height * height)
-  green = rgb(0.04, 0.2, 0.11).mix(rgb(0.17, 0.3, 0.14), @vigor * @vigor)
-  (green * (0.25 + height * 0.85 - across * 0.08)).with_alpha(
+  (@color * (0.25 + height * 0.85 - across * 0.08)).with_alpha(
     night.coverage(outside) * smoothstep(0, 0.15, height)
   )
 }
 
-pub fn draw(edit pass: RenderPass, night: Night) {
-  pass.fill(pixel => soil_color(pixel.position_2d()))
+pub fn draw(edit pass: RenderPass, richness_map: Texture, night: Night) {
+  pass.fill(pixel => {
+    at = pixel.position_2d()
+    soil_color(at, richness_at(at, richness_map, night.view))
+  })
+
   pass.draw_quads(
-    grass_in(night.view),
+    grass_in(night.view, richness_map),
     :alpha,
     blade => blade.quad(night),
     (pixel, blade) => blade.color_at(pixel, night),
