@@ -3,9 +3,38 @@
 
 :root { --radius: 12px; --font-heading: "Iowan Old Style", Palatino, Georgia, serif; }
 html, body { margin: 0; height: 100%; overflow: hidden; background: #060b0d; }
+main { color: #fbeed6; user-select: none; }
 canvas { position: fixed; inset: 0; width: 100%; height: 100%; touch-action: none; }
 
-header { position: fixed; top: 1rem; left: 1.25rem; pointer-events: none; }
-h1 { margin: 0; font-size: 1.4rem; font-weight: 500; color: #fbeed6; }
-
+.glass { background: rgb(9 12 16 / 0.84); border: 1px solid rgb(251 238 214 / 0.12); border-radius: 14px; }
 .no-gpu { position: fixed; inset: 45% 0 auto; text-align: center; }
+
+header { position: fixed; top: 0.75rem; left: 0.75rem; padding: 0.6rem 0.9rem; pointer-events: none; }
+h1 { margin: 0; font-size: 1.3rem; font-weight: 500; }
+
+.surface { --swatch: #f2a030; }
+.underground { --swatch: #d9758c; }
+.castings { --swatch: #8a6240; }
+.shares { display: flex; height: 6px; margin: 0.4rem 0 0.5rem; border-radius: 3px; overflow: hidden; }
+.shares span { background: var(--swatch); }
+.balance dl { display: block; margin: 0; font-size: 0.78rem; font-variant-numeric: tabular-nums; }
+.balance dl div { display: flex; justify-content: space-between; gap: 0 1rem; }
+.balance dd { margin: 0; white-space: nowrap; }
+.balance dt { color: inherit; font: inherit; opacity: 0.8; white-space: nowrap; }
+.balance dt::before { content: "●"; margin-right: 0.4em; color: var(--swatch, transparent); }
+.fallen { margin-top: 0.2rem; padding-top: 0.2rem; border-top: 1px solid rgb(251 238 214 / 0.2); }
+
+footer { position: fixed; inset: auto 0.5rem 0.75rem; display: grid; justify-items: center; gap: 0.4rem; pointer-events: none; }
+.controls { display: flex; gap: 2px; padding: 4px; pointer-events: auto; }
+.controls button { flex-direction: column; gap: 1px; height: auto; min-width: 3.9rem; padding: 0.4rem 0.5rem 0.25rem; font-size: 0.72rem; color: inherit; }
+.controls svg { width: 1.2rem; height: 1.2rem; }
+.controls button[aria-pressed="true"] { background: #f2b04e; color: #241505; }
+
+@media (max-width: 620px) {
+  header { right: 0.75rem; }
+  h1 { font-size: 1.1rem; }
+  .balance dl { display: flex; justify-content: space-between; gap: 0; font-size: 0.66rem; }
+  .balance dl div { display: block; }
+  .fallen { margin: 0; padding: 0; border: 0; }
+  .controls button { min-width: 2.4rem; padding-inline: 0.15rem; font-size: 0.6rem; }
+}

@@ -1,11 +1,16 @@
 // The page: the lawn's canvas, and the words and buttons over it.
 import browser
+import ./panels { Balance, Controls }
 import ./stage
 
 view Page() {
   <main class="dark">
     <canvas role="img" aria-label="A lawn at night" on.mount={await stage.play(element)}></canvas>
-    <header><h1>"The Lawn Clears Itself"</h1></header>
+    <header class="glass">
+      <h1>"The Lawn Clears Itself"</h1>
+      <Balance tally={stage.tally}/>
+    </header>
+    <footer><Controls/></footer>
     if stage.has_gpu == false { <p class="no-gpu" role="alert">"This page needs WebGPU."</p> }
   </main>
 }

@@ -1,17 +1,19 @@
 import shading { Vec2, direction, vec2 }
 import test_tabs { BrowserTab, TestColor, css, open_blank_tab, open_tab, wait }
+import ./picture/burrows
 import ./picture/tufts
 import ./picture/worms
 import ./world { World }
 
 with test_tabs
 
-fn open_lawn() -> BrowserTab {
+fn open_lawn(is_hurried: Bool = false) -> BrowserTab {
   tab = open_blank_tab()
   tab.add_gpu()
   tab.resize(960, 600)
   tab.visit("/")
   tab.set_gpu_drawing(false)
+  if is_hurried { tab.click("Hurry") }
   wait(50ms)
   tab
 }
@@ -28,9 +30,12 @@ fn let_pass(tab: BrowserTab, time: Duration) {
 }
 
 // The page's world always starts from the same seed, so a twin of it says where things should be.
-fn twin_after(time: Duration) -> World {
+fn twin_after(time: Duration, is_hurried: Bool = false) -> World {
   var world = World()
-  for _ in 0..time.ms() * 60 / 1000 { world.step(1.0 / 60.0) }
+  for _ in 0..time.ms() * 60 / 1000 {
+    world.step(if is_hurried { 0.1 } else { 1.0 / 60.0 })
+  }
+
   world
 }
 
@@ -58,6 +63,8 @@ fn is_autumnal(color: TestColor) -> Bool { color.r > 100 and color.r > color.b *
 fn is_pink(color: TestColor) -> Bool { color.r > color.g + 15 and color.b > 80 }
 
 fn is_black(color: TestColor) -> Bool { color.r + color.g + color.b < 20 }
+
+fn is_dark_brown(color: TestColor) -> Bool { 120 > color.r > color.g > color.b }
 
 // Things may lie over each other, so a few of the places are allowed to show something else.
 fn expect_mostly(
@@ -125,12 +132,70 @@ test "worms are drawn where they've stretched to, and empty burrows are dark" {
 
 test "leaves that have been pulled in stand up from their burrows" {
   set_time_limit(8m)
-  (tab, world) = (open_lawn(), twin_after(40_050ms))
-  let_pass(tab, 40s)
+  (tab, world) = (open_lawn(is_hurried: true), twin_after(8050ms, is_hurried: true))
+  let_pass(tab, 8s)
 
   standing = world.lawn.litter.tufts.filter(tuft => tuft.uprightness() == 1)
-  axes = standing.map(tuft => (tuft.at, tufts.cone_of(tuft, world.lawn.litter).axis(40)))
+  axes = standing.map(tuft => (tuft.at, tufts.cone_of(tuft, world.lawn.litter).axis(48)))
   expect axes.all(((_, axis)) => axis.y < -0.5)
   middles = axes.map(((base, axis)) => base + axis * 30)
   expect_mostly(tab, world, middles.filter(place => is_clear_of_leaves(world, place)), is_autumnal)
+}
+
+test "where the carpet was thick, there are heaps of castings on dark earth" {
+  set_time_limit(8m)
+  (tab, world) = (open_lawn(is_hurried: true), twin_after(60_050ms, is_hurried: true))
+  let_pass(tab, 60s)
+
+  all = world.lawn.worms.map(worm => burrows.burrow_of(worm, world.lawn.litter))
+  rich = all.filter(burrow => burrow.richness > 0.7 and is_in_lantern_light(world, burrow.at))
+  heaps = rich.map(burrow => burrow.heap())
+  earth = rich.map(burrow => burrow.at + (burrow.at - burrow.heap()))
+  expect_mostly(tab, world, earth, is_dark_brown)
+
+  // A heap is all bright crumbs and black cracks, where the earth around it is even.
+  expect roughness(tab, world, heaps[..5]) > 2 * roughness(tab, world, earth[..5])
+}
+
+// The middle one of the places' contrasts, each between a few neighboring pixels.
+fn roughness(tab: BrowserTab, world: World, places: [Vec2]) -> Int {
+  contrasts = places.map(place => {
+    reds = List.filled_by(4, step => color_of(tab, world, place + F32(step) * 1.5).r).sorted()
+    reds[3] - reds[0]
+  })
+
+  contrasts.sorted()[places.size / 2]
+}
+
+// The four figures of the balance, in milligrams.
+fn figures(tab: BrowserTab) -> List<Int> {
+  tab.texts(css("dd"))
+    .filter_map(text => text.replace(",", "").replace(".", "").replace(" g", "").to_int())
+}
+
+test "the figures start with everything on the surface, and add up as the worms work" {
+  set_time_limit(8m)
+  tab = open_lawn(is_hurried: true)
+  expect tab.texts(css("dt")) == ["On the surface", "Underground", "In castings", "All that fell"]
+  carpet = figures(tab)[3]
+  expect carpet > 2_000_000 and figures(tab) == [carpet, 0, 0, carpet]
+
+  wait(6s)
+  [surface, underground, castings, fallen] = figures(tab) else panic("a figure is missing")
+  expect surface > underground > castings > 0
+  expect surface + underground + castings == fallen > carpet
+}
+
+test "nothing changes while the lawn is paused" {
+  set_time_limit(8m)
+  tab = open_lawn()
+  tab.click("Pause")
+  wait(1s)
+  before = figures(tab)
+  wait(3s)
+  expect figures(tab) == before
+
+  tab.click("Pause")
+  wait(3s)
+  expect figures(tab) != before
 }

@@ -4,12 +4,27 @@ import gpu
 import graphics
 import shading { vec2 }
 import ./picture/scene
+import ./rules/ledger { Tally }
 import ./world { World }
 
 const step_seconds = 1.0 / 60.0
 
+// `speed` is how many of the world's seconds pass in one of ours.
+pub table Pace | speed: F64 {
+  paused       | 0.0
+  natural      | 1.0
+  hurried      | 6.0
+}
+
+pub var pace = Pace.natural
+pub var tally = Tally {}
+
 // This is none while the page is looking for one.
 pub var has_gpu: Bool? = none
+
+pub fn toggle_pace(chosen: Pace) {
+  @pace = if @pace == chosen { :natural } else { chosen }
+}
 
 // A browser may take its GPU away, as after a long sleep, and then have none for a while.
 task find_gpu {
@@ -27,6 +42,7 @@ task find_gpu {
 pub fn play(canvas: HTMLCanvasElement) {
   var world = World()
   var last_frame = await Window.next_frame(), unspent = step_seconds / 4.0
+  var next_report = 0.0
   loop {
     now = await Window.next_frame()
 
@@ -35,8 +51,14 @@ pub fn play(canvas: HTMLCanvasElement) {
     last_frame = now
     world.camera.resize(vec2(F32(canvas.client_width), F32(canvas.client_height)))
     while unspent >= step_seconds {
-      world.step(F32(step_seconds))
+      if @pace != :paused { world.step(F32(step_seconds * @pace.speed)) }
       unspent -= step_seconds
+    }
+
+    // Figures that changed at every frame couldn't be read.
+    if now >= next_report {
+      next_report = now + 250.0
+      @tally = world.lawn.litter.ledger.tally()
     }
 
     graphics.resize_to_display(canvas)
