@@ -4,7 +4,7 @@
 :root { --radius: 12px; --font-heading: "Iowan Old Style", Palatino, Georgia, serif; }
 html, body { margin: 0; height: 100%; overflow: hidden; background: #060b0d; }
 main { color: #fbeed6; user-select: none; }
-canvas { position: fixed; inset: 0; width: 100%; height: 100%; touch-action: none; }
+canvas { position: fixed; inset: 0; width: 100%; height: 100%; touch-action: none; outline: none; }
 
 .glass { background: rgb(9 12 16 / 0.84); border: 1px solid rgb(251 238 214 / 0.12); border-radius: 14px; }
 .no-gpu { position: fixed; inset: 45% 0 auto; text-align: center; }

@@ -1,11 +1,11 @@
 // The page: the lawn's canvas, and the words and buttons over it.
-import browser
+import ./hands { LawnCanvas }
 import ./panels { Balance, Controls }
 import ./stage
 
 view Page() {
   <main class="dark">
-    <canvas role="img" aria-label="A lawn at night" on.mount={await stage.play(element)}></canvas>
+    <LawnCanvas/>
     <header class="glass">
       <h1>"The Lawn Clears Itself"</h1>
       <Balance tally={stage.tally}/>

@@ -1,5 +1,9 @@
 import shading { Vec2, direction, vec2 }
 import test_tabs { BrowserTab, TestColor, css, open_blank_tab, open_tab, wait }
+import ./looking {
+  color_of, drag, open_grass, expect_mostly, is_autumnal, is_black, is_clear_of_leaves,
+  is_dark_brown, is_green, is_in_lantern_light, is_pink, let_pass, open_lawn, pixel_of, twin_after,
+}
 import ./picture/burrows
 import ./picture/tufts
 import ./picture/worms
@@ -7,88 +11,12 @@ import ./world { World }
 
 with test_tabs
 
-fn open_lawn(is_hurried: Bool = false) -> BrowserTab {
-  tab = open_blank_tab()
-  tab.add_gpu()
-  tab.resize(960, 600)
-  tab.visit("/")
-  tab.set_gpu_drawing(false)
-  if is_hurried { tab.click("Hurry") }
-  wait(50ms)
-  tab
-}
-
-// A software GPU is slow, so only the last frames are drawn.
-fn let_pass(tab: BrowserTab, time: Duration) {
-  tab.set_gpu_drawing(false)
-  tab.set_frame_rate(20)
-  wait(time - 150ms)
-  tab.set_frame_rate(60)
-  wait(115ms)
-  tab.set_gpu_drawing(true)
-  wait(35ms)
-}
-
-// The page's world always starts from the same seed, so a twin of it says where things should be.
-fn twin_after(time: Duration, is_hurried: Bool = false) -> World {
-  var world = World()
-  for _ in 0..time.ms() * 60 / 1000 {
-    world.step(if is_hurried { 0.1 } else { 1.0 / 60.0 })
-  }
-
-  world
-}
-
-fn pixel_of(world: World, place: Vec2) -> Vec2 {
-  (place - world.camera.view().top_left) / world.camera.millimeters_per_pixel()
-}
-
-fn color_of(tab: BrowserTab, world: World, place: Vec2) -> TestColor {
-  pixel = pixel_of(world, place)
-  tab.color_at(css("canvas"), pixel.x, pixel.y)
-}
-
-fn is_in_lantern_light(world: World, place: Vec2) -> Bool {
-  (place - world.camera.center).length() < 300
-}
-
-fn is_clear_of_leaves(world: World, place: Vec2) -> Bool {
-  world.lawn.litter.loose.all(id => not world.lawn.litter.leaves[id].covers(place))
-}
-
-fn is_green(color: TestColor) -> Bool { color.g > color.r and color.g > color.b }
-
-fn is_autumnal(color: TestColor) -> Bool { color.r > 100 and color.r > color.b * 2 }
-
-fn is_pink(color: TestColor) -> Bool { color.r > color.g + 15 and color.b > 80 }
-
-fn is_black(color: TestColor) -> Bool { color.r + color.g + color.b < 20 }
-
-fn is_dark_brown(color: TestColor) -> Bool { 120 > color.r > color.g > color.b }
-
-// Things may lie over each other, so a few of the places are allowed to show something else.
-fn expect_mostly(
-  tab: BrowserTab,
-  world: World,
-  places: [Vec2],
-  looks_right: fn(TestColor) -> Bool,
-) {
-  lit = places.filter(place => is_in_lantern_light(world, place))
-  expect lit.size >= 4
-
-  // Reading a pixel is slow, so a dozen have to do.
-  sample = lit[..min(lit.size, 12)]
-  expect sample.count(place => looks_right(color_of(tab, world, place))) * 4 >= sample.size * 3
-}
-
 test "leaves are drawn where they lie, with green grass between them" {
   set_time_limit(8m)
   (tab, world) = (open_lawn(), twin_after(250ms))
   let_pass(tab, 200ms)
   expect_mostly(tab, world, world.lawn.litter.leaves.map(leaf => leaf.at), is_autumnal)
-
-  spiral = List.filled_by(150, turn => world.camera.center + direction(F32(turn)) * F32(turn * 2))
-  expect_mostly(tab, world, spiral.filter(place => is_clear_of_leaves(world, place)), is_green)
+  expect_mostly(tab, world, open_grass(world), is_green)
 }
 
 // Adds up the red in a few places on the grass, at this distance from the middle of the window.
@@ -198,4 +126,29 @@ test "nothing changes while the lawn is paused" {
   tab.click("Pause")
   wait(3s)
   expect figures(tab) != before
+}
+
+test "the lantern follows the pointer" {
+  set_time_limit(8m)
+  tab = open_lawn()
+  tab.click("Pause")
+  let_pass(tab, 200ms)
+  before = tab.color_at(css("canvas"), 880.0, 480.0)
+  tab.point_at(css("canvas"), 880.0, 480.0)
+  let_pass(tab, 1s)
+  expect tab.color_at(css("canvas"), 880.0, 480.0).r > before.r * 5 / 4
+}
+
+test "dragging slides the lawn, and a key zooms in" {
+  set_time_limit(8m)
+  tab = open_lawn()
+  drag(tab, vec2(300, 300), vec2(700, 400))
+  tab.press("+")
+  let_pass(tab, 200ms)
+
+  var world = twin_after(250ms)
+  world.camera.pan(vec2(400, 100))
+  world.camera.zoom(2, vec2(480, 300))
+  expect_mostly(tab, world, world.lawn.litter.leaves.map(leaf => leaf.at), is_autumnal)
+  expect_mostly(tab, world, open_grass(world), is_green)
 }

@@ -13,7 +13,7 @@ expect grams(1_234_056) == "1,234.056 g"
 pub view Balance(tally: Tally) {
   live whole = F64(max(tally.fallen, 1)) / 100.0
 
-  <aside class="balance glass" aria-label="Where the leaves are">
+  <aside class="balance" aria-label="Where the leaves are">
     <div class="shares" aria-hidden="true">
       <span class="surface" style.width="{F64(tally.surface) / @whole}%"></span>
       <span class="underground" style.width="{F64(tally.underground) / @whole}%"></span>

@@ -5,7 +5,7 @@ import graphics
 import shading { vec2 }
 import ./picture/scene
 import ./rules/ledger { Tally }
-import ./world { World }
+import ./world { Order, World }
 
 const step_seconds = 1.0 / 60.0
 
@@ -21,6 +21,11 @@ pub var tally = Tally {}
 
 // This is none while the page is looking for one.
 pub var has_gpu: Bool? = none
+
+// The world is too large to keep in a var, so handlers leave their orders here for the next frame.
+var orders: List<Order> = []
+
+pub fn send(order: Order) { @orders.push(order) }
 
 pub fn toggle_pace(chosen: Pace) {
   @pace = if @pace == chosen { :natural } else { chosen }
@@ -50,8 +55,9 @@ pub fn play(canvas: HTMLCanvasElement) {
     unspent = min(unspent + (now - last_frame) / 1000.0, 4.25 * step_seconds)
     last_frame = now
     world.camera.resize(vec2(F32(canvas.client_width), F32(canvas.client_height)))
+    for order in replace(edit @orders, []) { world.obey(order) }
     while unspent >= step_seconds {
-      if @pace != :paused { world.step(F32(step_seconds * @pace.speed)) }
+      world.step(step_seconds, @pace.speed)
       unspent -= step_seconds
     }
 

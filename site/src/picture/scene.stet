@@ -22,7 +22,7 @@ pub fn draw(world: World, canvas: HTMLCanvasElement) {
     view,
     pixel: view.size.y / F32(frame.height),
     time: F32(world.time),
-    lantern: world.camera.center,
+    lantern: world.lantern_place(),
     lantern_radius: world.camera.span * 0.5,
   }
 

@@ -1,0 +1,94 @@
+// Helpers for the tests that open the page and look at its picture.
+import shading { Vec2, direction }
+import test_tabs { BrowserTab, TestColor, css, open_blank_tab, wait }
+import ./world { World }
+
+pub fn open_lawn(is_hurried: Bool = false) -> BrowserTab {
+  tab = open_blank_tab()
+  tab.add_gpu()
+  tab.resize(960, 600)
+  tab.visit("/")
+  tab.set_gpu_drawing(false)
+  if is_hurried { tab.click("Hurry") }
+  wait(50ms)
+  tab
+}
+
+// A software GPU is slow, so only the last frames are drawn.
+pub fn let_pass(tab: BrowserTab, time: Duration) {
+  tab.set_gpu_drawing(false)
+  tab.set_frame_rate(20)
+  wait(time - 150ms)
+  tab.set_frame_rate(60)
+  wait(115ms)
+  tab.set_gpu_drawing(true)
+  wait(35ms)
+}
+
+// The page's world always starts from the same seed, so a twin of it says where things should be.
+pub fn twin_after(time: Duration, is_hurried: Bool = false) -> World {
+  var world = World()
+  for _ in 0..time.ms() * 60 / 1000 {
+    world.step(1.0 / 60.0, if is_hurried { 6.0 } else { 1.0 })
+  }
+
+  world
+}
+
+pub fn pixel_of(world: World, place: Vec2) -> Vec2 {
+  (place - world.camera.view().top_left) / world.camera.millimeters_per_pixel()
+}
+
+pub fn color_of(tab: BrowserTab, world: World, place: Vec2) -> TestColor {
+  pixel = pixel_of(world, place)
+  tab.color_at(css("canvas"), pixel.x, pixel.y)
+}
+
+pub fn is_in_lantern_light(world: World, place: Vec2) -> Bool {
+  (place - world.camera.center).length() < world.camera.span * 0.29
+}
+
+pub fn is_clear_of_leaves(world: World, place: Vec2) -> Bool {
+  world.lawn.litter.loose.all(id => not world.lawn.litter.leaves[id].covers(place))
+}
+
+pub fn is_green(color: TestColor) -> Bool { color.g > color.r and color.g > color.b }
+
+pub fn is_autumnal(color: TestColor) -> Bool { color.r > 100 and color.r > color.b * 2 }
+
+pub fn is_pink(color: TestColor) -> Bool { color.r > color.g + 15 and color.b > 80 }
+
+pub fn is_black(color: TestColor) -> Bool { color.r + color.g + color.b < 20 }
+
+pub fn is_dark_brown(color: TestColor) -> Bool { 120 > color.r > color.g > color.b }
+
+// Things may lie over each other, so a few of the places are allowed to show something else.
+pub fn expect_mostly(
+  tab: BrowserTab,
+  world: World,
+  places: [Vec2],
+  looks_right: fn(TestColor) -> Bool,
+) {
+  lit = places.filter(place => is_in_lantern_light(world, place))
+  expect lit.size >= 4
+
+  // Reading a pixel is slow, so a dozen have to do.
+  sample = lit[..min(lit.size, 12)]
+  expect sample.count(place => looks_right(color_of(tab, world, place))) * 4 >= sample.size * 3
+}
+
+pub fn open_grass(world: World) -> List<Vec2> {
+  spiral = List.filled_by(150, turn => world.camera.center + direction(F32(turn)) * F32(turn * 2))
+  spiral.filter(place => is_clear_of_leaves(world, place))
+}
+
+pub fn drag(tab: BrowserTab, from: Vec2, to: Vec2) {
+  tab.point_at(css("canvas"), from.x, from.y)
+  tab.pointer_down()
+  for step in 1..=10 {
+    at = from.mix(to, F32(step) / 10)
+    tab.point_at(css("canvas"), at.x, at.y)
+  }
+
+  tab.pointer_up()
+}
