@@ -27,6 +27,7 @@ h1 { margin: 0; font-size: 1.3rem; font-weight: 500; }
 footer { position: fixed; inset: auto 0.5rem 0.75rem; display: grid; justify-items: center; gap: 0.4rem; pointer-events: none; }
 .controls { display: flex; gap: 2px; padding: 4px; pointer-events: auto; }
 .controls button { flex-direction: column; gap: 1px; height: auto; min-width: 3.9rem; padding: 0.4rem 0.5rem 0.25rem; font-size: 0.72rem; color: inherit; }
+.controls hr { margin: 0.4rem 0.2rem; border: 0; border-left: 1px solid rgb(251 238 214 / 0.18); }
 .controls svg { width: 1.2rem; height: 1.2rem; }
 .controls button[aria-pressed="true"] { background: #f2b04e; color: #241505; }
 

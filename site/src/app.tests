@@ -142,6 +142,7 @@ test "the lantern follows the pointer" {
 test "dragging slides the lawn, and a key zooms in" {
   set_time_limit(8m)
   tab = open_lawn()
+  tab.click("Look")
   drag(tab, vec2(300, 300), vec2(700, 400))
   tab.press("+")
   let_pass(tab, 200ms)
@@ -151,4 +152,19 @@ test "dragging slides the lawn, and a key zooms in" {
   world.camera.zoom(2, vec2(480, 300))
   expect_mostly(tab, world, world.lawn.litter.leaves.map(leaf => leaf.at), is_autumnal)
   expect_mostly(tab, world, open_grass(world), is_green)
+}
+
+test "a tap leaves a bootprint, and the worms around it vanish" {
+  set_time_limit(8m)
+  (tab, world) = (open_lawn(), twin_after(4050ms))
+  let_pass(tab, 4s)
+  toe = world.camera.center - vec2(0, 42)  // This is under a cleat, and not a groove.
+  untrodden = color_of(tab, world, toe)
+
+  tab.point_at(css("canvas"), 480.0, 300.0)
+  tab.pointer_down()
+  tab.pointer_up()
+  let_pass(tab, 1200ms)
+  expect color_of(tab, world, toe).r < untrodden.r * 4 / 5
+  expect_mostly(tab, world, worm_middles(world), color => not is_pink(color))
 }

@@ -1,7 +1,9 @@
 // The figures and buttons that float over the lawn.
 import icons { Icon }
+import ./hands
 import ./rules/ledger { Tally }
 import ./stage
+import ./world { Tool }
 
 // Every milligram is shown, so that the figures can be seen to add up.
 fn grams(milligrams: Int) -> Text {
@@ -30,19 +32,32 @@ pub view Balance(tally: Tally) {
 
 pub view Controls() {
   <div class="controls glass">
-    <button
-      class="ghost"
-      aria-pressed={stage.pace == :hurried}
-      on.click={stage.toggle_pace(:hurried)}
-    >
-      <Icon name={icons.fast_forward}/><span>"Hurry"</span>
-    </button>
-    <button
-      class="ghost"
-      aria-pressed={stage.pace == :paused}
-      on.click={stage.toggle_pace(:paused)}
-    >
-      <Icon name={icons.pause}/><span>"Pause"</span>
-    </button>
+    <ToolButton tool={:walk} icon={icons.footprints} label="Walk"/>
+    <ToolButton tool={none} icon={icons.move} label="Look"/>
+    <hr/>
+    <PaceButton pace={:hurried} icon={icons.fast_forward} label="Hurry"/>
+    <PaceButton pace={:paused} icon={icons.pause} label="Pause"/>
   </div>
+}
+
+view ToolButton(tool: Tool?, icon: icons.Drawing, label: Str) {
+  <IconButton
+    icon={icon}
+    label={label}
+    aria-pressed={hands.tool == tool}
+    on.click={hands.pick_up(tool)}
+  />
+}
+
+view PaceButton(pace: stage.Pace, icon: icons.Drawing, label: Str) {
+  <IconButton
+    icon={icon}
+    label={label}
+    aria-pressed={stage.pace == pace}
+    on.click={stage.toggle_pace(pace)}
+  />
+}
+
+view IconButton(icon: icons.Drawing, label: Str, ...button) {
+  <button class="ghost" ...><Icon name={icon}/>{label}</button>
 }

@@ -31,6 +31,15 @@ pub fn step(edit worm: Worm, edit litter: Litter, seconds: F32, edit dice: Dice)
   }
 }
 
+// A worm that's out drops whatever it's doing, and one that's in stays in for a while.
+pub fn startle(edit worm: Worm, edit dice: Dice) {
+  if worm.activity is not :resting | :feeding {
+    worm.activity = :snapping_back
+  } else if worm.patience < 2 {
+    worm.patience = dice.between(3, 8)
+  }
+}
+
 fn rest(edit worm: Worm, edit dice: Dice) -> Activity {
   if worm.patience > 0 { return :resting }
 

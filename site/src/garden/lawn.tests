@@ -1,3 +1,4 @@
+import shading { vec2 }
 import ./plot
 
 fn run_for(edit lawn: Lawn, seconds: Int) {
@@ -55,4 +56,23 @@ test "the lawn clears itself in six minutes, and keeps every rule meanwhile" {
   tally = lawn.litter.ledger.tally()
   expect carpet > 4000 and lawn.litter.loose.size < carpet / 10
   expect tally.castings > tally.fallen / 2
+}
+
+fn count_out_within(lawn: Lawn, nearest: F32, farthest: F32) -> Int {
+  lawn.worms.count(
+    worm => worm.is_out() and nearest <= (worm.burrow() - plot.middle).length() < farthest
+  )
+}
+
+test "a footstep sends every nearby worm home at once, and they come back later" {
+  var lawn = Lawn(1)
+  run_for(edit lawn, 15)
+  expect count_out_within(lawn, 0, 520) > 40
+
+  lawn.tread(Footstep { at: plot.middle, heading: vec2(0, -1), is_left: true })
+  for _ in 0..12 { lawn.step(0.1) }
+  expect count_out_within(lawn, 0, 520) == 0 and count_out_within(lawn, 520, 700) > 30
+
+  run_for(edit lawn, 15)
+  expect count_out_within(lawn, 0, 520) > 40 and lawn.footsteps.is_empty()
 }

@@ -1,13 +1,14 @@
 // Draws the lawn in layers, from the soil upward, and then lights it.
 import browser
 import gpu
-import graphics { Frame, RenderPass }
+import graphics { Frame, RenderPass, Texture }
 import shading { black, transparent }
 import ../world { World }
 import ../garden/lawn { Lawn }
 import ../garden/leaf { Leaf }
 import ../garden/litter { Litter }
 import ./burrows { Burrow }
+import ./footprints
 import ./leaves
 import ./night { Night }
 import ./tufts
@@ -17,36 +18,52 @@ import ./worms
 // Nothing stays on the GPU between frames, so the world carries on unharmed if the GPU is lost.
 pub fn draw(world: World, canvas: HTMLCanvasElement) {
   var frame = Frame(canvas)
+  night = night_over(world, frame)
+  holes = burrows_in_view(world.lawn, night)
+  richness = draw_map(edit frame, night, (edit pass) => burrows.draw_richness(edit pass, holes))
+  ripples = draw_map(
+    edit frame,
+    night,
+    (edit pass) => footprints.draw_ripples(edit pass, world.lawn.footsteps),
+  )
+
+  paint = frame.render_to_texture(frame.width, frame.height, transparent, (edit pass) => {
+    pass.camera = night.view
+    turf.draw(edit pass, richness, night)
+    burrows.draw(edit pass, holes, night)
+    draw_layers(edit pass, world.lawn, night)
+  })
+
+  frame.render_to_screen(black, (edit pass) => pass.fill(pixel => {
+    jolt = pixel.sample(ripples, pixel.uv)
+    color = pixel.sample(paint, pixel.uv + jolt.rg() / night.view.size).rgb()
+    night.light(color * (1 + jolt.b * 0.9), pixel.uv)
+  }))
+}
+
+fn night_over(world: World, frame: Frame) -> Night {
   view = world.camera.view()
-  night = Night {
+  Night {
     view,
     pixel: view.size.y / F32(frame.height),
     time: F32(world.time),
     lantern: world.lantern_place(),
     lantern_radius: world.camera.span * 0.5,
   }
+}
 
-  holes = burrows_in_view(world.lawn, night)
-  richness_map = frame.render_to_texture(256, 256, transparent, (edit pass) => {
-    pass.camera = view
-    burrows.draw_richness(edit pass, holes)
-  })
-
-  paint = frame.render_to_texture(frame.width, frame.height, transparent, (edit pass) => {
-    pass.camera = view
-    turf.draw(edit pass, richness_map, night)
-    burrows.draw(edit pass, holes, night)
-    draw_layers(edit pass, world.lawn, night)
-  })
-
-  frame.render_to_screen(black, (edit pass) => {
-    pass.fill(pixel => night.light(pixel.sample(paint, pixel.uv).rgb(), pixel.uv))
+// A small picture of something that varies smoothly across the view, for later passes to read.
+fn draw_map(edit frame: Frame, night: Night, draw_on: fn(edit RenderPass)) -> Texture {
+  frame.render_to_texture(256, 256, transparent, (edit pass) => {
+    pass.camera = night.view
+    draw_on(edit pass)
   })
 }
 
 fn draw_layers(edit pass: RenderPass, lawn: Lawn, night: Night) {
   (lying, falling) = leaves_in_view(lawn.litter, night)
   leaves.draw(edit pass, lying, night)
+  footprints.draw(edit pass, lawn.footsteps)
   worms.draw(edit pass, worms_in_view(lawn, night), night)
   tufts.draw(edit pass, tufts_in_view(lawn.litter, night), night)
   leaves.draw(edit pass, falling, night)
