@@ -1,6 +1,6 @@
 // The page: the lawn's canvas, and the words and buttons over it.
 import ./hands { LawnCanvas }
-import ./panels { Balance, Controls }
+import ./panels { Balance, Controls, Hint }
 import ./stage
 
 view Page() {
@@ -10,7 +10,7 @@ view Page() {
       <h1>"The Lawn Clears Itself"</h1>
       <Balance tally={stage.tally}/>
     </header>
-    <footer><Controls/></footer>
+    <footer><Hint/><Controls/></footer>
     if stage.has_gpu == false { <p class="no-gpu" role="alert">"This page needs WebGPU."</p> }
   </main>
 }

@@ -168,3 +168,36 @@ test "a tap leaves a bootprint, and the worms around it vanish" {
   expect color_of(tab, world, toe).r < untrodden.r * 4 / 5
   expect_mostly(tab, world, worm_middles(world), color => not is_pink(color))
 }
+
+test "a drag scatters leaves, which are drawn as they fall" {
+  set_time_limit(8m)
+  tab = open_lawn()
+  carpet = figures(tab)[3]
+  drag(tab, vec2(250, 400), vec2(700, 400))
+  let_pass(tab, 600ms)
+  expect figures(tab)[3] > carpet + 10_000
+
+  var world = twin_after(50ms)
+  world.obey(:grab(vec2(250, 400)))
+  world.obey(:drag(:scatter, vec2(700, 400)))
+  for _ in 0..36 { world.step(1.0 / 60.0) }
+  falling = world.lawn.litter.leaves.filter(leaf => leaf.is_airborne()).map(leaf => leaf.at)
+  bare = World()
+  expect_mostly(tab, world, falling.filter(place => is_clear_of_leaves(bare, place)), is_autumnal)
+}
+
+test "the hint says what the chosen tool does" {
+  tab = open_tab("/")
+  expect tab.is_visible("Drag to scatter leaves. Tap to stamp. Scroll or pinch to zoom.")
+  tab.click("Rake")
+  expect tab.is_visible("Drag to rake up a pile. Tap to stamp. Scroll or pinch to zoom.")
+  expect tab.texts(css("button[aria-pressed=true]")) == ["Rake"]
+}
+
+test "the page says when the lawn is full" {
+  set_time_limit(8m)
+  tab = open_lawn()
+  for _ in 0..25 { tab.click("Shake") }
+  wait(3s)
+  expect tab.is_visible("The lawn can't hold more leaves until the worms have eaten some.")
+}

@@ -6,7 +6,7 @@ import ./stage
 import ./world { Tool }
 
 // With no tool in hand, a drag moves the view.
-pub var tool: Tool? = :walk
+pub var tool: Tool? = :scatter
 
 var pointers = gestures.Pointers()
 

@@ -30,11 +30,31 @@ pub view Balance(tally: Tally) {
   </aside>
 }
 
+table hint_for(tool: Tool?) -> Str {
+  some(:scatter) => "Drag to scatter leaves."
+  some(:rake)    => "Drag to rake up a pile."
+  some(:walk)    => "Drag to walk over the lawn."
+  none           => "Drag to look around."
+}
+
+pub view Hint() {
+  <p class="hint glass">
+    if stage.is_lawn_full {
+      "The lawn can't hold more leaves until the worms have eaten some."
+    } else {
+      "{hint_for(hands.tool)} Tap to stamp. Scroll or pinch to zoom."
+    }
+  </p>
+}
+
 pub view Controls() {
   <div class="controls glass">
+    <ToolButton tool={:scatter} icon={icons.leaf} label="Scatter"/>
+    <ToolButton tool={:rake} icon={icons.brush_cleaning} label="Rake"/>
     <ToolButton tool={:walk} icon={icons.footprints} label="Walk"/>
     <ToolButton tool={none} icon={icons.move} label="Look"/>
     <hr/>
+    <IconButton icon={icons.tree_deciduous} label="Shake" on.click={stage.send(:shake_tree)}/>
     <PaceButton pace={:hurried} icon={icons.fast_forward} label="Hurry"/>
     <PaceButton pace={:paused} icon={icons.pause} label="Pause"/>
   </div>

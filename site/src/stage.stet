@@ -18,6 +18,7 @@ pub table Pace | speed: F64 {
 
 pub var pace = Pace.natural
 pub var tally = Tally {}
+pub var is_lawn_full = false
 
 // This is none while the page is looking for one.
 pub var has_gpu: Bool? = none
@@ -65,6 +66,7 @@ pub fn play(canvas: HTMLCanvasElement) {
     if now >= next_report {
       next_report = now + 250.0
       @tally = world.lawn.litter.ledger.tally()
+      @is_lawn_full = world.lawn.litter.is_full()
     }
 
     graphics.resize_to_display(canvas)

@@ -6,6 +6,8 @@ import ./garden/lawn { Lawn }
 
 // A tool that's dragged over the lawn acts once for each `stride`, in millimeters.
 pub table Tool | stride: F32 {
+  scatter      | 20
+  rake         | 8
   walk         | 270
 }
 
@@ -16,6 +18,7 @@ pub type Order =
   | stamp(at: Vec2)
   | grab(at: Vec2)
   | drag(tool: Tool, to: Vec2)
+  | shake_tree
 
 pub type World {
   pub readonly lawn: Lawn = Lawn(1),
@@ -36,6 +39,7 @@ pub fn World.obey(edit self, order: Order) {
     :stamp(at) => @tread(@camera.place_under(at), vec2(0, -1))
     :grab(at) => @tool_at = @camera.place_under(at)
     :drag(tool, to) => @drag(tool, @camera.place_under(to))
+    :shake_tree => @lawn.shake_tree(@camera.center, @camera.span * 0.65)
     :move_view(at, slide, scale) => {
       @camera.pan(slide)
       @camera.zoom(scale, at)
@@ -48,6 +52,8 @@ fn World.drag(edit self, tool: Tool, to: Vec2) {
     heading = (to - @tool_at).normalize_or_zero()
     @tool_at += heading * tool.stride
     match tool {
+      :scatter => @lawn.scatter(@tool_at)
+      :rake => @lawn.rake(@tool_at, heading * tool.stride)
       :walk => @tread(
         @tool_at + heading.perpendicular() * (if @is_left_foot_next { -70 } else { 70 }),
         heading,

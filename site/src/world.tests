@@ -11,3 +11,24 @@ test "a walk leaves evenly spaced prints, left and right in turn" {
     expect (steps[index].at.y < world.camera.center.y) == steps[index].is_left
   }
 }
+
+fn leaves_near_middle(world: World, radius: F32) -> Int {
+  litter = world.lawn.litter
+  litter.loose.count(id => (litter.leaves[id].at - world.camera.center).length() < radius)
+}
+
+test "a rake clears its path, and makes no leaf vanish" {
+  var world = World()
+  expect leaves_near_middle(world, 60) > 1
+  world.obey(:grab(vec2(400, 300)))
+  world.obey(:drag(:rake, vec2(800, 300)))
+  expect leaves_near_middle(world, 60) == 0
+  expect leaves_near_middle(world, 700) == leaves_near_middle(World(), 700)
+}
+
+test "shaking the tree brings a shower of leaves down in view" {
+  var world = World()
+  world.obey(:shake_tree)
+  for _ in 0..50 { world.step(0.1) }
+  expect 150 < leaves_near_middle(world, 800) - leaves_near_middle(World(), 800) < 190
+}

@@ -42,3 +42,23 @@ pub fn step(edit litter: Litter, seconds: F32, edit dice: Dice) {
     drop_leaf(edit litter, anywhere(edit dice), 100, edit dice)
   }
 }
+
+const shower_seconds: F32 = 2.5
+
+// Leaves that have been shaken loose, and are coming down within `radius` of a place.
+pub type Shower { at: Vec2, radius: F32, seconds_left: F32 = shower_seconds, leaves_due: F32 = 0 }
+
+pub fn Shower.new(at: Vec2, radius: F32) -> Shower { Shower { at, radius } }
+
+pub fn Shower.is_over(self) -> Bool { @seconds_left <= 0 }
+
+// A wider shower has more leaves, but not in proportion to its area, which would fill the lawn.
+pub fn Shower.step(edit self, edit litter: Litter, seconds: F32, edit dice: Dice) {
+  @seconds_left -= seconds
+  @leaves_due += @radius / 4 * seconds / shower_seconds
+  while @leaves_due >= 1 {
+    @leaves_due -= 1
+    at = @at + dice.within(@radius)
+    if plot.keep_inside(at) == at { drop_leaf(edit litter, at, 90, edit dice) }
+  }
+}

@@ -1,6 +1,7 @@
 // The whole garden, which moves on in short steps.
+import shading { Vec2 }
 import ../rules/ledger { burrow_count }
-import ./autumn
+import ./autumn { Shower }
 import ./behavior
 import ./dice { Dice }
 import ./footstep { Footstep, seconds_to_fade }
@@ -11,6 +12,7 @@ pub type Lawn {
   pub readonly litter: Litter = Litter(),
   pub readonly worms: List<Worm> = [],
   pub readonly footsteps: List<Footstep> = [],
+  showers: List<Shower> = [],
   dice: Dice,
 }
 
@@ -24,11 +26,19 @@ pub fn Lawn.new(seed: u32) -> Lawn {
 pub fn Lawn.step(edit self, seconds: F32) {
   @shake_soil(seconds)
   autumn.step(edit @litter, seconds, edit @dice)
+  for edit shower in @showers { shower.step(edit @litter, seconds, edit @dice) }
+  @showers.retain(shower => not shower.is_over())
 
   // The leaves move first, so that each step ends with the worms' mouths on their handholds.
   @litter.step(seconds)
   for edit worm in @worms { behavior.step(edit worm, edit @litter, seconds, edit @dice) }
 }
+
+pub fn Lawn.scatter(edit self, at: Vec2) { autumn.drop_leaf(edit @litter, at, 110, edit @dice) }
+
+pub fn Lawn.shake_tree(edit self, at: Vec2, radius: F32) { @showers.push(Shower(at, radius)) }
+
+pub fn Lawn.rake(edit self, at: Vec2, stroke: Vec2) { @litter.rake(at, stroke) }
 
 pub fn Lawn.tread(edit self, footstep: Footstep) { @footsteps.push(footstep) }
 

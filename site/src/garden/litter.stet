@@ -1,10 +1,11 @@
 // All the leaves on the lawn, and the ledger that accounts for them.
-import shading { Vec2 }
-import ../rules/ledger { BurrowId, LeafId, Ledger }
+import shading { Vec2, smoothstep }
+import ../rules/ledger { BurrowId, LeafId, Ledger, most_leaves }
 import ../rules/memory { Touch }
 import ./cells { Cells }
 import ./leaf { Leaf }
 import ./outline
+import ./plot
 import ./tuft { Tuft }
 
 // A worm notices a leaf whose edge is this near to its head.
@@ -25,7 +26,9 @@ pub type Litter {
 
 pub fn Litter.new() -> Litter { Litter {} }
 
-// Does nothing if the lawn already has as many leaves as it can hold.
+pub fn Litter.is_full(self) -> Bool { @leaves.size == most_leaves and @free_ids.is_empty() }
+
+// Does nothing if the lawn is full.
 pub fn Litter.add(edit self, leaf: Leaf) {
   id = @free_ids.pop() else (LeafId.of(@leaves.size) else return)
   if not @ledger.add(id, leaf.mass) { panic("a new leaf was given an id that's in use") }
@@ -107,4 +110,15 @@ pub fn Litter.plant(edit self, edge: Edge, burrow: BurrowId, at: Vec2) {
   @loose.retain(id => id != edge.leaf)
   position = @tufts.partition_point(tuft => tuft.at.y <= at.y)
   @tufts.insert(position, Tuft { leaf: edge.leaf, grip: edge.point, burrow, at })
+}
+
+// Sweeps the loose leaves near a place along. They slip by different amounts, which leaves a trail.
+pub fn Litter.rake(edit self, at: Vec2, stroke: Vec2) {
+  for id in @loose {
+    edit leaf = @leaves[id]
+    hold = smoothstep(130, 70, (leaf.at - at).length())
+    if hold == 0 { continue }
+    leaf.at = plot.keep_inside(leaf.at + stroke * (hold * (0.85 + leaf.quirk * 0.6)))
+    leaf.angle += (leaf.quirk - 0.5) * hold * 0.1
+  }
 }
