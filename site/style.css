@@ -25,6 +25,7 @@ h1 { margin: 0; font-size: 1.3rem; font-weight: 500; }
 .fallen { margin-top: 0.2rem; padding-top: 0.2rem; border-top: 1px solid rgb(251 238 214 / 0.2); }
 
 footer { position: fixed; inset: auto 0.5rem 0.75rem; display: grid; justify-items: center; gap: 0.4rem; pointer-events: none; }
+.caption { margin: 0; padding: 0.35rem 1rem; font: italic 1.05rem/1.4 var(--font-heading); color: #bdf1ff; text-align: center; }
 .hint { margin: 0; padding: 0.2rem 0.8rem; font-size: 0.8rem; text-align: center; }
 .controls { display: flex; gap: 2px; padding: 4px; pointer-events: auto; }
 .controls button { flex-direction: column; gap: 1px; height: auto; min-width: 3.9rem; padding: 0.4rem 0.5rem 0.25rem; font-size: 0.72rem; color: inherit; }

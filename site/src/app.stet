@@ -10,7 +10,11 @@ view Page() {
       <h1>"The Lawn Clears Itself"</h1>
       <Balance tally={stage.tally}/>
     </header>
-    <footer><Hint/><Controls/></footer>
+    <footer>
+      if stage.caption is some(caption) { <p class="caption glass">{caption}</p> }
+      <Hint/>
+      <Controls/>
+    </footer>
     if stage.has_gpu == false { <p class="no-gpu" role="alert">"This page needs WebGPU."</p> }
   </main>
 }

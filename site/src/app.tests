@@ -7,6 +7,7 @@ import ./looking {
 import ./picture/burrows
 import ./picture/tufts
 import ./picture/worms
+import ./watching
 import ./world { World }
 
 with test_tabs
@@ -200,4 +201,23 @@ test "the page says when the lawn is full" {
   for _ in 0..25 { tab.click("Shake") }
   wait(3s)
   expect tab.is_visible("The lawn can't hold more leaves until the worms have eaten some.")
+}
+
+test "following a worm closes in on it, says what it's doing, and rings its reach" {
+  set_time_limit(8m)
+  tab = open_lawn()
+  wait(8s)
+  tab.click("Pause")
+  tab.click("Follow")
+  let_pass(tab, 6s)
+
+  var world = twin_after(8050ms)
+  world.obey(:follow_a_worm)
+  for _ in 0..360 { world.step(1.0 / 60.0, 0.0) }
+  worm = world.lawn.worms[world.watched else panic("no worm is watched")]
+  expect world.camera.span < 500 and (world.camera.center - worm.head()).length() < 70
+  expect tab.texts(css(".caption")) == [watching.describe(worm, world.lawn.litter)]
+
+  ring = List.filled_by(24, turn => worm.burrow() + direction(F32(turn)) * worm.length())
+  expect_mostly(tab, world, ring, color => color.b > 150)
 }

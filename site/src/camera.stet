@@ -2,6 +2,7 @@
 import shading { Camera2d, Vec2, clamp, sqrt, vec2 }
 import ./garden/plot
 
+const close_span: F32 = 480
 const closest_span: F32 = 300
 
 // `window` is in pixels. `span` is the side of a square with the same area as what shows, in
@@ -42,4 +43,10 @@ pub fn Camera.zoom(edit self, scale: F32, pixel: Vec2) {
   widest_span = sqrt(@window.x * @window.y) * min(plot.size.x / @window.x, plot.size.y / @window.y)
   @span = min(max(@span / scale, closest_span), widest_span)
   @pan((@place_under(pixel) - held) / @millimeters_per_pixel())
+}
+
+// Goes a fraction of the way toward a close view of a place.
+pub fn Camera.close_in(edit self, place: Vec2, fraction: F32) {
+  @zoom((@span / close_span).pow(fraction), @window / 2)
+  @pan((@center - place) * (fraction / @millimeters_per_pixel()))
 }

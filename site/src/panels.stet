@@ -55,6 +55,7 @@ pub view Controls() {
     <ToolButton tool={none} icon={icons.move} label="Look"/>
     <hr/>
     <IconButton icon={icons.tree_deciduous} label="Shake" on.click={stage.send(:shake_tree)}/>
+    <IconButton icon={icons.worm} label="Follow" on.click={stage.send(:follow_a_worm)}/>
     <PaceButton pace={:hurried} icon={icons.fast_forward} label="Hurry"/>
     <PaceButton pace={:paused} icon={icons.pause} label="Pause"/>
   </div>

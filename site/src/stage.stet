@@ -19,6 +19,7 @@ pub table Pace | speed: F64 {
 pub var pace = Pace.natural
 pub var tally = Tally {}
 pub var is_lawn_full = false
+pub var caption: Text? = none
 
 // This is none while the page is looking for one.
 pub var has_gpu: Bool? = none
@@ -65,11 +66,16 @@ pub fn play(canvas: HTMLCanvasElement) {
     // Figures that changed at every frame couldn't be read.
     if now >= next_report {
       next_report = now + 250.0
-      @tally = world.lawn.litter.ledger.tally()
-      @is_lawn_full = world.lawn.litter.is_full()
+      report(world)
     }
 
     graphics.resize_to_display(canvas)
     if @has_gpu == true { scene.draw(world, canvas) }
   }
+}
+
+fn report(world: World) {
+  @tally = world.lawn.litter.ledger.tally()
+  @is_lawn_full = world.lawn.litter.is_full()
+  @caption = world.caption()
 }

@@ -3,6 +3,8 @@ import shading { Vec2, vec2 }
 import ./camera { Camera }
 import ./garden/footstep { Footstep }
 import ./garden/lawn { Lawn }
+import ./rules/ledger { BurrowId }
+import ./watching
 
 // A tool that's dragged over the lawn acts once for each `stride`, in millimeters.
 pub table Tool | stride: F32 {
@@ -19,11 +21,15 @@ pub type Order =
   | grab(at: Vec2)
   | drag(tool: Tool, to: Vec2)
   | shake_tree
+  | follow_a_worm
 
 pub type World {
   pub readonly lawn: Lawn = Lawn(1),
   pub camera: Camera = Camera(),
   pub readonly time: F64 = 0.0,
+  pub readonly watched: BurrowId? = none,
+  seconds_unseen: F32 = 0,
+  is_following: Bool = false,  // Whether the camera keeps to the worm that's watched.
   // These two run from (0, 0) to (1, 1) across the window, and the lantern trails the pointer.
   pointer: Vec2 = vec2(0.5, 0.5),
   lantern: Vec2 = vec2(0.5, 0.5),
@@ -35,16 +41,45 @@ pub fn World.new() -> World { World {} }
 
 pub fn World.obey(edit self, order: Order) {
   match order {
-    :point(at) => @pointer = at / @camera.window
+    :point(at) => @point(at)
+    :follow_a_worm => @follow_a_worm()
     :stamp(at) => @tread(@camera.place_under(at), vec2(0, -1))
-    :grab(at) => @tool_at = @camera.place_under(at)
+    :grab(at) => (@tool_at, @is_following) = (@camera.place_under(at), false)
     :drag(tool, to) => @drag(tool, @camera.place_under(to))
     :shake_tree => @lawn.shake_tree(@camera.center, @camera.span * 0.65)
     :move_view(at, slide, scale) => {
+      @is_following = false
       @camera.pan(slide)
       @camera.zoom(scale, at)
     }
   }
+}
+
+fn World.point(edit self, at: Vec2) {
+  @pointer = at / @camera.window
+  if not @is_following and watching.worm_at(@lawn, @camera.place_under(at)) is some(id) {
+    @watched = id
+  }
+}
+
+fn World.follow_a_worm(edit self) {
+  @watched = watching.best_near(@lawn, @camera.center, @watched)
+  (@is_following, @pointer) = (true, vec2(0.5, 0.5))
+}
+
+// A worm is watched until it has been home for a few seconds. A camera that's following then goes
+// on to another.
+fn World.keep_watch(edit self, seconds: F32) {
+  id = @watched else return
+  worm = @lawn.worms[id]
+  if @is_following {
+    @camera.close_in(worm.burrow().mix(worm.head(), 0.7), seconds * 1.6)
+  }
+
+  @seconds_unseen = if worm.is_out() { 0 } else { @seconds_unseen + seconds }
+  if @seconds_unseen < (if worm.activity is :feeding { 5 } else { 1.5 }) { return }
+  @seconds_unseen = 0
+  if @is_following { @follow_a_worm() } else { @watched = none }
 }
 
 fn World.drag(edit self, tool: Tool, to: Vec2) {
@@ -70,9 +105,14 @@ fn World.tread(edit self, at: Vec2, heading: Vec2) {
 // The lawn's time passes at `speed` times the gardener's.
 pub fn World.step(edit self, seconds: F64, speed: F64 = 1.0) {
   @lantern = @lantern.mix(@pointer, F32(seconds) * 6)
+  @keep_watch(F32(seconds))
   if speed == 0.0 { return }
   @time += seconds * speed
   @lawn.step(F32(seconds * speed))
 }
 
 pub fn World.lantern_place(self) -> Vec2 { @camera.place_under(@lantern * @camera.window) }
+
+pub fn World.caption(self) -> Text? {
+  @watched.map(id => watching.describe(@lawn.worms[id], @lawn.litter))
+}

@@ -10,6 +10,7 @@ import ../garden/litter { Litter }
 import ./burrows { Burrow }
 import ./footprints
 import ./leaves
+import ./marks
 import ./night { Night }
 import ./tufts
 import ./turf
@@ -31,7 +32,7 @@ pub fn draw(world: World, canvas: HTMLCanvasElement) {
     pass.camera = night.view
     turf.draw(edit pass, richness, night)
     burrows.draw(edit pass, holes, night)
-    draw_layers(edit pass, world.lawn, night)
+    draw_layers(edit pass, world, night)
   })
 
   frame.render_to_screen(black, (edit pass) => pass.fill(pixel => {
@@ -60,11 +61,13 @@ fn draw_map(edit frame: Frame, night: Night, draw_on: fn(edit RenderPass)) -> Te
   })
 }
 
-fn draw_layers(edit pass: RenderPass, lawn: Lawn, night: Night) {
+fn draw_layers(edit pass: RenderPass, world: World, night: Night) {
+  lawn = world.lawn
   (lying, falling) = leaves_in_view(lawn.litter, night)
   leaves.draw(edit pass, lying, night)
   footprints.draw(edit pass, lawn.footsteps)
   worms.draw(edit pass, worms_in_view(lawn, night), night)
+  marks.draw(edit pass, lawn, world.watched, night)
   tufts.draw(edit pass, tufts_in_view(lawn.litter, night), night)
   leaves.draw(edit pass, falling, night)
 }

@@ -1,0 +1,30 @@
+import ./garden/plot
+import ./garden/worm { Survey }
+import ./rules/memory { Memory, Touch }
+
+test "a tug of war is the best thing to watch, and asking again finds another worm" {
+  var lawn = Lawn(1)
+  for _ in 0..200 { lawn.step(0.1) }
+
+  best = best_near(lawn, plot.middle, none) else panic("there are no worms")
+  expect describe(lawn.worms[best], lawn.litter).starts_with("A tug of war with ")
+  expect best_near(lawn, plot.middle, best) != best
+  expect worm_at(lawn, lawn.worms[best].head()) == best
+}
+
+test "a worm that's underground can't be pointed at" {
+  lawn = Lawn(1)
+  expect worm_at(lawn, lawn.worms[9].burrow()) is none
+}
+
+test "a worm that's feeling a leaf reports its narrowest point, and not its latest" {
+  lawn = Lawn(1)
+  oak = lawn.litter.loose.first_where(id => lawn.litter.leaves[id].species == :oak)
+    else panic("no oak")
+  var memory = Memory(Touch { point: 1, width: 143 })
+  memory.feel(Touch { point: 2, width: 220 })
+  survey = Survey { memory, next: Edge { leaf: oak, point: 3 }, is_clockwise: true }
+  worm = Worm { ..lawn.worms[0], hole: 95, activity: :feeling(survey) }
+  expect describe(worm, lawn.litter)
+    == "Feeling an oak leaf. The narrowest point so far is 14.3 mm, and its hole is 9.5 mm."
+}
