@@ -5,6 +5,7 @@ import ./looking {
   is_dark_brown, is_green, is_in_lantern_light, is_pink, let_pass, open_lawn, pixel_of, twin_after,
 }
 import ./picture/burrows
+import ./picture/sprouts
 import ./picture/tufts
 import ./picture/worms
 import ./watching
@@ -71,7 +72,7 @@ test "leaves that have been pulled in stand up from their burrows" {
   expect_mostly(tab, world, middles.filter(place => is_clear_of_leaves(world, place)), is_autumnal)
 }
 
-test "where the carpet was thick, there are heaps of castings on dark earth" {
+test "where the carpet was thick, there are castings, dark earth, clover and toadstools" {
   set_time_limit(8m)
   (tab, world) = (open_lawn(is_hurried: true), twin_after(60_050ms, is_hurried: true))
   let_pass(tab, 60s)
@@ -84,6 +85,14 @@ test "where the carpet was thick, there are heaps of castings on dark earth" {
 
   // A heap is all bright crumbs and black cracks, where the earth around it is even.
   expect roughness(tab, world, heaps[..5]) > 2 * roughness(tab, world, earth[..5])
+
+  grown = sprouts.around(all).filter(sprout => sprout.radius > 6)
+  caps = grown.filter(sprout => sprout.kind == :toadstool).map(sprout => sprout.at)
+  expect_mostly(tab, world, caps, color => color.g > 170 and color.b > 140)
+  leaflets = grown
+    .filter(sprout => sprout.kind == :clover)
+    .map(sprout => sprout.at + direction(sprout.quirk * -20) * 5)
+  expect_mostly(tab, world, leaflets, is_green)
 }
 
 // The middle one of the places' contrasts, each between a few neighboring pixels.

@@ -62,18 +62,24 @@ pub fn is_black(color: TestColor) -> Bool { color.r + color.g + color.b < 20 }
 
 pub fn is_dark_brown(color: TestColor) -> Bool { 120 > color.r > color.g > color.b }
 
-// Things may lie over each other, so a few of the places are allowed to show something else.
+// Whether a place is in the window, and isn't behind a panel.
+fn is_in_plain_view(world: World, place: Vec2) -> Bool {
+  pixel = pixel_of(world, place)
+  5 < pixel.x < 955 and 5 < pixel.y < 450 and (pixel.x > 240 or pixel.y > 170)
+}
+
+// Reading a pixel is slow, so this looks at the dozen places that are nearest to the middle. Things
+// may lie over each other, so a quarter of those are allowed to show something else.
 pub fn expect_mostly(
   tab: BrowserTab,
   world: World,
   places: [Vec2],
   looks_right: fn(TestColor) -> Bool,
 ) {
-  lit = places.filter(place => is_in_lantern_light(world, place))
-  expect lit.size >= 4
-
-  // Reading a pixel is slow, so a dozen have to do.
-  sample = lit[..min(lit.size, 12)]
+  var sample = places.filter(place => is_in_plain_view(world, place))
+  sample.sort_by(place => (place - world.camera.center).length().to_int_clamped())
+  sample.truncate(12)
+  expect sample.size >= 4
   expect sample.count(place => looks_right(color_of(tab, world, place))) * 4 >= sample.size * 3
 }
 

@@ -22,12 +22,12 @@ pub fn burrow_of(worm: Worm, litter: Litter) -> Burrow {
   }
 }
 
-fn Burrow.earth_radius(self) -> F32 { 125 * sqrt(@richness) }
+fn Burrow.earth_radius(self) -> F32 { 102 * sqrt(@richness) }
 
 // Makes a map whose red says how rich the earth is, for the turf to read.
-pub fn draw_richness(edit pass: RenderPass, burrows: gpu.Buffer<Burrow>) {
+pub fn draw_richness(edit pass: RenderPass, burrows: [Burrow]) {
   pass.draw_quads(
-    burrows,
+    gpu.Buffer.of(burrows),
     :add,
     burrow => Quad.square(burrow.at, burrow.earth_radius()),
     (pixel, burrow) => white.with_alpha(
@@ -73,9 +73,9 @@ fn Burrow.color_at(self, at: Vec2, night: Night) -> Rgba? {
   over(black.with_alpha(smoothstep(1.5, -0.5, (at - @at).length() - @radius)), color)
 }
 
-pub fn draw(edit pass: RenderPass, burrows: gpu.Buffer<Burrow>, night: Night) {
+pub fn draw(edit pass: RenderPass, burrows: [Burrow], night: Night) {
   pass.draw_quads(
-    burrows,
+    gpu.Buffer.of(burrows),
     :premultiplied,
     burrow => Quad.square(burrow.heap(), burrow.heap_radius() * 0.7 + 26),
     (pixel, burrow) => burrow.color_at(pixel.position_2d(), night),

@@ -1,6 +1,5 @@
 // Draws the lawn in layers, from the soil upward, and then lights it.
 import browser
-import gpu
 import graphics { Frame, RenderPass, Texture }
 import shading { black, transparent }
 import ../world { World }
@@ -12,6 +11,7 @@ import ./footprints
 import ./leaves
 import ./marks
 import ./night { Night }
+import ./sprouts
 import ./tufts
 import ./turf
 import ./worms
@@ -32,7 +32,7 @@ pub fn draw(world: World, canvas: HTMLCanvasElement) {
     pass.camera = night.view
     turf.draw(edit pass, richness, night)
     burrows.draw(edit pass, holes, night)
-    draw_layers(edit pass, world, night)
+    draw_layers(edit pass, world, sprouts.around(holes), night)
   })
 
   frame.render_to_screen(black, (edit pass) => pass.fill(pixel => {
@@ -61,13 +61,15 @@ fn draw_map(edit frame: Frame, night: Night, draw_on: fn(edit RenderPass)) -> Te
   })
 }
 
-fn draw_layers(edit pass: RenderPass, world: World, night: Night) {
+fn draw_layers(edit pass: RenderPass, world: World, plants: [sprouts.Sprout], night: Night) {
   lawn = world.lawn
   (lying, falling) = leaves_in_view(lawn.litter, night)
+  sprouts.draw(edit pass, plants.filter(plant => plant.kind == :clover), night)
   leaves.draw(edit pass, lying, night)
   footprints.draw(edit pass, lawn.footsteps)
   worms.draw(edit pass, worms_in_view(lawn, night), night)
   marks.draw(edit pass, lawn, world.watched, night)
+  sprouts.draw(edit pass, plants.filter(plant => plant.kind == :toadstool), night)
   tufts.draw(edit pass, tufts_in_view(lawn.litter, night), night)
   leaves.draw(edit pass, falling, night)
 }
@@ -96,11 +98,11 @@ fn tufts_in_view(litter: Litter, night: Night) -> List<tufts.Cone> {
   litter.tufts.filter(tuft => night.shows(tuft.at)).map(tuft => tufts.cone_of(tuft, litter))
 }
 
-fn burrows_in_view(lawn: Lawn, night: Night) -> gpu.Buffer<Burrow> {
+fn burrows_in_view(lawn: Lawn, night: Night) -> List<Burrow> {
   var found = List<Burrow>()
   for worm in lawn.worms {
     if night.shows(worm.burrow()) { found.push(burrows.burrow_of(worm, lawn.litter)) }
   }
 
-  gpu.Buffer.of(found)
+  found
 }

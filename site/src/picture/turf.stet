@@ -23,7 +23,7 @@ fn soil_color(at: Vec2, richness: F32) -> Rgb {
 
   // The slope of the noise toward the moon lights the earth as if it were in clods.
   relief = noise((tilted + vec2(0.5, 2)) / 6) - noise(tilted / 6)
-  rich = rgb(0.042, 0.03, 0.016) * (1 + relief * 1.6)
+  rich = rgb(0.034, 0.025, 0.014) * (1 + relief * 1.6)
   poor.mix(rich, smoothstep(0.16, 0.4, richness + (grit - 0.5) * 0.14)) * (0.7 + grit * 0.6)
 }
 
