@@ -1,8 +1,8 @@
 import shading { Vec2, direction, vec2 }
 import test_tabs { BrowserTab, TestColor, css, open_blank_tab, open_tab, wait }
 import ./looking {
-  color_of, drag, open_grass, expect_mostly, is_autumnal, is_black, is_clear_of_leaves,
-  is_dark_brown, is_green, is_in_lantern_light, is_pink, let_pass, open_lawn, pixel_of, twin_after,
+  color_of, drag, open_grass, expect_mostly, is_autumnal, is_bare, is_black, is_clear_of_leaves,
+  is_dark_brown, is_green, is_pink, let_pass, open_lawn, pixel_of, twin_after,
 }
 import ./picture/burrows
 import ./picture/sprouts
@@ -27,9 +27,7 @@ fn grass_warmth(tab: BrowserTab, world: World, distance: F32) -> Int {
     99,
     turn => world.camera.center + direction(F32(turn)) * vec2(distance, distance * 0.6),
   )
-  ring
-    .filter(place => is_clear_of_leaves(world, place))[..5]
-    .sum(place => color_of(tab, world, place).r)
+  ring.filter(place => is_bare(world, place))[..5].sum(place => color_of(tab, world, place).r)
 }
 
 test "the grass is brightest under the lantern" {
@@ -78,15 +76,24 @@ test "where the carpet was thick, there are castings, dark earth, clover and toa
   let_pass(tab, 60s)
 
   all = world.lawn.worms.map(worm => burrows.burrow_of(worm, world.lawn.litter))
-  rich = all.filter(burrow => burrow.richness > 0.7 and is_in_lantern_light(world, burrow.at))
-  heaps = rich.map(burrow => burrow.heap())
-  earth = rich.map(burrow => burrow.at + (burrow.at - burrow.heap()))
+  rich = all
+    .filter(burrow => burrow.richness > 0.5)
+    .sorted_by(burrow => (burrow.at - world.camera.center).length().to_int_clamped())
+  heaps = rich.map(burrow => burrow.heap()).filter(place => is_bare(world, place))
+  plants = sprouts.around(all)
+  earth = rich
+    .flat_map(burrow => List.filled_by(6, turn => burrow.at + direction(F32(turn)) * 26))
+    .filter(place => is_bare(world, place))
+    .filter(
+      place => plants.all(plant => (plant.at - place).length() > plant.radius * plant.kind.room)
+    )
+    .filter(place => all.all(burrow => (burrow.heap() - place).length() > 30))
   expect_mostly(tab, world, earth, is_dark_brown)
 
   // A heap is all bright crumbs and black cracks, where the earth around it is even.
   expect roughness(tab, world, heaps[..5]) > 2 * roughness(tab, world, earth[..5])
 
-  grown = sprouts.around(all).filter(sprout => sprout.radius > 6)
+  grown = plants.filter(sprout => sprout.radius > 6)
   caps = grown.filter(sprout => sprout.kind == :toadstool).map(sprout => sprout.at)
   expect_mostly(tab, world, caps, color => color.g > 170 and color.b > 140)
   leaflets = grown

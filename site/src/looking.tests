@@ -1,6 +1,8 @@
 // Helpers for the tests that open the page and look at its picture.
-import shading { Vec2, direction }
+import shading { Vec2, direction, vec2 }
 import test_tabs { BrowserTab, TestColor, css, open_blank_tab, wait }
+import ./garden/worm { Worm }
+import ./picture/worms
 import ./world { World }
 
 pub fn open_lawn(is_hurried: Bool = false) -> BrowserTab {
@@ -44,10 +46,6 @@ pub fn color_of(tab: BrowserTab, world: World, place: Vec2) -> TestColor {
   tab.color_at(css("canvas"), pixel.x, pixel.y)
 }
 
-pub fn is_in_lantern_light(world: World, place: Vec2) -> Bool {
-  (place - world.camera.center).length() < world.camera.span * 0.29
-}
-
 pub fn is_clear_of_leaves(world: World, place: Vec2) -> Bool {
   world.lawn.litter.loose.all(id => not world.lawn.litter.leaves[id].covers(place))
 }
@@ -83,9 +81,23 @@ pub fn expect_mostly(
   expect sample.count(place => looks_right(color_of(tab, world, place))) * 4 >= sample.size * 3
 }
 
+fn is_near_worm(worm: Worm, place: Vec2) -> Bool {
+  pose = worms.pose_of(worm)
+  (worm.burrow() - place).length() < 220
+    and 21.any_below(step => (pose.spine(F32(step) / 20) - place).length() < 14)
+}
+
+// Whether the ground shows at a place, with no leaf, tuft, worm, hole or panel over it.
+pub fn is_bare(world: World, place: Vec2) -> Bool {
+  is_in_plain_view(world, place)
+    and is_clear_of_leaves(world, place)
+    and world.lawn.litter.tufts.all(tuft => (tuft.at - vec2(0, 25) - place).length() > 30)
+    and not world.lawn.worms.any(worm => is_near_worm(worm, place))
+}
+
 pub fn open_grass(world: World) -> List<Vec2> {
   spiral = List.filled_by(150, turn => world.camera.center + direction(F32(turn)) * F32(turn * 2))
-  spiral.filter(place => is_clear_of_leaves(world, place))
+  spiral.filter(place => is_bare(world, place))
 }
 
 pub fn drag(tab: BrowserTab, from: Vec2, to: Vec2) {

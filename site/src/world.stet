@@ -37,7 +37,12 @@ pub type World {
   is_left_foot_next: Bool = false,
 }
 
-pub fn World.new() -> World { World {} }
+// The worms get a head start, so that they're already out in the first picture.
+pub fn World.new() -> World {
+  var world = World {}
+  for _ in 0..30 { world.lawn.step(0.1) }
+  world
+}
 
 pub fn World.obey(edit self, order: Order) {
   match order {

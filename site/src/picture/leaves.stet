@@ -55,7 +55,7 @@ const margin: F32 = 1.15
 // A leaf in the air is nearer to the viewer, and looks narrower as it rocks.
 fn quad(leaf: Leaf) -> Quad {
   across = direction(leaf.angle) * (leaf.radius * margin * (1 + leaf.height / 700))
-  rock = mix(1, 0.6 + 0.4 * cos(leaf.age * 6 + leaf.quirk * 70), saturate(leaf.height / 90))
+  rock = mix(1, 0.74 + 0.26 * cos(leaf.age * 6 + leaf.quirk * 70), saturate(leaf.height / 90))
   Quad { center: leaf.at, across, down: across.perpendicular() * rock }
 }
 

@@ -13,6 +13,7 @@ import ./night { Night }
 
 const slime = rgba(1.1, 1.3, 1.4, 0.7)
 const spotlight = rgba(0.3, 2.2, 3.0, 1)
+const faint_spotlight = spotlight.rgb().with_alpha(0.3)
 
 // A ring whose radius is 0 is a dot.
 data Ring { at: Vec2, radius: F32 = 0, thickness: F32, color: Rgba }
@@ -50,15 +51,10 @@ fn mark_worm(edit rings: List<Ring>, worm: Worm, litter: Litter, is_watched: Boo
       at: worm.burrow(),
       radius: worm.length(),
       thickness: 1,
-      color: spotlight.rgb().with_alpha(0.45),
+      color: faint_spotlight,
     })
 
-    rings.push(Ring {
-      at: worm.burrow(),
-      radius: 10,
-      thickness: 1,
-      color: spotlight.rgb().with_alpha(0.45),
-    })
+    rings.push(Ring { at: worm.burrow(), radius: 10, thickness: 1, color: faint_spotlight })
   }
 }
 

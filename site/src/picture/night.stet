@@ -1,9 +1,9 @@
 // The moon and the gardener's lantern. Everything is painted in its own colors first and lit
 // afterward, so that it all shares one light.
-import shading { Camera2d, Rgb, Vec2, exp, noise, rgb, saturate, smoothstep, vec2 }
+import shading { Camera2d, Rgb, Vec2, exp, noise, rgb, saturate, sin, smoothstep, vec2 }
 
-const moonlight = rgb(0.24, 0.36, 0.95)
-const flame = rgb(1.9, 1.2, 0.55)
+const moonlight = rgb(0.22, 0.4, 0.95)
+const flame = rgb(2.1, 1.35, 0.62)
 
 // Where the moon throws the shadow of something that's one millimeter high.
 pub const shadow_slant: Vec2 = vec2(0.6, 0.8)
@@ -25,9 +25,12 @@ pub fn Night.lantern_glow(self, at: Vec2) -> F32 {
   1 / (falloff * falloff)
 }
 
-// The moon shines through thin clouds, which drift by.
+// The moon shines through the trees, which sway, and through clouds that drift by.
 fn Night.moon_glow(self, at: Vec2) -> F32 {
-  0.75 + 0.5 * smoothstep(0.2, 0.8, noise(at / 700 + vec2(0.03, 0.011) * @time))
+  clouds = noise(at / 900 + vec2(0.03, 0.011) * @time)
+  boughs =
+    noise(at.rotate(shadow_slant) / vec2(330, 150) + vec2(0, 0.14) * sin(@time * 0.6 + at.x / 500))
+  0.4 + 0.9 * smoothstep(0.38, 0.62, boughs * 0.6 + clouds * 0.4)
 }
 
 // The color on the screen of something that was painted at `uv`.

@@ -49,7 +49,7 @@ fn night_over(world: World, frame: Frame) -> Night {
     pixel: view.size.y / F32(frame.height),
     time: F32(world.time),
     lantern: world.lantern_place(),
-    lantern_radius: world.camera.span * 0.5,
+    lantern_radius: world.camera.span * 0.42,
   }
 }
 

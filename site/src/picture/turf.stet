@@ -2,8 +2,8 @@
 import gpu
 import graphics { Fragment, RenderPass, Texture }
 import shading {
-  Camera2d, Quad, Rgb, Rgba, Vec2, abs, direction, floor, mix, noise, random, rgb, sin, smoothstep,
-  vec2,
+  Camera2d, Quad, Rgb, Rgba, Vec2, abs, direction, floor, fract, mix, noise, random, rgb, rgba, sin,
+  smoothstep, step, vec2,
 }
 import ./night { Night }
 
@@ -68,6 +68,7 @@ fn Blade.fed(self, richness: F32) -> Blade {
 }
 
 const half_room: F32 = 5
+const dew = rgba(1.3, 1.6, 1.6, 1)
 
 fn Blade.quad(self, night: Night) -> Quad {
   breeze = sin(night.time * 1.3 - @root.x / 170 - @root.y / 260 + @quirk * 1.5) * 0.09
@@ -81,9 +82,21 @@ fn Blade.color_at(self, pixel: Fragment, night: Night) -> Rgba {
   arch = (height * (1 - height) * 4 - 0.5) * -@span.x * 0.17
   across = (pixel.uv.y * 2 - 1) * half_room - arch
   outside = abs(across) - 1.5 * (1 - height * height * height)
-  (@color * (0.25 + height * 0.85 - across * 0.08)).with_alpha(
-    night.coverage(outside) * smoothstep(0, 0.15, height)
+  green = @color * (0.25 + height * 0.85 - across * 0.08)
+  from_drop = vec2((height - 0.8) * @span.length(), across).length()
+  green.with_alpha(night.coverage(outside) * smoothstep(0, 0.15, height))
+    .mix(dew, @dewiness(from_drop, night))
+}
+
+// A few blades carry a drop of dew, which twinkles as they sway and as the lantern moves.
+fn Blade.dewiness(self, from_drop: F32, night: Night) -> F32 {
+  twinkle = smoothstep(
+    0.2,
+    1,
+    sin(night.time * 0.8 + @quirk * 900 + (night.lantern.x + night.lantern.y) / 70),
   )
+  step(0.9, fract(@quirk * 53)) * night.coverage(from_drop - 1.4) * (0.12 + twinkle * 0.88)
+    / max(night.pixel, 1)
 }
 
 pub fn draw(edit pass: RenderPass, richness_map: Texture, night: Night) {

@@ -70,14 +70,14 @@ fn Pose.color_at(self, skin: Skin, night: Night) -> Rgba {
   radius = @radius_at(skin.from_head)
   slope = skin.offset / radius
   normal = Vec3.of(slope, sqrt(saturate(1 - slope.length_squared()))).normalize_or_zero()
-  flesh = rgb(0.5, 0.12, 0.13).mix(rgb(0.8, 0.36, 0.28), smoothstep(0, 75, skin.from_head))
+  flesh = rgb(0.5, 0.12, 0.13).mix(rgb(0.72, 0.3, 0.24), smoothstep(0, 75, skin.from_head))
   saddle = @saddle(skin.from_head)
 
   // The rings fade out when they're too fine for the pixels.
   groove =
     smoothstep(0.2, 1, cos(skin.from_head * 2.3)) * (1 - saddle) * smoothstep(1.4, 0.6, night.pixel)
   shade = (0.25 + 0.8 * saturate(normal.dot(vec3(-0.25, -0.33, 0.91)))) * (1 - groove * 0.28)
-  gleam = saturate(normal.dot(vec3(-0.2, -0.26, 0.945))).powi(40) * (0.65 - groove * 0.5)
+  gleam = saturate(normal.dot(vec3(-0.2, -0.26, 0.945))).powi(60) * (1.1 - groove * 0.9)
   emergence = smoothstep(-2, 13, @length - skin.from_head)
   color = (flesh.mix(rgb(0.95, 0.52, 0.3), saddle) * shade + gleam) * emergence
   color.with_alpha(night.coverage(skin.offset.length() - radius))
