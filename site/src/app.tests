@@ -186,6 +186,19 @@ test "a tap leaves a bootprint, and the worms around it vanish" {
   expect_mostly(tab, world, worm_middles(world), color => not is_pink(color))
 }
 
+test "a stamp sends out a bright ripple" {
+  set_time_limit(8m)
+  (tab, world) = (open_lawn(), twin_after(250ms))
+  let_pass(tab, 200ms)
+  ring = List.filled_by(99, turn => world.camera.center + direction(F32(turn)) * 187)
+  places = ring.filter(place => is_bare(world, place))
+  still = places[..5].sum(place => color_of(tab, world, place).g)
+
+  tab.press("space")
+  let_pass(tab, 250ms)
+  expect places[..5].sum(place => color_of(tab, world, place).g) > still * 6 / 5
+}
+
 test "a drag scatters leaves, which are drawn as they fall" {
   set_time_limit(8m)
   tab = open_lawn()
@@ -219,15 +232,15 @@ test "the page says when the lawn is full" {
   expect tab.is_visible("The lawn can't hold more leaves until the worms have eaten some.")
 }
 
-test "following a worm closes in on it, says what it's doing, and rings its reach" {
+test "following a worm closes in on it, says what it's doing, and marks its reach and its touches" {
   set_time_limit(8m)
   tab = open_lawn()
-  wait(8s)
+  wait(14s)
   tab.click("Pause")
   tab.click("Follow")
   let_pass(tab, 6s)
 
-  var world = twin_after(8050ms)
+  var world = twin_after(14_050ms)
   world.obey(:follow_a_worm)
   for _ in 0..360 { world.step(1.0 / 60.0, 0.0) }
   worm = world.lawn.worms[world.watched else panic("no worm is watched")]
@@ -236,4 +249,45 @@ test "following a worm closes in on it, says what it's doing, and rings its reac
 
   ring = List.filled_by(24, turn => worm.burrow() + direction(F32(turn)) * worm.length())
   expect_mostly(tab, world, ring, color => color.b > 150)
+
+  :tugging(hold) = worm.activity else panic("the worm isn't in a tug of war")
+  beads =
+    hold.memory.felt.map(touch => world.lawn.litter.leaves[hold.edge.leaf].place_of(touch.point))
+  expect_mostly(tab, world, beads, color => color.b > 200)
+}
+
+test "the world carries on while the GPU is lost, and is drawn again when it's back" {
+  set_time_limit(8m)
+  (tab, world) = (open_lawn(), twin_after(5050ms))
+  tab.lose_gpu(missing_for: 1s)
+  let_pass(tab, 5s)
+  expect_mostly(tab, world, worm_middles(world), is_pink)
+}
+
+test "on a phone the buttons fit, and a pinch scatters nothing" {
+  set_time_limit(8m)
+  tab = open_blank_tab()
+  tab.add_touch_screen()
+  tab.resize(360, 740)
+  tab.visit("/")
+  controls = tab.bounding_box(css(".controls"))
+  expect controls.x >= 0.0 and controls.x + controls.width <= 360.0
+
+  tab.tap("Pause")
+  wait(500ms)
+  before = figures(tab)
+  tab.finger_down(css("canvas"), 100.0, 300.0)
+  tab.finger_down(css("canvas"), 150.0, 300.0, finger: 2)
+  tab.finger_move(css("canvas"), 300.0, 300.0, finger: 2)
+  tab.finger_up(finger: 2)
+  tab.finger_move(css("canvas"), 100.0, 450.0)
+  tab.finger_up()
+  wait(500ms)
+  expect figures(tab) == before
+
+  tab.finger_down(css("canvas"), 100.0, 300.0)
+  tab.finger_move(css("canvas"), 100.0, 450.0)
+  tab.finger_up()
+  wait(500ms)
+  expect figures(tab)[3] > before[3]
 }

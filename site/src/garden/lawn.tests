@@ -76,3 +76,23 @@ test "a footstep sends every nearby worm home at once, and they come back later"
   run_for(edit lawn, 15)
   expect count_out_within(lawn, 0, 520) > 40 and lawn.footsteps.is_empty()
 }
+
+type Chore = scatter | rake(i8, i8) | tread | shake_tree
+
+test "no gardener can break the rules, on the lawn or off its edge" (chores: [(Chore, u8, u8); 8]) {
+  set_time_limit(3m)
+  var lawn = Lawn(2)
+  for (chore, x, y) in chores {
+    at = (vec2(F32(x), F32(y)) / 220 - 0.02) * plot.size
+    match chore {
+      :scatter => lawn.scatter(at)
+      :rake(across, down) => lawn.rake(at, vec2(F32(across), F32(down)))
+      :tread => lawn.tread(Footstep { at, heading: vec2(0, -1), is_left: true })
+      :shake_tree => lawn.shake_tree(at, 700)
+    }
+
+    run_for(edit lawn, 2)
+    for worm in lawn.worms { check_worm(worm, lawn.litter) }
+    check_leaves(lawn)
+  }
+}
