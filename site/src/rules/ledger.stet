@@ -13,7 +13,11 @@ pub type Milligrams = Int where 0 <= it <= 10_000
 // What's left of a leaf above and below the ground.
 pub data Account { above: Milligrams = 0, below: Milligrams = 0, burrow: BurrowId? = none }
 
-pub fn Account.is_empty(self) -> Bool { @above == 0 and @below == 0 }
+pub fn Account.is_empty(self) -> Bool {
+  claim result == (@above + @below == 0)
+
+  @above == 0 and @below == 0
+}
 
 pub type Ledger {
   pub readonly leaves: List<Account>,
@@ -25,9 +29,24 @@ pub type Ledger {
     == @leaves.sum(leaf => leaf.above) + @leaves.sum(leaf => leaf.below) + @castings.sum()
   // Nothing gets underground except through a burrow.
   claim every leaf in @leaves { leaf.below == 0 or leaf.burrow is not none }
+  // No method, even one that's added later, forgets what has fallen or takes back any castings.
+  claim every method { carries_on(old self, self) }
+  // Nor does any take a leaf out of its burrow, while some of it is left.
+  claim every method {
+    every id, before in old @leaves {
+      before.burrow is none or before.is_empty() or @leaves[id].burrow == before.burrow
+    }
+  }
+
+// What stays true of a ledger however long it's kept, and wouldn't if it were started afresh.
+pub spec fn carries_on(before: Ledger, after: Ledger) -> Bool {
+  after.fallen >= before.fallen
+    and (every burrow in 0..burrow_count { after.castings[burrow] >= before.castings[burrow] })
+}
 
 pub fn Ledger.new() -> Ledger {
   claim result.fallen == 0
+  claim every leaf in result.leaves { leaf == Account {} }
 
   Ledger {
     leaves: List.filled(most_leaves, Account {}),
@@ -98,6 +117,9 @@ pub data Tally { surface: Int = 0, underground: Int = 0, castings: Int = 0, fall
 
 pub fn Ledger.tally(self) -> Tally {
   claim result.surface + result.underground + result.castings == result.fallen == @fallen
+  claim result.surface == @leaves.sum(leaf => leaf.above)
+  claim result.underground == @leaves.sum(leaf => leaf.below)
+  claim result.castings == @castings.sum()
 
   Tally {
     surface: @leaves.sum(leaf => leaf.above),
