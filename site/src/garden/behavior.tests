@@ -3,20 +3,13 @@ import ../rules/body { Body, Spot }
 import ../rules/ledger { BurrowId }
 import ./leaf { Leaf }
 
-// A few worms around one cherry leaf, whose stalk ends at (450, 500) and whose tip is at (550,
-// 500).
+// A few worms around one cherry leaf. At its usual size, its stalk ends at (450, 500) and its tip
+// is at (550, 500).
 data Patch { worms: List<Worm>, litter: Litter, dice: Dice }
 
-fn patch_with(worms: List<Worm>, seed: u32) -> Patch {
+fn patch_with(worms: List<Worm>, seed: u32, radius: F32 = 50) -> Patch {
   var litter = Litter()
-  litter.add(Leaf {
-    species: :cherry,
-    radius: 50,
-    mass: 600,
-    quirk: 0.5,
-    at: vec2(500, 500),
-    angle: 0,
-  })
+  litter.add(Leaf { species: :cherry, radius, mass: 600, quirk: 0.5, at: vec2(500, 500), angle: 0 })
 
   Patch { worms, litter, dice: Dice(seed) }
 }
@@ -60,6 +53,17 @@ test "a worm leaves a leaf if nothing that it can reach fits its hole" (seed: u3
   expect patch.run_until(now => now.worms[0].activity is :feeling(_))
   expect patch.run_until(now => now.worms[0].activity is not :feeling(_))
   expect patch.worms[0].activity is :retreating
+}
+
+test "a hole that takes a small leaf's tip is too narrow for a large one's" (seed: u32) {
+  // The tips are 7.4 and 8.1 mm wide.
+  worm = Worm { ..worm_at(0, 640, 500, vec2(540, 520)), hole: 78 }
+  for (radius, fits) in [(50, true), (55, false)] {
+    var patch = patch_with([worm], seed, radius: F32(radius))
+    expect patch.run_until(now => now.worms[0].activity is :feeling(_))
+    expect patch.run_until(now => now.worms[0].activity is not :feeling(_))
+    expect (patch.worms[0].activity is :gripping(_)) == fits
+  }
 }
 
 test "a worm drags a leaf home, stands it up, and in time turns it all into castings" {

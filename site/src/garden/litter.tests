@@ -1,4 +1,7 @@
-import shading { vec2 }
+import math { tau }
+import shading { direction, vec2 }
+import ./dice { Dice }
+import ./species { Species }
 
 fn cherry_leaf(x: F32, y: F32) -> Leaf {
   Leaf { species: :cherry, radius: 50, mass: 600, quirk: 0.5, at: vec2(x, y), angle: 0 }
@@ -24,4 +27,29 @@ test "a leaf that has been eaten makes room for another" {
   litter.step(400)
   litter.add(cherry_leaf(300, 300))
   expect litter.loose.last() == 4 and litter.is_lying(4) and litter.leaves[4].at == vec2(300, 300)
+}
+
+// How many millimeters of leaf cross a mouthful's circle around a place. This measures the leaf as
+// it lies on the lawn, ten times as finely as outline.stet does, and uses none of its widths.
+fn width_on_lawn(leaf: Leaf, place: Vec2) -> F32 {
+  mouthful = leaf.radius * 0.13
+  rim = List.filled_by(720, sample => place + direction(F32(sample) * tau / 720) * mouthful)
+  F32(rim.count(at => leaf.covers(at))) / 720 * tau * mouthful
+}
+
+test "a felt width is the leaf's real width there, whatever its kind, size and angle" (seed: u32) {
+  var dice = Dice(seed), litter = Litter()
+  for species in Species.all { litter.add(Leaf(species, vec2(500, 500), edit dice)) }
+  for id in litter.loose {
+    leaf = litter.leaves[id]
+    for point in 0..u8(outline.of(leaf.species).size) {
+      edge = Edge { leaf: id, point }
+      touch = litter.touch(edge)
+      expect touch.point == point
+
+      // An outline's samples are 0.0114 of a radius apart, and its circle may cross a leaf twice.
+      error = F32(touch.width) / 10 - width_on_lawn(leaf, litter.place_of(edge))
+      expect error.abs() <= 2 * 0.0114 * leaf.radius
+    }
+  }
 }
