@@ -47,6 +47,9 @@ task find_gpu {
 }
 
 pub fn play(canvas: HTMLCanvasElement) {
+  // The world's own claims would all hold if it were swapped for a new one, so it never is.
+  claim before World.new() { World.new never called }
+
   var world = World()
   var last_frame = await Window.next_frame(), unspent = step_seconds / 4.0
   var next_report = 0.0

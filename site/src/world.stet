@@ -2,7 +2,7 @@
 import shading { Vec2, vec2 }
 import ./camera { Camera }
 import ./garden/footstep { Footstep }
-import ./garden/lawn { Lawn }
+import ./garden/lawn { Lawn, is_same_lawn }
 import ./rules/ledger { BurrowId }
 import ./watching
 
@@ -36,6 +36,7 @@ pub type World {
   tool_at: Vec2 = Vec2.zero(),  // Where on the lawn the tool last acted.
   is_left_foot_next: Bool = false,
 }
+  claim every method { is_same_lawn(old @lawn, @lawn) }
 
 // The worms get a head start, so that they're already out in the first picture.
 pub fn World.new() -> World {

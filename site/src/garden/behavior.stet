@@ -2,10 +2,11 @@
 // returns what the worm does next. Speeds are in millimeters a second.
 import math { tau }
 import shading { Vec2, direction, sin, smoothstep }
+import ../rules/ledger { carries_on }
 import ../rules/memory { Memory }
 import ./dice { Dice }
 import ./litter { Edge, Litter }
-import ./worm { Activity, Hold, Survey, Worm }
+import ./worm { Activity, Hold, Survey, Worm, is_same_worm }
 
 const searching_speed: F32 = 38
 const feeling_speed: F32 = 21
@@ -16,6 +17,9 @@ const snapping_speed: F32 = 650
 const thoroughness = 8
 
 pub fn step(edit worm: Worm, edit litter: Litter, seconds: F32, edit dice: Dice) {
+  claim is_same_worm(old worm, worm)
+  claim carries_on(old litter.ledger, litter.ledger)
+
   worm.patience -= seconds
   worm.flex(seconds)
   worm.activity = match replace(edit worm.activity, :resting) {

@@ -1,12 +1,12 @@
 // The whole garden, which moves on in short steps.
 import shading { Vec2 }
-import ../rules/ledger { burrow_count }
+import ../rules/ledger { burrow_count, carries_on }
 import ./autumn { Shower }
 import ./behavior
 import ./dice { Dice }
 import ./footstep { Footstep, seconds_to_fade }
 import ./litter { Litter }
-import ./worm { Worm }
+import ./worm { Worm, is_same_worm }
 
 pub type Lawn {
   pub readonly litter: Litter = Litter(),
@@ -14,6 +14,14 @@ pub type Lawn {
   pub readonly footsteps: List<Footstep> = [],
   showers: List<Shower> = [],
   dice: Dice,
+}
+  claim every method { is_same_lawn(old self, self) }
+
+// No worm has been added, lost, moved or lengthened, and the ledger hasn't been started afresh.
+pub spec fn is_same_lawn(before: Lawn, after: Lawn) -> Bool {
+  after.worms.size == before.worms.size
+    and (every id, worm in before.worms { is_same_worm(worm, after.worms[id]) })
+    and carries_on(before.litter.ledger, after.litter.ledger)
 }
 
 pub fn Lawn.new(seed: u32) -> Lawn {
@@ -26,12 +34,21 @@ pub fn Lawn.new(seed: u32) -> Lawn {
 pub fn Lawn.step(edit self, seconds: F32) {
   @shake_soil(seconds)
   autumn.step(edit @litter, seconds, edit @dice)
-  for edit shower in @showers { shower.step(edit @litter, seconds, edit @dice) }
+  for edit shower in @showers {
+    invariant carries_on(old @litter.ledger, @litter.ledger)
+
+    shower.step(edit @litter, seconds, edit @dice)
+  }
+
   @showers.retain(shower => not shower.is_over())
 
   // The leaves move first, so that each step ends with the worms' mouths on their handholds.
   @litter.step(seconds)
-  for edit worm in @worms { behavior.step(edit worm, edit @litter, seconds, edit @dice) }
+  for edit worm in @worms {
+    invariant is_same_lawn(old self, self)
+
+    behavior.step(edit worm, edit @litter, seconds, edit @dice)
+  }
 }
 
 pub fn Lawn.scatter(edit self, at: Vec2) { autumn.drop_leaf(edit @litter, at, 110, edit @dice) }

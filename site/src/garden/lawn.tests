@@ -18,12 +18,14 @@ test "thousands of worms come out, and each keeps its tail in its own cell of th
   expect seen_out.size == 2160 == plot.columns * plot.rows
 }
 
-fn check_worm(worm: Worm, litter: Litter) {
-  expect (worm.head() - worm.burrow()).length() <= worm.length() + 0.001
+// `hatched` is the same worm when the lawn was new, so a worm can't pass by growing or moving.
+fn check_worm(worm: Worm, hatched: Worm, litter: Litter) {
+  expect worm.burrow() == hatched.burrow() and worm.length() == hatched.length()
+  expect (worm.head() - hatched.burrow()).length() <= hatched.length() + 0.001
   :tugging(hold) = worm.activity else return
 
   width = litter.touch(hold.edge).width
-  expect width <= worm.hole and hold.memory.felt.all(touch => width <= touch.width)
+  expect width <= hatched.hole and hold.memory.felt.all(touch => width <= touch.width)
   expect hold.memory.felt.has(litter.touch(hold.edge))
   expect (worm.head() - litter.place_of(hold.edge)).length() < 0.02
 }
@@ -46,10 +48,10 @@ fn check_leaves(lawn: Lawn) {
 test "the lawn clears itself in six minutes, and keeps every rule meanwhile" {
   set_time_limit(3m)
   var lawn = Lawn(1)
-  carpet = lawn.litter.loose.size
+  (hatched, carpet) = (lawn.worms, lawn.litter.loose.size)
   for _ in 0..120 {
     run_for(edit lawn, 3)
-    for worm in lawn.worms { check_worm(worm, lawn.litter) }
+    for id, worm in lawn.worms { check_worm(worm, hatched[id], lawn.litter) }
     check_leaves(lawn)
   }
 
@@ -82,6 +84,7 @@ type Chore = scatter | rake(i8, i8) | tread | shake_tree
 test "no gardener can break the rules, on the lawn or off its edge" (chores: [(Chore, u8, u8); 8]) {
   set_time_limit(3m)
   var lawn = Lawn(2)
+  hatched = lawn.worms
   for (chore, x, y) in chores {
     at = (vec2(F32(x), F32(y)) / 220 - 0.02) * plot.size
     match chore {
@@ -92,7 +95,7 @@ test "no gardener can break the rules, on the lawn or off its edge" (chores: [(C
     }
 
     run_for(edit lawn, 2)
-    for worm in lawn.worms { check_worm(worm, lawn.litter) }
+    for id, worm in lawn.worms { check_worm(worm, hatched[id], lawn.litter) }
     check_leaves(lawn)
   }
 }

@@ -1,6 +1,6 @@
 // All the leaves on the lawn, and the ledger that accounts for them.
 import shading { Vec2, smoothstep }
-import ../rules/ledger { BurrowId, LeafId, Ledger, most_leaves }
+import ../rules/ledger { BurrowId, LeafId, Ledger, carries_on, most_leaves }
 import ../rules/memory { Touch }
 import ./cells { Cells }
 import ./leaf { Leaf }
@@ -23,6 +23,7 @@ pub type Litter {
   cells: Cells = Cells(),
   seconds_to_sorting: F32 = 0,
 }
+  claim every method { carries_on(old @ledger, @ledger) }
 
 pub fn Litter.new() -> Litter { Litter {} }
 

@@ -35,6 +35,15 @@ pub data Worm {
   patience: F32,  // How many more seconds it will spend on this activity.
 }
 
+// A Body keeps its tail and its length, but a worm could be handed another Body. This says that it
+// hasn't been.
+pub spec fn is_same_worm(before: Worm, after: Worm) -> Bool {
+  after.id == before.id
+    and after.body.tail == before.body.tail
+    and after.body.length == before.body.length
+    and after.hole == before.hole
+}
+
 pub fn Worm.new(id: BurrowId, edit dice: Dice) -> Worm {
   maturity = dice.between(0, 1)
   burrow = plot.center_of(id) + dice.within(plot.cell_size * 0.4)
