@@ -9,6 +9,9 @@ import ./species { Species }
 
 const fall_speed: F32 = 210
 
+// The ledger takes a leaf that weighs nothing to have been eaten.
+pub type Mass = Milligrams where it > 0
+
 // What the worms that hold a leaf do to it in one step. The grass grips a leaf so well that it has
 // no momentum, so a force is given as the speed that it causes.
 pub data Pull { force: Vec2 = Vec2.zero(), twist: F32 = 0, worms: u16 = 0 }
@@ -16,7 +19,7 @@ pub data Pull { force: Vec2 = Vec2.zero(), twist: F32 = 0, worms: u16 = 0 }
 pub data Leaf {
   species: Species,
   radius: F32,  // Half of its length.
-  mass: Milligrams,
+  mass: Mass,
   quirk: F32,  // A random number from 0 to 1, which makes it look and flutter its own way.
   at: Vec2,
   angle: F32,

@@ -1,6 +1,6 @@
 // All the leaves on the lawn, and the ledger that accounts for them.
 import shading { Vec2, smoothstep }
-import ../rules/ledger { BurrowId, LeafId, Ledger, carries_on, most_leaves }
+import ../rules/ledger { Account, BurrowId, LeafId, Ledger, carries_on, most_leaves }
 import ../rules/memory { Touch }
 import ./cells { Cells }
 import ./leaf { Leaf }
@@ -22,15 +22,58 @@ pub type Litter {
   free_ids: List<LeafId> = [],
   cells: Cells = Cells(),
   seconds_to_sorting: F32 = 0,
-}
+} where leaves.size <= most_leaves
+  // Each leaf that the ledger knows can be seen just once: loose until it enters a burrow, and then
+  // as one tuft. Nothing else can be seen.
+  claim every id, account in @ledger.leaves {
+    @loose.count(other => other == id) == one_if(not account.is_empty() and account.burrow is none)
+  }
+  claim every id, account in @ledger.leaves {
+    tufts_of(@tufts, id) == one_if(not account.is_empty() and account.burrow is not none)
+  }
+  // A tuft stands in the burrow that its leaf entered, and a loose leaf is all on the surface.
+  claim every tuft in @tufts { @ledger.leaves[tuft.leaf].burrow == tuft.burrow }
+  claim every id in @loose {
+    id < @leaves.size and @ledger.leaves[id].above == @leaves[id].mass
+  }
+  // An id is free exactly when it has been used, and nothing is left of its leaf.
+  claim every id, account in @ledger.leaves {
+    @free_ids.count(other => other == id) == one_if(account.is_empty() and id < @leaves.size)
+  }
+  claim every id, account in @ledger.leaves { (account == Account {}) == (id >= @leaves.size) }
   claim every method { carries_on(old @ledger, @ledger) }
+  claim every method except [add] { @ledger.fallen == old @ledger.fallen }
+
+spec fn tufts_of(tufts: [Tuft], id: Int) -> Int { tufts.count(tuft => tuft.leaf == id) }
+
+proof fn tufts_split(tufts: [Tuft], at: Int, id: Int) {
+  require 0 <= at <= tufts.size
+  claim tufts_of(tufts, id) == tufts_of(tufts[..at], id) + tufts_of(tufts[at..], id)
+
+  count_join(tufts[..at], tufts[at..], tuft => tuft.leaf == id)
+}
+
+spec fn one_if(condition: Bool) -> Int {
+  if condition { 1 } else { 0 }
+}
 
 pub fn Litter.new() -> Litter { Litter {} }
 
-pub fn Litter.is_full(self) -> Bool { @leaves.size == most_leaves and @free_ids.is_empty() }
+pub fn Litter.is_full(self) -> Bool {
+  claim result == (every account in @ledger.leaves { not account.is_empty() })
+
+  prove if @free_ids.size > 0 { @ledger.leaves[@free_ids[0]].is_empty() }
+  @leaves.size == most_leaves and @free_ids.is_empty()
+}
 
 // Does nothing if the lawn is full.
 pub fn Litter.add(edit self, leaf: Leaf) {
+  claim @ledger.fallen == old @ledger.fallen + (if old @is_full() { 0 } else { leaf.mass })
+  claim if old @is_full() { identical(self, old self) }
+  claim if not old @is_full() {
+    @loose.last() is some(added) and identical(@leaves[added], leaf)
+  }
+
   id = @free_ids.pop() else (LeafId.of(@leaves.size) else return)
   if not @ledger.add(id, leaf.mass) { panic("a new leaf was given an id that's in use") }
   if id == @leaves.size { @leaves.push(leaf) } else { @leaves[id] = leaf }
@@ -49,7 +92,33 @@ pub fn Litter.step(edit self, seconds: F32) {
 }
 
 fn Litter.eat_tufts(edit self, seconds: F32) {
-  for edit tuft in @tufts {
+  spec before = self
+  for done, edit tuft in @tufts {
+    invariant carries_on(before.ledger, @ledger) and @ledger.fallen == before.ledger.fallen
+    invariant @tufts.size == before.tufts.size
+    invariant every i, was in before.tufts {
+      @tufts[i].leaf == was.leaf and @tufts[i].burrow == was.burrow
+    }
+
+    invariant every id in 0..most_leaves { tufts_of(@tufts, id) == tufts_of(before.tufts, id) }
+    invariant every id, account in @ledger.leaves {
+      account.burrow == before.ledger.leaves[id].burrow
+    }
+
+    invariant every id, account in @ledger.leaves {
+      tufts_of(before.tufts[..done], id) > 0 or account == before.ledger.leaves[id]
+    }
+
+    invariant every id, account in @ledger.leaves {
+      @free_ids.count(other => other == id) == one_if(account.is_empty() and id < @leaves.size)
+    }
+
+    prove tufts_of(before.tufts, tuft.leaf) > 0
+    prove not before.ledger.leaves[tuft.leaf].is_empty()
+    prove tufts_of(before.tufts[..done], tuft.leaf) == 0 by {
+      tufts_split(before.tufts, done, tuft.leaf)
+    }
+
     tuft.step(edit @ledger, @leaves[tuft.leaf].mass, seconds)
     if @ledger.leaves[tuft.leaf].is_empty() { @free_ids.push(tuft.leaf) }
   }
@@ -107,10 +176,18 @@ pub fn Litter.pull(edit self, edge: Edge, force: Vec2) {
 
 // Starts a lying leaf down the burrow that's at `at`.
 pub fn Litter.plant(edit self, edge: Edge, burrow: BurrowId, at: Vec2) {
+  claim if not old @is_lying(edge.leaf) { identical(self, old self) }
+  claim if old @is_lying(edge.leaf) { @ledger.leaves[edge.leaf].burrow == burrow }
+
   if not @is_lying(edge.leaf) or not @ledger.draw_in(edge.leaf, burrow, 1) { return }
   @loose.retain(id => id != edge.leaf)
   position = @tufts.partition_point(tuft => tuft.at.y <= at.y)
   @tufts.insert(position, Tuft { leaf: edge.leaf, grip: edge.point, burrow, at })
+  prove every id in 0..most_leaves {
+    tufts_of(@tufts, id) == tufts_of(old @tufts, id) + one_if(id == edge.leaf)
+  } by {
+    tufts_split(old @tufts, position, id)
+  }
 }
 
 // Sweeps the loose leaves near a place along. They slip by different amounts, which leaves a trail.

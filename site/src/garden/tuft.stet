@@ -1,7 +1,7 @@
 // A leaf that has entered a burrow. It's pulled in until it stands upright, and is then slowly
 // eaten from below.
 import shading { Vec2, saturate, smoothstep }
-import ../rules/ledger { BurrowId, LeafId, Ledger, Milligrams }
+import ../rules/ledger { BurrowId, LeafId, Ledger, Milligrams, are_others_alike, carries_on }
 
 const seconds_to_rise: F32 = 4
 const seconds_to_sink: F32 = 280
@@ -19,6 +19,11 @@ fn share_of(mass: Milligrams, share: F32) -> Milligrams {
 
 // Moves as much of the leaf underground, and on into castings, as is due by now.
 pub fn Tuft.step(edit self, edit ledger: Ledger, mass: Milligrams, seconds: F32) {
+  proved require ledger.leaves[@leaf].burrow == @burrow
+  claim @leaf == old @leaf and @burrow == old @burrow and identical(@at, old @at)
+  claim ledger.leaves[@leaf].burrow == @burrow and are_others_alike(old ledger, ledger, @leaf)
+  claim carries_on(old ledger, ledger) and ledger.fallen == old ledger.fallen
+
   @age += seconds
   sunk = saturate(@age / seconds_to_sink)
   above = share_of(mass, (1 - 0.27 * @uprightness()) * (1 - sunk * (1 + sunk) / 2))

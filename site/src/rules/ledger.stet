@@ -55,7 +55,7 @@ pub fn Ledger.new() -> Ledger {
   }
 }
 
-spec fn are_others_alike(before: Ledger, after: Ledger, leaf: LeafId) -> Bool {
+pub spec fn are_others_alike(before: Ledger, after: Ledger, leaf: LeafId) -> Bool {
   every other in 0..most_leaves { other == leaf or after.leaves[other] == before.leaves[other] }
 }
 
