@@ -16,9 +16,26 @@ const snapping_speed: F32 = 650
 // A worm feels at least this many points before it chooses one, if it can reach that many.
 const thoroughness = 8
 
+// A worm's memory of a leaf gains a point when its head comes to one, gains nothing else, and loses
+// nothing until the worm turns for home.
+spec fn remembers_all(before: Worm, after: Worm, litter: Litter) -> Bool {
+  (knew, knows) = (before.activity.felt(), after.activity.felt())
+  edge = before.activity.edge() else return knows.is_empty()
+  now = after.activity.edge() else return after.activity is :retreating | :snapping_back | :feeding
+  if now.leaf != edge.leaf { return false }
+  if before.activity is :gripping(_) | :tugging(_) { return knows == knew and now == edge }
+
+  place = litter.place_of(edge)
+  has_learned = knows == knew + [litter.touch(edge)]
+  if not after.is_touching(place) { return knows == knew }
+  has_learned or (before.is_touching(place) and knows == knew)
+}
+
 pub fn step(edit worm: Worm, edit litter: Litter, seconds: F32, edit dice: Dice) {
   claim is_same_worm(old worm, worm)
   claim carries_on(old litter.ledger, litter.ledger)
+  claim remembers_all(old worm, worm, old litter)
+  claim if worm.activity is :tugging(hold) { worm.is_touching(litter.place_of(hold.edge)) }
 
   worm.patience -= seconds
   worm.flex(seconds)
@@ -37,6 +54,9 @@ pub fn step(edit worm: Worm, edit litter: Litter, seconds: F32, edit dice: Dice)
 
 // A worm that's out drops whatever it's doing, and one that's in stays in for a while.
 pub fn startle(edit worm: Worm, edit dice: Dice) {
+  claim is_same_worm(old worm, worm)
+  claim worm.activity is :resting | :feeding | :snapping_back
+
   if worm.activity is not :resting | :feeding {
     worm.activity = :snapping_back
   } else if worm.patience < 2 {

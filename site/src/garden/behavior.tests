@@ -2,6 +2,8 @@ import shading { vec2 }
 import ../rules/body { Body, Spot }
 import ../rules/ledger { BurrowId }
 import ./leaf { Leaf }
+import ./outline
+import ./species { Species }
 
 // A few worms around one cherry leaf. At its usual size, its stalk ends at (450, 500) and its tip
 // is at (550, 500).
@@ -64,6 +66,49 @@ test "a hole that takes a small leaf's tip is too narrow for a large one's" (see
     expect patch.run_until(now => now.worms[0].activity is not :feeling(_))
     expect (patch.worms[0].activity is :gripping(_)) == fits
   }
+}
+
+// Watches the first worm's head, and not its memory, from when it finds the leaf until it chooses a
+// point or gives up. Returns the points that the head came to, in order.
+fn Patch.watch_head(edit self) -> List<u8> {
+  var visited = List<u8>()
+  expect @run_until(now => now.worms[0].activity is :approaching(_))
+  while @worms[0].activity is :approaching(_) | :feeling(_) {
+    _ = @run_until(_ => true)
+    for point in 0..u8(outline.of(@litter.leaves[0].species).size) {
+      is_there = (@litter.leaves[0].place_of(point) - @worms[0].head()).length() < 0.008
+      if is_there and visited.last() != point { visited.push(point) }
+    }
+  }
+
+  visited
+}
+
+fn Patch.width_at(self, point: u8) -> Int { @litter.touch(Edge { leaf: 0, point }).width }
+
+test "a worm grips the narrowest point that its head came to, and remembers each one" (
+  species: Species,
+  seed: u32,
+) {
+  var dice = Dice(seed), litter = Litter()
+  litter.add(Leaf(species, vec2(500, 500), edit dice))
+  heading = direction(dice.between(0, tau))
+  first = litter.leaves[0].place_of(u8(Int(seed) % outline.of(species).size))
+  burrow = first + heading * dice.between(20, 105)
+  worm = worm_at(0, burrow.x.to_int_clamped(), burrow.y.to_int_clamped(), first)
+  var patch = Patch { worms: [worm], litter, dice }
+
+  visited = patch.watch_head()
+  narrowest = visited.map(point => patch.width_at(point)).min() else panic("it felt nothing")
+  expect (patch.worms[0].activity is :gripping(_)) == (narrowest <= 100)
+  :gripping(hold) = patch.worms[0].activity else return
+  expect visited.has(hold.edge.point) and patch.width_at(hold.edge.point) == narrowest
+  expect Set.of(hold.memory.felt.map(touch => touch.point)) == Set.of(visited)
+}
+
+test "a worm whose stride is rounded onto a point has arrived there" {
+  var worm = worm_at(0, 500, 500, Vec2.zero())
+  expect worm.creep_toward(vec2(510, 500), 9.998) and worm.head() == vec2(510, 500)
 }
 
 test "a worm drags a leaf home, stands it up, and in time turns it all into castings" {

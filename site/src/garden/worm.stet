@@ -2,7 +2,7 @@
 import shading { Vec2, mix, sin, vec2 }
 import ../rules/body { Body, Spot, farthest, units_per_millimeter }
 import ../rules/ledger { BurrowId }
-import ../rules/memory { Memory, Width }
+import ../rules/memory { Memory, Touch, Width }
 import ./dice { Dice }
 import ./litter { Edge }
 import ./plot
@@ -23,6 +23,25 @@ pub type Activity =
   | feeding
   | retreating
   | snapping_back
+
+// The point of a leaf that a worm is making for, or has hold of.
+pub spec fn Activity.edge(self) -> Edge? {
+  match self {
+    :approaching(edge) => edge
+    :feeling(survey) => survey.next
+    :gripping(hold) | :tugging(hold) => hold.edge
+    :resting | :searching(_) | :feeding | :retreating | :snapping_back => none
+  }
+}
+
+// What it remembers of that leaf.
+pub spec fn Activity.felt(self) -> [Touch] {
+  match self {
+    :feeling(survey) => survey.memory.felt
+    :gripping(hold) | :tugging(hold) => hold.memory.felt
+    :resting | :searching(_) | :approaching(_) | :feeding | :retreating | :snapping_back => []
+  }
+}
 
 pub data Worm {
   id: BurrowId,
@@ -77,16 +96,21 @@ pub fn Worm.is_out(self) -> Bool { @body.head != @body.tail }
 
 pub fn Worm.can_reach(self, place: Vec2) -> Bool { @body.can_reach(spot_at(place)) }
 
+pub spec fn Worm.is_touching(self, place: Vec2) -> Bool { @body.head == spot_at(place) }
+
 // Returns false, and stays as it is, if the place is out of reach.
 pub fn Worm.stretch_to(edit self, place: Vec2) -> Bool { @body.stretch_to(spot_at(place)) }
 
 // Moves the head in pulses, by about `distance` a call. Returns whether it has arrived.
 pub fn Worm.creep_toward(edit self, goal: Vec2, distance: F32) -> Bool {
+  claim result == @is_touching(goal)
+
   gap = (goal - @head()).length()
   stride = distance * (1 + 0.6 * sin(@phase * 2))
-  if gap <= stride { return @stretch_to(goal) }
-  _ = @stretch_to(@head().mix(goal, stride / gap))
-  false
+  _ = @stretch_to(if gap <= stride { goal } else { @head().mix(goal, stride / gap) })
+
+  // A stride that falls just short may still be rounded onto the goal.
+  @body.head == spot_at(goal)
 }
 
 // Small worms wriggle faster than large ones, and any worm straightens as it takes the strain.
