@@ -3,7 +3,7 @@ import shading { Vec2, noise, smoothstep, vec2 }
 import ../rules/ledger { carries_on }
 import ./dice { Dice }
 import ./leaf { Leaf }
-import ./litter { Litter }
+import ./litter { Litter, keeps_leaves }
 import ./plot
 import ./species { Species }
 
@@ -55,7 +55,7 @@ pub fn Shower.is_over(self) -> Bool { @seconds_left <= 0 }
 
 // A wider shower has more leaves, but not in proportion to its area, which would fill the lawn.
 pub fn Shower.step(edit self, edit litter: Litter, seconds: F32, edit dice: Dice) {
-  claim carries_on(old litter.ledger, litter.ledger)
+  claim carries_on(old litter.ledger, litter.ledger) and keeps_leaves(old litter, litter)
 
   @seconds_left -= seconds
   @leaves_due += @radius / 4 * seconds / shower_seconds

@@ -5,7 +5,7 @@ import shading { Vec2, direction, sin, smoothstep }
 import ../rules/ledger { carries_on }
 import ../rules/memory { Memory }
 import ./dice { Dice }
-import ./litter { Edge, Litter }
+import ./litter { Edge, Litter, keeps_leaves, keeps_shapes }
 import ./worm { Activity, Hold, Survey, Worm, is_same_worm }
 
 const searching_speed: F32 = 38
@@ -32,8 +32,11 @@ spec fn remembers_all(before: Worm, after: Worm, litter: Litter) -> Bool {
 }
 
 pub fn step(edit worm: Worm, edit litter: Litter, seconds: F32, edit dice: Dice) {
+  proved require worm.knows_its_leaf(litter)
+  claim worm.knows_its_leaf(litter) and worm.has_its_leaf(litter)
   claim is_same_worm(old worm, worm)
   claim carries_on(old litter.ledger, litter.ledger)
+  claim keeps_shapes(old litter, litter) and keeps_leaves(old litter, litter)
   claim remembers_all(old worm, worm, old litter)
   claim if worm.activity is :tugging(hold) { worm.is_touching(litter.place_of(hold.edge)) }
 

@@ -5,7 +5,7 @@ import ./autumn { Shower }
 import ./behavior
 import ./dice { Dice }
 import ./footstep { Footstep, seconds_to_fade }
-import ./litter { Litter }
+import ./litter { Litter, keeps_leaves, keeps_shapes }
 import ./worm { Worm, is_same_worm }
 
 pub type Lawn {
@@ -15,6 +15,7 @@ pub type Lawn {
   showers: List<Shower> = [],
   dice: Dice,
 }
+  claim every worm in @worms { worm.knows_its_leaf(@litter) and worm.has_its_leaf(@litter) }
   claim every method { is_same_lawn(old self, self) }
 
 // No worm has been added, lost, moved or lengthened, and the ledger hasn't been started afresh.
@@ -36,6 +37,7 @@ pub fn Lawn.step(edit self, seconds: F32) {
   autumn.step(edit @litter, seconds, edit @dice)
   for edit shower in @showers {
     invariant carries_on(old @litter.ledger, @litter.ledger)
+    invariant keeps_leaves(old @litter, @litter)
 
     shower.step(edit @litter, seconds, edit @dice)
   }
@@ -44,8 +46,10 @@ pub fn Lawn.step(edit self, seconds: F32) {
 
   // The leaves move first, so that each step ends with the worms' mouths on their handholds.
   @litter.step(seconds)
-  for edit worm in @worms {
+  for done, edit worm in @worms {
     invariant is_same_lawn(old self, self)
+    invariant every other in @worms { other.knows_its_leaf(@litter) }
+    invariant every other in @worms[..done] { other.has_its_leaf(@litter) }
 
     behavior.step(edit worm, edit @litter, seconds, edit @dice)
   }

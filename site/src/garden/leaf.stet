@@ -2,6 +2,7 @@
 import math { tau }
 import shading { Vec2, direction, sin, vec2 }
 import ../rules/ledger { Milligrams }
+import ../rules/memory { Touch }
 import ./dice { Dice }
 import ./outline
 import ./plot
@@ -47,6 +48,17 @@ pub fn Leaf.is_airborne(self) -> Bool { @height > 0 }
 // Where one of the points of its outline is on the lawn.
 pub fn Leaf.place_of(self, point: u8) -> Vec2 {
   @at + outline.of(@species)[point].at.rotate(direction(@angle)) * @radius
+}
+
+// What a worm feels there.
+pub fn Leaf.touch(self, point: u8) -> Touch {
+  millimeters = outline.of(@species)[point].width * @radius
+  Touch { point, width: u16((millimeters * 10).round().to_int_clamped(0, 9999)) }
+}
+
+// Whether two leaves feel the same all the way around.
+pub spec fn Leaf.is_shaped_like(self, other: Leaf) -> Bool {
+  @species == other.species and identical(@radius, other.radius)
 }
 
 pub fn Leaf.covers(self, place: Vec2) -> Bool {

@@ -43,6 +43,27 @@ pub type Litter {
   claim every id, account in @ledger.leaves { (account == Account {}) == (id >= @leaves.size) }
   claim every method { carries_on(old @ledger, @ledger) }
   claim every method except [add] { @ledger.fallen == old @ledger.fallen }
+  claim every method except [add] { keeps_shapes(old self, self) }
+  claim every method except [step, eat_tufts] { keeps_leaves(old self, self) }
+
+// Every id stands for the leaf that it stood for before, even if that has been eaten.
+pub spec fn keeps_shapes(before: Litter, after: Litter) -> Bool {
+  after.leaves.size == before.leaves.size
+    and (every id, leaf in before.leaves { after.leaves[id].is_shaped_like(leaf) })
+}
+
+// Every leaf that was there is still there, though it may have moved.
+pub spec fn keeps_leaves(before: Litter, after: Litter) -> Bool {
+  every id in 0..most_leaves {
+    if before.has(id) {
+      after.has(id) and after.leaves[id].is_shaped_like(before.leaves[id])
+    }
+  }
+}
+
+pub spec fn Litter.has(self, id: LeafId) -> Bool {
+  id < @leaves.size and not @ledger.leaves[id].is_empty()
+}
 
 spec fn tufts_of(tufts: [Tuft], id: Int) -> Int { tufts.count(tuft => tuft.leaf == id) }
 
@@ -135,8 +156,12 @@ fn Litter.sort_into_cells(edit self) {
 
 // The nearest point of any leaf that a worm could sense from here.
 pub fn Litter.edge_near(self, at: Vec2) -> Edge? {
+  claim if result is some(edge) { @has(edge.leaf) }
+
   var nearest: Edge? = none, least_gap = sensing_range
   for id in @cells.near(at) {
+    invariant if nearest is some(edge) { @has(edge.leaf) }
+
     leaf = @leaves[id]
     if (leaf.at - at).length() > leaf.radius + sensing_range or not @is_lying(id) { continue }
     for point in 0..u8(outline.of(leaf.species).size) {
@@ -150,11 +175,7 @@ pub fn Litter.edge_near(self, at: Vec2) -> Edge? {
 
 pub fn Litter.place_of(self, edge: Edge) -> Vec2 { @leaves[edge.leaf].place_of(edge.point) }
 
-pub fn Litter.touch(self, edge: Edge) -> Touch {
-  leaf = @leaves[edge.leaf]
-  millimeters = outline.of(leaf.species)[edge.point].width * leaf.radius
-  Touch { point: edge.point, width: u16((millimeters * 10).round().to_int_clamped(0, 9999)) }
-}
+pub fn Litter.touch(self, edge: Edge) -> Touch { @leaves[edge.leaf].touch(edge.point) }
 
 // The next point around the same leaf.
 pub fn Litter.beside(self, edge: Edge, is_clockwise: Bool) -> Edge {
@@ -167,6 +188,8 @@ pub fn Litter.beside(self, edge: Edge, is_clockwise: Bool) -> Edge {
 
 // Whether a leaf is there for the taking: it has landed, and hasn't entered a burrow.
 pub fn Litter.is_lying(self, id: LeafId) -> Bool {
+  claim if result { @has(id) and @ledger.leaves[id].burrow is none }
+
   not @leaves[id].is_airborne() and @ledger.leaves[id].burrow is none
 }
 

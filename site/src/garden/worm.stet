@@ -4,7 +4,8 @@ import ../rules/body { Body, Spot, farthest, units_per_millimeter }
 import ../rules/ledger { BurrowId }
 import ../rules/memory { Memory, Touch, Width }
 import ./dice { Dice }
-import ./litter { Edge }
+import ./litter { Edge, Litter }
+import ./outline
 import ./plot
 
 // A worm's progress along a leaf's edge.
@@ -61,6 +62,29 @@ pub spec fn is_same_worm(before: Worm, after: Worm) -> Bool {
     and after.body.tail == before.body.tail
     and after.body.length == before.body.length
     and after.hole == before.hole
+}
+
+// All that a worm remembers is true of the leaf that it's at. If it has chosen a point, then it has
+// felt that one and none that's narrower, and the point fits its hole.
+pub spec fn Worm.knows_its_leaf(self, litter: Litter) -> Bool {
+  edge = @activity.edge() else return true
+  if edge.leaf >= litter.leaves.size { return false }
+  (leaf, felt) = (litter.leaves[edge.leaf], @activity.felt())
+  is_true = every touch in felt {
+    touch.point < outline.of(leaf.species).size and touch == leaf.touch(touch.point)
+  }
+
+  if @activity is not :gripping(_) | :tugging(_) { return is_true }
+  is_true and any grip in felt {
+    grip.point == edge.point
+      and grip.width <= @hole
+      and (every touch in felt { grip.width <= touch.width })
+  }
+}
+
+// Its leaf hasn't been eaten, so the id can't pass to another leaf without the worm noticing.
+pub spec fn Worm.has_its_leaf(self, litter: Litter) -> Bool {
+  if @activity.edge() is some(edge) { litter.has(edge.leaf) }
 }
 
 pub fn Worm.new(id: BurrowId, edit dice: Dice) -> Worm {
