@@ -40,6 +40,13 @@ pub fn step(edit worm: Worm, edit litter: Litter, seconds: F32, edit dice: Dice)
   claim remembers_all(old worm, worm, old litter)
   claim if worm.activity is :tugging(hold) { worm.is_touching(litter.place_of(hold.edge)) }
 
+  // A leaf only goes down the burrow of a worm that has hold of it, and never moves on to another.
+  claim every id, before in old litter.ledger.leaves {
+    after = litter.ledger.leaves[id]
+    is_held = old worm.activity is :tugging(hold) and hold.edge.leaf == id
+    after == before or (is_held and before.burrow is none and after.burrow == worm.id)
+  }
+
   worm.patience -= seconds
   worm.flex(seconds)
   worm.activity = match replace(edit worm.activity, :resting) {

@@ -15,6 +15,8 @@ pub type Lawn {
   showers: List<Shower> = [],
   dice: Dice,
 }
+  // No two worms share a burrow in the ledger.
+  claim every id, worm in @worms { worm.id == id }
   claim every worm in @worms { worm.knows_its_leaf(@litter) and worm.has_its_leaf(@litter) }
   claim every method { is_same_lawn(old self, self) }
 

@@ -1,6 +1,8 @@
 // All the leaves on the lawn, and the ledger that accounts for them.
 import shading { Vec2, smoothstep }
-import ../rules/ledger { Account, BurrowId, LeafId, Ledger, carries_on, most_leaves }
+import ../rules/ledger {
+  Account, BurrowId, LeafId, Ledger, are_others_alike, carries_on, keeps_burrows, most_leaves,
+}
 import ../rules/memory { Touch }
 import ./cells { Cells }
 import ./leaf { Leaf }
@@ -41,7 +43,9 @@ pub type Litter {
     @free_ids.count(other => other == id) == one_if(account.is_empty() and id < @leaves.size)
   }
   claim every id, account in @ledger.leaves { (account == Account {}) == (id >= @leaves.size) }
-  claim every method { carries_on(old @ledger, @ledger) }
+  claim every method {
+    carries_on(old @ledger, @ledger) and keeps_burrows(old @ledger, @ledger)
+  }
   claim every method except [add] { @ledger.fallen == old @ledger.fallen }
   claim every method except [add] { keeps_shapes(old self, self) }
   claim every method except [step, eat_tufts] { keeps_leaves(old self, self) }
@@ -201,6 +205,7 @@ pub fn Litter.pull(edit self, edge: Edge, force: Vec2) {
 pub fn Litter.plant(edit self, edge: Edge, burrow: BurrowId, at: Vec2) {
   claim if not old @is_lying(edge.leaf) { identical(self, old self) }
   claim if old @is_lying(edge.leaf) { @ledger.leaves[edge.leaf].burrow == burrow }
+  claim are_others_alike(old @ledger, @ledger, edge.leaf)
 
   if not @is_lying(edge.leaf) or not @ledger.draw_in(edge.leaf, burrow, 1) { return }
   @loose.retain(id => id != edge.leaf)

@@ -32,16 +32,18 @@ pub type Ledger {
   // No method, even one that's added later, forgets what has fallen or takes back any castings.
   claim every method { carries_on(old self, self) }
   // Nor does any take a leaf out of its burrow, while some of it is left.
-  claim every method {
-    every id, before in old @leaves {
-      before.burrow is none or before.is_empty() or @leaves[id].burrow == before.burrow
-    }
-  }
+  claim every method { keeps_burrows(old self, self) }
 
 // What stays true of a ledger however long it's kept, and wouldn't if it were started afresh.
 pub spec fn carries_on(before: Ledger, after: Ledger) -> Bool {
   after.fallen >= before.fallen
     and (every burrow in 0..burrow_count { after.castings[burrow] >= before.castings[burrow] })
+}
+
+pub spec fn keeps_burrows(before: Ledger, after: Ledger) -> Bool {
+  every id, leaf in before.leaves {
+    leaf.burrow is none or leaf.is_empty() or after.leaves[id].burrow == leaf.burrow
+  }
 }
 
 pub fn Ledger.new() -> Ledger {
