@@ -1,4 +1,5 @@
 import shading { vec2 }
+import ../rules/ledger { BurrowId, LeafId }
 import ./plot
 
 fn run_for(edit lawn: Lawn, seconds: Int) {
@@ -11,6 +12,7 @@ test "thousands of worms come out, and each keeps its tail in its own cell of th
     run_for(edit lawn, 1)
     for worm in lawn.worms {
       expect (worm.burrow() - plot.center_of(worm.id)).length() < 45
+      expect 125 <= worm.length() <= 200
       if worm.is_out() { seen_out.add(worm.id) }
     }
   }
@@ -81,21 +83,95 @@ test "a footstep sends every nearby worm home at once, and they come back later"
 
 type Chore = scatter | rake(i8, i8) | tread | shake_tree
 
+// `x` and `y` run a little past the lawn's edges.
+fn do_chore(edit lawn: Lawn, chore: Chore, x: u8, y: u8) {
+  at = (vec2(F32(x), F32(y)) / 220 - 0.02) * plot.size
+  match chore {
+    :scatter => lawn.scatter(at)
+    :rake(across, down) => lawn.rake(at, vec2(F32(across), F32(down)))
+    :tread => lawn.tread(Footstep { at, heading: vec2(0, -1), is_left: true })
+    :shake_tree => lawn.shake_tree(at, 700)
+  }
+}
+
 test "no gardener can break the rules, on the lawn or off its edge" (chores: [(Chore, u8, u8); 8]) {
   set_time_limit(3m)
   var lawn = Lawn(2)
   hatched = lawn.worms
   for (chore, x, y) in chores {
-    at = (vec2(F32(x), F32(y)) / 220 - 0.02) * plot.size
-    match chore {
-      :scatter => lawn.scatter(at)
-      :rake(across, down) => lawn.rake(at, vec2(F32(across), F32(down)))
-      :tread => lawn.tread(Footstep { at, heading: vec2(0, -1), is_left: true })
-      :shake_tree => lawn.shake_tree(at, 700)
+    do_chore(edit lawn, chore, x, y)
+    run_for(edit lawn, 2)
+    for id, worm in lawn.worms { check_worm(worm, hatched[id], lawn.litter) }
+    check_leaves(lawn)
+  }
+}
+
+fn any_byte(edit dice: Dice) -> u8 { u8(dice.between(0, 256).to_int_clamped(0, 255)) }
+
+fn any_chore(edit dice: Dice) -> Chore {
+  match any_byte(edit dice) % 4 {
+    0 => :scatter
+    1 => :rake(i8.wrap(any_byte(edit dice)), i8.wrap(any_byte(edit dice)))
+    2 => :tread
+    else => :shake_tree
+  }
+}
+
+// A gardener's own record of the tufts that have come up, which is kept without the ledger.
+data Notebook {
+  standing: Map<LeafId, BurrowId> = Map(),
+  ever_planted: Set<LeafId> = Set(),
+  planted_again: Int = 0,
+  taken_by: List<Int> = List.filled(burrow_count, 0),  // The milligrams that each burrow has had.
+}
+
+fn Notebook.note_tufts(edit self, litter: Litter) {
+  for tuft in litter.tufts {
+    if @standing.get(tuft.leaf) is some(burrow) {
+      expect tuft.burrow == burrow
+      continue
+    }
+
+    if @ever_planted.has(tuft.leaf) { @planted_again += 1 }
+    @ever_planted.add(tuft.leaf)
+    @taken_by[tuft.burrow] += litter.leaves[tuft.leaf].mass
+  }
+
+  @standing = Map.of(litter.tufts, tuft => (tuft.leaf, tuft.burrow))
+}
+
+// All that a burrow has had is still in its tufts, or else in its own castings.
+fn Notebook.check_matter(self, litter: Litter) {
+  var found: List<Int> = litter.ledger.castings.map(milligrams => Int(milligrams))
+  for tuft in litter.tufts {
+    account = litter.ledger.leaves[tuft.leaf]
+    found[tuft.burrow] += account.above + account.below
+  }
+
+  expect found == @taken_by
+  expect litter.ledger.tally().fallen
+    == @taken_by.sum() + litter.loose.sum(id => litter.leaves[id].mass)
+}
+
+// A leaf takes six minutes to be eaten, so only a long night sees its id used again.
+test "a gardener who works for eight minutes fills the lawn, and the rules hold as ids come round" {
+  set_time_limit(5m)
+  seed: u32 = each(3, 4, 5)
+  var lawn = Lawn(seed), dice = Dice(seed + 100), notebook = Notebook {}, chores_when_full = 0
+  hatched = lawn.worms
+  for _ in 0..240 {
+    for _ in 0..3 {
+      if lawn.litter.is_full() { chores_when_full += 1 }
+      do_chore(edit lawn, any_chore(edit dice), any_byte(edit dice), any_byte(edit dice))
     }
 
     run_for(edit lawn, 2)
     for id, worm in lawn.worms { check_worm(worm, hatched[id], lawn.litter) }
     check_leaves(lawn)
+    notebook.note_tufts(lawn.litter)
+    notebook.check_matter(lawn.litter)
+    expect lawn.litter.is_full() == (lawn.litter.loose.size + lawn.litter.tufts.size == 9000)
   }
+
+  expect chores_when_full > 100 and notebook.planted_again > 1000
 }
