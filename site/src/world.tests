@@ -32,3 +32,35 @@ test "shaking the tree brings a shower of leaves down in view" {
   for _ in 0..50 { world.step(0.1) }
   expect 150 < leaves_near_middle(world, 800) - leaves_near_middle(World(), 800) < 190
 }
+
+// What a person can do, at places that run a little past the window's edges.
+type Deed = point | stamp | stroke(Tool) | zoom(u8) | shake_tree | follow | wait(is_hurried: Bool)
+
+// A panic in a frame would stop the world for good.
+test "no run of orders stops the world, or loses any leaf matter" (deeds: [(Deed, u8, u8); 12]) {
+  set_time_limit(3m)
+  var world = World()
+  for (deed, x, y) in deeds {
+    at = (vec2(F32(x), F32(y)) / 220 - 0.05) * world.camera.window
+    match deed {
+      :point => world.obey(:point(at))
+      :stamp => world.obey(:stamp(at))
+      :stroke(tool) => {
+        world.obey(:grab(vec2(480, 300)))
+        world.obey(:drag(tool, at))
+      }
+      :zoom(tenths) => world.obey(:move_view(at, at - vec2(480, 300), F32(tenths) / 10))
+      :shake_tree => world.obey(:shake_tree)
+      :follow => world.obey(:follow_a_worm)
+      :wait(is_hurried) => for _ in 0..10 {
+        world.step(1.0 / 60.0, if is_hurried { 6.0 } else { 1.0 })
+      }
+    }
+
+    world.step(1.0 / 60.0, 0.0)
+    expect (world.caption() is none) == (world.watched is none)
+  }
+
+  litter = world.lawn.litter
+  expect litter.ledger.tally().fallen == litter.leaves.sum(leaf => leaf.mass)
+}

@@ -1,13 +1,8 @@
 import shading { direction }
 import ../garden/dice { Dice }
+import ../garden/lawn { Lawn }
 
-test "a worm is drawn from its burrow to its head, and no longer than it is" (
-  seed: u32,
-  reach: u8,
-) {
-  var dice = Dice(seed)
-  var worm = Worm(700, edit dice)
-  _ = worm.creep_toward(worm.burrow() + direction(worm.phase) * F32(reach), 1000)
+fn check_drawing(worm: Worm) {
   pose = pose_of(worm)
   expect (pose.spine(0) - worm.burrow()).length() < 0.01
   expect (pose.spine(1) - worm.head()).length() < 0.01
@@ -20,4 +15,26 @@ test "a worm is drawn from its burrow to its head, and no longer than it is" (
   }
 
   expect drawn <= worm.length() + 0.01
+}
+
+test "a worm is drawn from its burrow to its head, and no longer than it is" (
+  seed: u32,
+  reach: u8,
+) {
+  var dice = Dice(seed)
+  var worm = Worm(700, edit dice)
+  _ = worm.creep_toward(worm.burrow() + direction(worm.phase) * F32(reach), 1000)
+  check_drawing(worm)
+}
+
+test "so is every worm on the lawn, as it flexes, hauls and snaps back" {
+  var lawn = Lawn(1), hauling = 0, snapping = 0
+  for _ in 0..30 {
+    for _ in 0..10 { lawn.step(0.1) }
+    for worm in lawn.worms { check_drawing(worm) }
+    hauling += lawn.worms.count(worm => worm.activity is :tugging(_))
+    snapping += lawn.worms.count(worm => worm.activity is :snapping_back)
+  }
+
+  expect hauling > 1000 and snapping > 10
 }
