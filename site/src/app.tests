@@ -13,11 +13,13 @@ import ./world { World }
 
 with test_tabs
 
+fn places_of_leaves(world: World) -> List<Vec2> { world.lawn.litter.leaves.map(leaf => leaf.at) }
+
 test "leaves are drawn where they lie, with green grass between them" {
   set_time_limit(8m)
   (tab, world) = (open_lawn(), twin_after(250ms))
   let_pass(tab, 200ms)
-  expect_mostly(tab, world, world.lawn.litter.leaves.map(leaf => leaf.at), is_autumnal)
+  expect_mostly(tab, world, places_of_leaves(world), is_autumnal)
   expect_mostly(tab, world, open_grass(world), is_green)
 }
 
@@ -131,6 +133,30 @@ test "the figures start with everything on the surface, and add up as the worms 
   expect surface + underground + castings == fallen > carpet
 }
 
+test "each figure, and its share of the bar, is the ledger's to the milligram" {
+  set_time_limit(8m)
+  tab = open_tab("/")
+  tab.click("Hurry")
+  wait(6050ms)
+  tab.click("Pause")
+  wait(300ms)
+
+  ledger = twin_after(6050ms, is_hurried: true).lawn.litter.ledger
+  (above, below) = (ledger.leaves.sum(leaf => leaf.above), ledger.leaves.sum(leaf => leaf.below))
+  shares = [above, below, ledger.castings.sum()]
+  expect figures(tab) == shares[..] + [ledger.fallen]
+
+  whole = tab.bounding_box(css(".shares")).width
+  for index, part in [
+    css(".shares .surface"),
+    css(".shares .underground"),
+    css(".shares .castings"),
+  ] {
+    expect tab.bounding_box(part).width
+      .is_near(whole * F64(shares[index]) / F64(ledger.fallen), 0.5)
+  }
+}
+
 test "nothing changes while the lawn is paused" {
   set_time_limit(8m)
   tab = open_lawn()
@@ -167,7 +193,7 @@ test "dragging slides the lawn, and a key zooms in" {
   var world = twin_after(250ms)
   world.camera.pan(vec2(400, 100))
   world.camera.zoom(2, vec2(480, 300))
-  expect_mostly(tab, world, world.lawn.litter.leaves.map(leaf => leaf.at), is_autumnal)
+  expect_mostly(tab, world, places_of_leaves(world), is_autumnal)
   expect_mostly(tab, world, open_grass(world), is_green)
 }
 
@@ -214,6 +240,64 @@ test "a drag scatters leaves, which are drawn as they fall" {
   falling = world.lawn.litter.leaves.filter(leaf => leaf.is_airborne()).map(leaf => leaf.at)
   bare = World()
   expect_mostly(tab, world, falling.filter(place => is_clear_of_leaves(bare, place)), is_autumnal)
+}
+
+test "a drag with the rake leaves bare grass behind it, and a pile at its end" {
+  set_time_limit(20m)
+  tab = open_lawn()
+  tab.click("Pause")
+  tab.click("Rake")
+  wait(300ms)
+  before = figures(tab)
+  drag(tab, vec2(300, 300), vec2(640, 340))
+  let_pass(tab, 300ms)
+  expect figures(tab) == before
+
+  unraked = twin_after(50ms)
+  var world = copy unraked
+  world.obey(:grab(vec2(300, 300)))
+  world.obey(:drag(:rake, vec2(640, 340)))
+  (were, are) = (places_of_leaves(unraked), places_of_leaves(world))
+  expect_mostly(tab, world, were.filter(place => is_bare(world, place)), is_green)
+  expect_mostly(tab, world, are.filter(place => is_bare(unraked, place)), is_autumnal)
+}
+
+test "a walk leaves a line of bootprints, and the worms along it vanish" {
+  set_time_limit(20m)
+  tab = open_lawn()
+  tab.click("Walk")
+  let_pass(tab, 4s)
+  var world = twin_after(4050ms)
+  world.obey(:grab(vec2(120, 300)))
+  world.obey(:drag(:walk, vec2(760, 300)))
+  toes = world.lawn.footsteps.map(step => step.at + vec2(42, 0))
+  untrodden = toes.map(toe => color_of(tab, world, toe))
+  expect toes.size == 3
+
+  tab.set_gpu_drawing(false)
+  drag(tab, vec2(120, 300), vec2(760, 300))
+  tab.point_at(css("canvas"), 480.0, 300.0)  // This puts the lantern back where it was.
+  let_pass(tab, 1200ms)
+  for index, toe in toes {
+    expect color_of(tab, world, toe).r < untrodden[index].r * 4 / 5
+  }
+
+  expect_mostly(tab, world, worm_middles(world), color => not is_pink(color))
+}
+
+test "the wheel zooms in and out" {
+  set_time_limit(20m)
+  tab = open_lawn()
+  tab.click("Pause")
+  for _ in 0..3 { tab.scroll_by(css("canvas"), 0.0, -100.0) }
+  tab.scroll_by(css("canvas"), 0.0, 100.0)
+  let_pass(tab, 200ms)
+
+  // Each notch magnifies by 1.35, and a test's wheel turns over the middle of the canvas.
+  var world = twin_after(50ms)
+  world.camera.zoom(1.35 * 1.35, vec2(480, 300))
+  expect_mostly(tab, world, places_of_leaves(world), is_autumnal)
+  expect_mostly(tab, world, open_grass(world), is_green)
 }
 
 test "the hint says what the chosen tool does" {
