@@ -300,6 +300,30 @@ test "the wheel zooms in and out" {
   expect_mostly(tab, world, open_grass(world), is_green)
 }
 
+// Runs a paused lawn for half a second, and reads what the watched worm is doing then.
+fn caption_soon(tab: BrowserTab) -> List<Text> {
+  tab.click("Pause")
+  wait(500ms)
+  tab.click("Pause")
+  wait(300ms)
+  tab.texts(css(".caption"))
+}
+
+test "a right click doesn't startle a worm, though a left one sends it home" {
+  set_time_limit(8m)
+  tab = open_tab("/")
+  tab.resize(960, 600)
+  wait(14s)
+  tab.click("Pause")
+  tab.click("Follow")
+  wait(6s)
+
+  tab.right_click(css("canvas"))
+  expect caption_soon(tab)[0].starts_with("A tug of war with ")
+  tab.click(css("canvas"))
+  expect caption_soon(tab) == ["Resting in its burrow."]
+}
+
 test "the hint says what the chosen tool does" {
   tab = open_tab("/")
   expect tab.is_visible("Drag to scatter leaves. Tap to stamp. Scroll or pinch to zoom.")

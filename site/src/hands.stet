@@ -3,49 +3,54 @@ import browser
 import shading { Vec2, vec2 }
 import extra/gestures { Motion }
 import ./stage
-import ./world { Tool }
+import ./world { Order, Tool }
 
 // With no tool in hand, a drag moves the view.
 pub var tool: Tool? = :scatter
 
-var pointers = gestures.Pointers()
-
 // A second finger, or a mouse button other than the main one, moves the view until all are lifted.
-var is_gardening = true
+type Gesture { pointers: gestures.Pointers = gestures.Pointers(), is_gardening: Bool = true }
+
+var gesture = Gesture {}
 
 pub fn pick_up(chosen: Tool?) { @tool = chosen }
 
 fn pixel(x: F64, y: F64) -> Vec2 { vec2(F32(x), F32(y)) }
 
-fn move_view(motion: Motion) {
-  stage.send(:move_view(pixel(motion.x, motion.y), pixel(motion.dx, motion.dy), F32(motion.scale)))
+fn move_view(motion: Motion) -> Order {
+  :move_view(pixel(motion.x, motion.y), pixel(motion.dx, motion.dy), F32(motion.scale))
 }
 
-fn press(event: PointerEvent) {
-  stage.send(:point(pixel(event.x, event.y)))
-  stage.send(:grab(pixel(event.x, event.y)))
+fn turn_wheel(event: PointerEvent) -> Order { move_view(gestures.wheel(event, always_zooms: true)) }
+
+fn Gesture.press(edit self, event: PointerEvent) -> List<Order> {
   @is_gardening = event.button == 0 and @pointers.count() == 0
   @pointers.press(event)
+  [:point(pixel(event.x, event.y)), :grab(pixel(event.x, event.y))]
 }
 
-fn move(event: PointerEvent) {
-  stage.send(:point(pixel(event.x, event.y)))
-  motion = @pointers.move(event) else return
-  if @is_gardening and @tool is some(tool) {
-    stage.send(:drag(tool, pixel(motion.x, motion.y)))
+fn Gesture.move(edit self, event: PointerEvent, in_hand: Tool?) -> List<Order> {
+  point = Order.point(pixel(event.x, event.y))
+  motion = @pointers.move(event) else return [point]
+  if @is_gardening and in_hand is some(held) {
+    [point, :drag(held, pixel(motion.x, motion.y))]
   } else {
-    move_view(motion)
+    [point, move_view(motion)]
   }
 }
 
-fn lift(event: PointerEvent) {
-  if @pointers.lift(event) and @is_gardening { stage.send(:stamp(pixel(event.x, event.y))) }
+fn Gesture.lift(edit self, event: PointerEvent) -> List<Order> {
+  if @pointers.lift(event) and @is_gardening { [:stamp(pixel(event.x, event.y))] } else { [] }
+}
+
+fn send_all(orders: [Order]) {
+  for order in orders { stage.send(order) }
 }
 
 fn press_key(event: KeyEvent) {
   (width, height) = Window.size()
   if event.key == " " { stage.send(:stamp(pixel(F64(width), F64(height)) / 2)) }
-  if gestures.key(event, F64(width), F64(height)) is some(motion) { move_view(motion) }
+  if gestures.key(event, F64(width), F64(height)) is some(motion) { stage.send(move_view(motion)) }
 }
 
 pub view LawnCanvas() {
@@ -55,11 +60,11 @@ pub view LawnCanvas() {
     tabindex="0"
     autofocus
     on.mount={await stage.play(element)}
-    on.pointerdown={press(event)}
-    on.pointermove={move(event)}
-    on.pointerup={lift(event)}
-    on.pointercancel={@pointers.cancel(event)}
-    on.wheel.prevent={move_view(gestures.wheel(event, always_zooms: true))}
+    on.pointerdown={send_all(@gesture.press(event))}
+    on.pointermove={send_all(@gesture.move(event, @tool))}
+    on.pointerup={send_all(@gesture.lift(event))}
+    on.pointercancel={@gesture.pointers.cancel(event)}
+    on.wheel.prevent={stage.send(turn_wheel(event))}
     on.contextmenu={event.prevent_default()}
     on.keydown={press_key(event)}
   ></canvas>
