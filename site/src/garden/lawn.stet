@@ -17,6 +17,7 @@ pub type Lawn {
 }
   // No two worms share a burrow in the ledger.
   claim every id, worm in @worms { worm.id == id }
+  // A worm that has chosen a point has chosen the narrowest that it felt on that same leaf.
   claim every worm in @worms { worm.knows_its_leaf(@litter) and worm.has_its_leaf(@litter) }
   claim every method { is_same_lawn(old self, self) }
 

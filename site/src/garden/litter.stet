@@ -42,12 +42,15 @@ pub type Litter {
   claim every id, account in @ledger.leaves {
     @free_ids.count(other => other == id) == one_if(account.is_empty() and id < @leaves.size)
   }
+  // Ids come into use in order.
   claim every id, account in @ledger.leaves { (account == Account {}) == (id >= @leaves.size) }
+  // No method swaps the ledger for another, and only `add` brings new matter or a new leaf.
   claim every method {
     carries_on(old @ledger, @ledger) and keeps_burrows(old @ledger, @ledger)
   }
   claim every method except [add] { @ledger.fallen == old @ledger.fallen }
   claim every method except [add] { keeps_shapes(old self, self) }
+  // A leaf only goes by being eaten.
   claim every method except [step, eat_tufts] { keeps_leaves(old self, self) }
 
 // Every id stands for the leaf that it stood for before, even if that has been eaten.
@@ -74,8 +77,6 @@ spec fn tufts_of(tufts: [Tuft], id: Int) -> Int { tufts.count(tuft => tuft.leaf 
 proof fn tufts_split(tufts: [Tuft], at: Int, id: Int) {
   require 0 <= at <= tufts.size
   claim tufts_of(tufts, id) == tufts_of(tufts[..at], id) + tufts_of(tufts[at..], id)
-
-  count_join(tufts[..at], tufts[at..], tuft => tuft.leaf == id)
 }
 
 spec fn one_if(condition: Bool) -> Int {
@@ -119,6 +120,7 @@ pub fn Litter.step(edit self, seconds: F32) {
 fn Litter.eat_tufts(edit self, seconds: F32) {
   spec before = self
   for done, edit tuft in @tufts {
+    // Only the accounts of the tufts that are done have changed, and none has changed its burrow.
     invariant carries_on(before.ledger, @ledger) and @ledger.fallen == before.ledger.fallen
     invariant @tufts.size == before.tufts.size
     invariant every i, was in before.tufts {
@@ -138,6 +140,7 @@ fn Litter.eat_tufts(edit self, seconds: F32) {
       @free_ids.count(other => other == id) == one_if(account.is_empty() and id < @leaves.size)
     }
 
+    // This is the leaf's only tuft, so its id hasn't been freed already.
     prove tufts_of(before.tufts, tuft.leaf) > 0
     prove not before.ledger.leaves[tuft.leaf].is_empty()
     prove tufts_of(before.tufts[..done], tuft.leaf) == 0 by {
@@ -164,8 +167,6 @@ pub fn Litter.edge_near(self, at: Vec2) -> Edge? {
 
   var nearest: Edge? = none, least_gap = sensing_range
   for id in @cells.near(at) {
-    invariant if nearest is some(edge) { @has(edge.leaf) }
-
     leaf = @leaves[id]
     if (leaf.at - at).length() > leaf.radius + sensing_range or not @is_lying(id) { continue }
     for point in 0..u8(outline.of(leaf.species).size) {
@@ -211,11 +212,6 @@ pub fn Litter.plant(edit self, edge: Edge, burrow: BurrowId, at: Vec2) {
   @loose.retain(id => id != edge.leaf)
   position = @tufts.partition_point(tuft => tuft.at.y <= at.y)
   @tufts.insert(position, Tuft { leaf: edge.leaf, grip: edge.point, burrow, at })
-  prove every id in 0..most_leaves {
-    tufts_of(@tufts, id) == tufts_of(old @tufts, id) + one_if(id == edge.leaf)
-  } by {
-    tufts_split(old @tufts, position, id)
-  }
 }
 
 // Sweeps the loose leaves near a place along. They slip by different amounts, which leaves a trail.
