@@ -103,7 +103,14 @@ test "a worm grips the narrowest point that its head came to, and remembers each
   expect (patch.worms[0].activity is :gripping(_)) == (narrowest <= 100)
   :gripping(hold) = patch.worms[0].activity else return
   expect visited.has(hold.edge.point) and patch.width_at(hold.edge.point) == narrowest
-  expect Set.of(hold.memory.felt.map(touch => touch.point)) == Set.of(visited)
+
+  // A worm that turns back feels the point where it is a second time, without moving.
+  var remembered = List<u8>()
+  for touch in hold.memory.felt {
+    if remembered.last() != touch.point { remembered.push(touch.point) }
+  }
+
+  expect remembered == visited
 }
 
 test "a worm whose stride is rounded onto a point has arrived there" {
