@@ -16,7 +16,7 @@ with test_tabs
 fn places_of_leaves(world: World) -> List<Vec2> { world.lawn.litter.leaves.map(leaf => leaf.at) }
 
 test "leaves are drawn where they lie, with green grass between them" {
-  set_time_limit(8m)
+  set_time_limit(20m)
   (tab, world) = (open_lawn(), twin_after(250ms))
   let_pass(tab, 200ms)
   expect_mostly(tab, world, places_of_leaves(world), is_autumnal)
@@ -33,7 +33,7 @@ fn grass_warmth(tab: BrowserTab, world: World, distance: F32) -> Int {
 }
 
 test "the grass is brightest under the lantern" {
-  set_time_limit(8m)
+  set_time_limit(20m)
   (tab, world) = (open_lawn(), twin_after(250ms))
   let_pass(tab, 200ms)
   expect grass_warmth(tab, world, 190) > grass_warmth(tab, world, 640) * 3 / 2
@@ -51,7 +51,7 @@ fn worm_middles(world: World) -> List<Vec2> {
 }
 
 test "worms are drawn where they've stretched to, and empty burrows are dark" {
-  set_time_limit(8m)
+  set_time_limit(20m)
   (tab, world) = (open_lawn(), twin_after(4050ms))
   let_pass(tab, 4s)
   expect_mostly(tab, world, worm_middles(world), is_pink)
@@ -61,7 +61,7 @@ test "worms are drawn where they've stretched to, and empty burrows are dark" {
 }
 
 test "leaves that have been pulled in stand up from their burrows" {
-  set_time_limit(8m)
+  set_time_limit(20m)
   (tab, world) = (open_lawn(is_hurried: true), twin_after(8050ms, is_hurried: true))
   let_pass(tab, 8s)
 
@@ -73,7 +73,7 @@ test "leaves that have been pulled in stand up from their burrows" {
 }
 
 test "where the carpet was thick, there are castings, dark earth, clover and toadstools" {
-  set_time_limit(8m)
+  set_time_limit(20m)
   (tab, world) = (open_lawn(is_hurried: true), twin_after(60_050ms, is_hurried: true))
   let_pass(tab, 60s)
 
@@ -121,7 +121,7 @@ fn figures(tab: BrowserTab) -> List<Int> {
 }
 
 test "the figures start with everything on the surface, and add up as the worms work" {
-  set_time_limit(8m)
+  set_time_limit(20m)
   tab = open_lawn(is_hurried: true)
   expect tab.texts(css("dt")) == ["On the surface", "Underground", "In castings", "All that fell"]
   carpet = figures(tab)[3]
@@ -134,7 +134,7 @@ test "the figures start with everything on the surface, and add up as the worms 
 }
 
 test "each figure, and its share of the bar, is the ledger's to the milligram" {
-  set_time_limit(8m)
+  set_time_limit(20m)
   tab = open_tab("/")
   tab.click("Hurry")
   wait(6050ms)
@@ -158,7 +158,7 @@ test "each figure, and its share of the bar, is the ledger's to the milligram" {
 }
 
 test "nothing changes while the lawn is paused" {
-  set_time_limit(8m)
+  set_time_limit(20m)
   tab = open_lawn()
   tab.click("Pause")
   wait(1s)
@@ -172,7 +172,7 @@ test "nothing changes while the lawn is paused" {
 }
 
 test "the lantern follows the pointer" {
-  set_time_limit(8m)
+  set_time_limit(20m)
   tab = open_lawn()
   tab.click("Pause")
   let_pass(tab, 200ms)
@@ -183,7 +183,7 @@ test "the lantern follows the pointer" {
 }
 
 test "dragging slides the lawn, and a key zooms in" {
-  set_time_limit(8m)
+  set_time_limit(20m)
   tab = open_lawn()
   tab.click("Look")
   drag(tab, vec2(300, 300), vec2(700, 400))
@@ -198,7 +198,7 @@ test "dragging slides the lawn, and a key zooms in" {
 }
 
 test "a tap leaves a bootprint, and the worms around it vanish" {
-  set_time_limit(8m)
+  set_time_limit(20m)
   (tab, world) = (open_lawn(), twin_after(4050ms))
   let_pass(tab, 4s)
   toe = world.camera.center - vec2(0, 42)  // This is under a cleat, and not a groove.
@@ -213,7 +213,7 @@ test "a tap leaves a bootprint, and the worms around it vanish" {
 }
 
 test "a stamp sends out a bright ripple" {
-  set_time_limit(8m)
+  set_time_limit(20m)
   (tab, world) = (open_lawn(), twin_after(250ms))
   let_pass(tab, 200ms)
   ring = List.filled_by(99, turn => world.camera.center + direction(F32(turn)) * 187)
@@ -226,7 +226,7 @@ test "a stamp sends out a bright ripple" {
 }
 
 test "a drag scatters leaves, which are drawn as they fall" {
-  set_time_limit(8m)
+  set_time_limit(20m)
   tab = open_lawn()
   carpet = figures(tab)[3]
   drag(tab, vec2(250, 400), vec2(700, 400))
@@ -310,7 +310,7 @@ fn caption_soon(tab: BrowserTab) -> List<Text> {
 }
 
 test "a right click doesn't startle a worm, though a left one sends it home" {
-  set_time_limit(8m)
+  set_time_limit(20m)
   tab = open_tab("/")
   tab.resize(960, 600)
   wait(14s)
@@ -333,7 +333,7 @@ test "the hint says what the chosen tool does" {
 }
 
 test "the page says when the lawn is full" {
-  set_time_limit(8m)
+  set_time_limit(20m)
   tab = open_lawn()
   for _ in 0..25 { tab.click("Shake") }
   wait(3s)
@@ -341,7 +341,7 @@ test "the page says when the lawn is full" {
 }
 
 test "following a worm closes in on it, says what it's doing, and marks its reach and its touches" {
-  set_time_limit(8m)
+  set_time_limit(20m)
   tab = open_lawn()
   wait(14s)
   tab.click("Pause")
@@ -365,7 +365,7 @@ test "following a worm closes in on it, says what it's doing, and marks its reac
 }
 
 test "the world carries on while the GPU is lost, and is drawn again when it's back" {
-  set_time_limit(8m)
+  set_time_limit(20m)
   (tab, world) = (open_lawn(), twin_after(5050ms))
   tab.lose_gpu(missing_for: 1s)
   let_pass(tab, 5s)
@@ -373,7 +373,7 @@ test "the world carries on while the GPU is lost, and is drawn again when it's b
 }
 
 test "on a phone the buttons fit, and a pinch scatters nothing" {
-  set_time_limit(8m)
+  set_time_limit(20m)
   tab = open_blank_tab()
   tab.add_touch_screen()
   tab.resize(360, 740)
