@@ -6,7 +6,7 @@ It's written in Stet, and needs a browser that has WebGPU.
 
     stet run     # serves it at http://127.0.0.1:8080
     stet prove   # proves the rules
-    stet test    # takes some minutes, since the page's tests draw in software
+    stet test    # takes ten minutes or so, since the page's tests draw in software
 
 ## What you can do
 
@@ -20,24 +20,45 @@ The lawn holds 9,000 leaves at a time, and says when it's full. Every visit star
 
 ## The rules
 
-The modules in site/src/rules keep these in whole numbers, and no other module can write their fields.
+The modules in site/src/rules keep the four rules in whole numbers, and no other module can write their fields. The claims in garden/ carry the rules on to every worm and leaf on the lawn.
 
-| Rule | Proved | Only tested |
-|-|-|-|
-| A worm grips the narrowest point that it has felt. | The handhold that a worm's memory gives is one that it felt, none that it felt is narrower, and it fits the hole. It gives one whenever any felt point fits. | Measuring the widths from a leaf's shape, and keeping the worm's mouth on the chosen point. |
-| A worm never reaches beyond its own length. | Its head is never farther from its tail than its length. Each move is checked, and is made exactly when it's within reach. No move changes the tail or the length. | That the curved body on the screen is no longer than the worm. |
-| A leaf enters only one burrow. | Once a leaf has entered a burrow, the ledger refuses it to every other, and its castings go to that burrow alone. Its id can't be used again until all of it is eaten. | That the leaves and tufts on the lawn match the ledger, even when two worms get one leaf home at once. |
-| Leaf matter adds up exactly. | The milligrams on the surface, underground and in castings always equal all that has fallen. | That the page prints those figures. |
+### A worm grips the narrowest point that it has felt
+
+- **Proved.** When a worm's head comes to the point that it's feeling for, that point goes into its memory. No step of the worm adds anything else, or loses anything until it turns for home. Every worm that's going for a grip or tugging has felt that point, has felt none narrower, and can fit it in its hole. All that it remembers is of the leaf that it's at, even though ids are used again. A tugging worm's own step ends with its mouth on the point. A memory gives a handhold whenever any point in it fits.
+- **Only tested.** That a felt width is the leaf's real width at its real size, to within about 1% of the leaf's length. Where an outline's points lie, and that the head comes to none but the one that it's feeling for. That a worm does take a handhold that fits, since one that never gripped would satisfy the claims.
+
+A worm that goes home forgets the leaf, and feels it afresh if it comes back. Of two equally narrow points, it takes the later.
+
+### A worm never reaches beyond its own length
+
+- **Proved.** Its head is never farther from its tail than its length. Each move is checked, and is made exactly when it's within reach. No step of the world, and nothing that a person does, moves a worm's tail, changes its length or its hole, or adds or removes a worm.
+- **Only tested.** Turning those whole numbers into places on the lawn, and that the curved body on the screen is no longer than the worm.
+
+### A leaf enters only one burrow
+
+- **Proved.** A worm's step only takes a leaf down its own burrow, and only if it's tugging that leaf. No two worms have the same burrow in the ledger. Once a leaf has entered a burrow, the ledger refuses it to every other, and its castings go to that burrow alone. Each leaf in the ledger is in the lawn's lists just once, either loose or as one tuft of that burrow, and nothing else is in them. Its id can't be used again until all of it is eaten.
+- **Only tested.** That a tuft stands and is drawn at its burrow's place, and that the first of two worms wins when both get a leaf home at once.
+
+### Leaf matter adds up exactly
+
+- **Proved.** The milligrams on the surface, underground and in castings always equal all that has fallen, and each figure of the tally is the one that its name says. A new leaf adds just its own mass, unless the lawn is full, when it changes nothing. A loose leaf is all on the surface. What has fallen, and each burrow's castings, never go down, so the ledger can't be started afresh. The page's loop makes only one world.
+- **Only tested.** That tufts do sink and get eaten, and that the page prints those figures and draws their shares.
 
 "On the surface" includes leaves that are still in the air, and the part of a tuft that sticks out. Clover and toadstools only show how rich the earth is, and use no matter.
 
-Nothing is proved about motion, footsteps, the camera or the shaders. Tests run the lawn for six minutes, and garden it at random, checking the rules as they go. The page's tests look in the picture for grass, leaves, worms, holes, tufts, castings, earth, sprouts, bootprints, ripples, a watched worm's marks and the lantern. Dew, shadows and the moon's dappling have only been looked at. It has only been run on a software GPU, so its frame rate on a real one isn't known.
+### Where the proofs stop
+
+They say nothing of a step that panics or never ends, and either would stop the world. Some indexes and sums are only checked as the page runs. So are two things that the code panics on: a new leaf whose id is in use, and a tuft in the wrong burrow. The proof that there's only one world relies on Stet's model of a page, which is experimental.
+
+A worm that's startled is proved to let go of its leaf. Which worms a footstep startles, and that they get home, are only tested, as are all other motion, the camera, the controls and the shaders.
+
+Tests run the lawn for six minutes, and garden it at random for eight, through a full lawn and ids that are used again, checking the rules as they go. The page's tests scatter, rake, walk, stamp, pan, pinch and turn the wheel. They look in the picture for grass, leaves, worms, holes, tufts, castings, earth, sprouts, bootprints, ripples, a watched worm's marks and the lantern. A test's browser can click the right button, but can't drag with it or aim the wheel, so those two are tested with made-up events. Dew, shadows and the moon's dappling have only been looked at. It has only been run on a software GPU, so its frame rate on a real one isn't known.
 
 ## The code
 
 It's all in site/src.
 
-- rules/ has the three proved modules.
+- rules/ has the three modules that the proofs start from.
 - garden/ is the simulation, which runs on the CPU. Start with behavior.stet, which is a worm's night. The worms feel the same leaf formulas, in species.stet, that the shaders draw.
 - picture/ has the shaders, and scene.stet puts them in order. There are no images.
 - world.stet joins the lawn to the camera and the tools, stage.stet runs it, and hands.stet and panels.stet are the controls.
