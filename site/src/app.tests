@@ -96,12 +96,27 @@ test "where the carpet was thick, there are castings, dark earth, clover and toa
   expect roughness(tab, world, heaps[..5]) > 2 * roughness(tab, world, earth[..5])
 
   grown = plants.filter(sprout => sprout.radius > 6)
-  caps = grown.filter(sprout => sprout.kind == :toadstool).map(sprout => sprout.at)
-  expect_mostly(tab, world, caps, color => color.g > 170 and color.b > 140)
   leaflets = grown
     .filter(sprout => sprout.kind == :clover)
     .map(sprout => sprout.at + direction(sprout.quirk * -20) * 5)
   expect_mostly(tab, world, leaflets, is_green)
+
+  // Toadstools are few, and the window's edges are dim, so bring a patch of them to the middle.
+  caps = grown.filter(sprout => sprout.kind == :toadstool).map(sprout => sprout.at)
+  patch = caps
+      .filter(cap => (cap - world.camera.center).length() < 400)
+      .max_by(cap => caps.count(other => (other - cap).length() < 250))
+    else panic("there are no toadstools in view")
+  slide = (vec2(480, 300) - pixel_of(world, patch)).map(pixels => pixels.round())
+  tab.set_gpu_drawing(false)
+  tab.click("Pause")
+  tab.click("Look")
+  drag(tab, vec2(480, 300), vec2(480, 300) + slide)
+  let_pass(tab, 200ms)
+
+  var closer = copy world
+  closer.camera.pan(slide)
+  expect_mostly(tab, closer, caps, color => color.g > 170 and color.b > 140)
 }
 
 // The middle one of the places' contrasts, each between a few neighboring pixels.
@@ -343,12 +358,12 @@ test "the page says when the lawn is full" {
 test "following a worm closes in on it, says what it's doing, and marks its reach and its touches" {
   set_time_limit(20m)
   tab = open_lawn()
-  wait(14s)
+  wait(22s)  // By now, the worm that's picked has felt enough points for a fair sample.
   tab.click("Pause")
   tab.click("Follow")
   let_pass(tab, 6s)
 
-  var world = twin_after(14_050ms)
+  var world = twin_after(22_050ms)
   world.obey(:follow_a_worm)
   for _ in 0..360 { world.step(1.0 / 60.0, 0.0) }
   worm = world.lawn.worms[world.watched else panic("no worm is watched")]
