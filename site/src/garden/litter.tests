@@ -1,5 +1,6 @@
 import math { tau }
 import shading { direction, vec2 }
+import ../rules/memory { Memory }
 import ./dice { Dice }
 import ./species { Species }
 
@@ -52,4 +53,16 @@ test "a felt width is the leaf's real width there, whatever its kind, size and a
       expect error.abs() <= 2 * 0.0114 * leaf.radius
     }
   }
+}
+
+test "a worm tells a maple's narrow back tip from its wider side tip" {
+  leaf = Leaf { ..cherry_leaf(500, 500), species: :maple, radius: 60 }
+  (back, side) = (u8(6), u8(10))
+  expect width_on_lawn(leaf, leaf.place_of(back)) < 11
+  expect width_on_lawn(leaf, leaf.place_of(side)) > 11.3
+
+  var memory = Memory(leaf.touch(back))
+  memory.feel(leaf.touch(side))
+  expect memory.handhold(125)?.point == back
+  expect Memory(leaf.touch(side)).handhold(110) is none
 }
