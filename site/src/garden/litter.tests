@@ -31,7 +31,7 @@ test "a leaf that has been eaten makes room for another" {
 }
 
 // How many millimeters of leaf cross a mouthful's circle around a place. This measures the leaf as
-// it lies on the lawn, ten times as finely as outline.stet does, and uses none of its widths.
+// it lies on the lawn, and uses none of the outline's widths.
 fn width_on_lawn(leaf: Leaf, place: Vec2) -> F32 {
   mouthful = leaf.radius * 0.13
   rim = List.filled_by(720, sample => place + direction(F32(sample) * tau / 720) * mouthful)
@@ -48,9 +48,9 @@ test "a felt width is the leaf's real width there, whatever its kind, size and a
       touch = litter.touch(edge)
       expect touch.point == point
 
-      // An outline's samples are 0.0114 of a radius apart, and its circle may cross a leaf twice.
+      // A felt width is rounded to a tenth of a millimeter, and each measure may be a little out.
       error = F32(touch.width) / 10 - width_on_lawn(leaf, litter.place_of(edge))
-      expect error.abs() <= 2 * 0.0114 * leaf.radius
+      expect error.abs() <= 0.25
     }
   }
 }
