@@ -58,7 +58,7 @@ test "a worm leaves a leaf if nothing that it can reach fits its hole" (seed: u3
 }
 
 test "a hole that takes a small leaf's tip is too narrow for a large one's" (seed: u32) {
-  // The tips are 7.4 and 8.1 mm wide.
+  // The tips are 7.6 and 8.4 mm wide.
   worm = Worm { ..worm_at(0, 640, 500, vec2(540, 520)), hole: 78 }
   for (radius, fits) in [(50, true), (55, false)] {
     var patch = patch_with([worm], seed, radius: F32(radius))

@@ -13,7 +13,8 @@ pub const stalk = 0
 const spacing: F32 = 0.24
 const mouthful: F32 = 0.13
 const rays = 180
-const samples = 72
+const samples = 180  // With fewer, one of a birch leaf's teeth can lie between two of them.
+const finest_arc: F32 = 0.002
 
 const outlines: List<List<EdgePoint>> = Species.all.map(kind => trace_edge(kind.shape()))
 
@@ -55,8 +56,20 @@ fn width_at(shape: Shape, at: Vec2) -> F32 {
   turn: F32 = tau / samples
   var width: F32 = 0
   for sample in 0..samples {
-    if shape.covers(at + direction(F32(sample) * turn) * mouthful) { width += mouthful * turn }
+    width += covered_angle(shape, at, F32(sample) * turn, turn) * mouthful
   }
 
   width
+}
+
+// How much of a short arc of that circle is on the leaf. An arc that crosses the leaf's edge is
+// halved until it's too short to matter.
+fn covered_angle(shape: Shape, at: Vec2, start: F32, arc: F32) -> F32 {
+  starts_on_leaf = shape.covers(at + direction(start) * mouthful)
+  if arc > finest_arc and starts_on_leaf != shape.covers(at + direction(start + arc) * mouthful) {
+    half = arc / 2
+    return covered_angle(shape, at, start, half) + covered_angle(shape, at, start + half, half)
+  }
+
+  if starts_on_leaf { arc } else { 0 }
 }
