@@ -9,9 +9,9 @@ import ./species { Species }
 // is at (550, 500).
 data Patch { worms: List<Worm>, litter: Litter, dice: Dice }
 
-fn patch_with(worms: List<Worm>, seed: u32, radius: F32 = 50) -> Patch {
+fn patch_with(worms: List<Worm>, seed: u32, radius: F32 = 50, species: Species = :cherry) -> Patch {
   var litter = Litter()
-  litter.add(Leaf { species: :cherry, radius, mass: 600, quirk: 0.5, at: vec2(500, 500), angle: 0 })
+  litter.add(Leaf { species, radius, mass: 600, quirk: 0.5, at: vec2(500, 500), angle: 0 })
 
   Patch { worms, litter, dice: Dice(seed) }
 }
@@ -52,6 +52,14 @@ test "a worm takes the tip when the narrower stalk is out of its reach" (seed: u
 
 test "a worm leaves a leaf if nothing that it can reach fits its hole" (seed: u32) {
   var patch = patch_with([Worm { ..worm_at(0, 640, 500, vec2(540, 520)), hole: 40 }], seed)
+  expect patch.run_until(now => now.worms[0].activity is :feeling(_))
+  expect patch.run_until(now => now.worms[0].activity is not :feeling(_))
+  expect patch.worms[0].activity is :retreating
+}
+
+test "a worm that can only reach the broad side of a small birch leaf leaves it" (seed: u32) {
+  // The leaf is 35 mm across, but the tooth at its widest part would fit the hole.
+  var patch = patch_with([worm_at(0, 495, 640, vec2(495, 520))], seed, radius: 31, species: :birch)
   expect patch.run_until(now => now.worms[0].activity is :feeling(_))
   expect patch.run_until(now => now.worms[0].activity is not :feeling(_))
   expect patch.worms[0].activity is :retreating
