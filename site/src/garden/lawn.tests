@@ -30,6 +30,10 @@ fn check_worm(worm: Worm, hatched: Worm, litter: Litter) {
   expect width <= hatched.hole and hold.memory.felt.all(touch => width <= touch.width)
   expect hold.memory.felt.has(litter.touch(hold.edge))
   expect (worm.head() - litter.place_of(hold.edge)).length() < 0.02
+
+  // A leaf's broad side is nearer to its middle than this.
+  leaf = litter.leaves[hold.edge.leaf]
+  expect (worm.head() - leaf.at).length() > 0.6 * leaf.radius
 }
 
 // The leaves that can be seen have to be the ones that the ledger knows.

@@ -56,6 +56,8 @@ pub fn Leaf.touch(self, point: u8) -> Touch {
   Touch { point, width: u16((millimeters * 10).round().to_int_clamped(0, 9999)) }
 }
 
+pub fn Leaf.is_end(self, point: u8) -> Bool { outline.of(@species)[point].is_end }
+
 // Whether two leaves feel the same all the way around.
 pub spec fn Leaf.is_shaped_like(self, other: Leaf) -> Bool {
   @species == other.species and identical(@radius, other.radius)

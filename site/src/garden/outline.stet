@@ -4,8 +4,8 @@ import math { tau }
 import shading { Vec2, direction }
 import ./species { Shape, Species }
 
-// Both are in the leaf's own coordinates.
-pub data EdgePoint { at: Vec2, width: F32 }
+// `at` and `width` are in the leaf's own coordinates.
+pub data EdgePoint { at: Vec2, width: F32, is_end: Bool }
 
 // Every outline begins here, at the end of the stalk.
 pub const stalk = 0
@@ -26,7 +26,9 @@ fn trace_edge(shape: Shape) -> List<EdgePoint> {
   var points = List<EdgePoint>()
   for ray, at in rim {
     is_due = points.last().map(last => (at - last.at).length() >= spacing) else true
-    if is_due or is_tip(rim, ray) { points.push(EdgePoint { at, width: width_at(shape, at) }) }
+    if is_due or is_tip(rim, ray) {
+      points.push(EdgePoint { at, width: width_at(shape, at), is_end: shape.is_end(at) })
+    }
   }
 
   points

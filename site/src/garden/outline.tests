@@ -23,6 +23,23 @@ test "every point that a worm can feel is on the edge of the leaf that's drawn" 
   }
 }
 
+test "a leaf's ends are its stalk and the tip of each lobe, and nothing else" {
+  shape = each(Species.all).shape()
+  tips = List.filled_by(2 * shape.side_lobes.to_int_clamped(0, 2) + 1, number => {
+    lobe = F32(number) - shape.side_lobes
+    length = (1 - shape.base) * (1 - shape.taper * lobe * lobe)
+    vec2(shape.base, 0) + direction(lobe * shape.spread) * length
+  })
+
+  ends = trace_edge(shape).filter(point => point.is_end).map(point => point.at)
+  for tip in tips[..] + [vec2(-1, 0)] { expect ends.any(end => (end - tip).length() < 0.04) }
+
+  for end in ends {
+    is_on_stalk = end.x < shape.base and end.y.abs() < 0.03
+    expect is_on_stalk or tips.any(tip => (end - tip).length() < 0.2)
+  }
+}
+
 test "each of a sweetgum leaf's five lobes has a narrow tip" {
   shape = Species.sweetgum.shape()
   for lobe in -2..=2 {

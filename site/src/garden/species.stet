@@ -90,6 +90,12 @@ pub fn Shape.outside_stalk(self, at: Vec2) -> F32 {
   (at - nearest).length() - stalk_radius
 }
 
+// Whether a place on the edge is on the stalk, or in the last tenth of a lobe.
+pub fn Shape.is_end(self, at: Vec2) -> Bool {
+  place = @place_on_lobe(at)
+  @outside_stalk(at) < 0 or place.along > 0.9 * place.length
+}
+
 pub fn Shape.covers(self, at: Vec2) -> Bool {
   @outside_blade(@place_on_lobe(at)) < 0 or @outside_stalk(at) < 0
 }

@@ -65,7 +65,7 @@ pub spec fn is_same_worm(before: Worm, after: Worm) -> Bool {
 }
 
 // All that a worm remembers is true of the leaf that it's at. If it has chosen a point, then it has
-// felt that one and none that's narrower, and the point fits its hole.
+// felt that one and none that's narrower, and the point is an end that fits its hole.
 pub spec fn Worm.knows_its_leaf(self, litter: Litter) -> Bool {
   edge = @activity.edge() else return true
   if edge.leaf >= litter.leaves.size { return false }
@@ -77,6 +77,7 @@ pub spec fn Worm.knows_its_leaf(self, litter: Litter) -> Bool {
   if @activity is not :gripping(_) | :tugging(_) { return is_true }
   is_true and any grip in felt {
     grip.point == edge.point
+      and leaf.is_end(grip.point)
       and grip.width <= @hole
       and (every touch in felt { grip.width <= touch.width })
   }
