@@ -13,7 +13,7 @@ const feeling_speed: F32 = 21
 const retreating_speed: F32 = 70
 const snapping_speed: F32 = 650
 
-// A worm feels at least this many points before it chooses one, if it can reach that many.
+// A worm makes this many touches before it chooses, unless it runs out of reach or has a rival.
 const thoroughness = 8
 
 // A worm's memory of a leaf gains a point when its head comes to one, gains nothing else, and loses
@@ -120,7 +120,10 @@ fn approach(
 fn feel(edit worm: Worm, take survey: Survey, litter: Litter, seconds: F32) -> Activity {
   if not litter.is_lying(survey.next.leaf) { return :retreating }
   goal = litter.place_of(survey.next)
-  if has_lost(worm, goal) { return settle(worm, survey) else turn_back(survey, litter) }
+  if has_lost(worm, goal) {
+    return settle(worm, survey, litter) else turn_back(survey, litter)
+  }
+
   if not worm.creep_toward(goal, feeling_speed * seconds) { return :feeling(survey) }
 
   survey.memory.feel(litter.touch(survey.next))
@@ -129,12 +132,13 @@ fn feel(edit worm: Worm, take survey: Survey, litter: Litter, seconds: F32) -> A
   // There's no time to be thorough once a neighbor is making off with the leaf.
   is_leaving = litter.leaves[survey.next.leaf].holders > 0
   if survey.memory.felt.size < thoroughness and not is_leaving { return :feeling(survey) }
-  settle(worm, survey) else :feeling(survey)
+  settle(worm, survey, litter) else :feeling(survey)
 }
 
-// Goes for the narrowest point so far, if that fits the worm's hole.
-fn settle(worm: Worm, survey: Survey) -> Activity? {
+// Goes for the narrowest point so far, if that's an end and fits the worm's hole.
+fn settle(worm: Worm, survey: Survey, litter: Litter) -> Activity? {
   handhold = try survey.memory.handhold(worm.hole)
+  if not litter.leaves[survey.next.leaf].is_end(handhold.point) { return none }
   :gripping(Hold {
     memory: survey.memory,
     edge: Edge { leaf: survey.next.leaf, point: handhold.point },

@@ -108,7 +108,9 @@ test "a worm grips the narrowest point that its head came to, and remembers each
 
   visited = patch.watch_head()
   narrowest = visited.map(point => patch.width_at(point)).min() else panic("it felt nothing")
-  expect (patch.worms[0].activity is :gripping(_)) == (narrowest <= 100)
+  best = visited.last_where(point => patch.width_at(point) == narrowest) else panic("it was felt")
+  will_do = narrowest <= 100 and patch.litter.leaves[0].is_end(best)
+  expect (patch.worms[0].activity is :gripping(_)) == will_do
   :gripping(hold) = patch.worms[0].activity else return
   expect visited.has(hold.edge.point) and patch.width_at(hold.edge.point) == narrowest
 
