@@ -64,3 +64,15 @@ test "no run of orders stops the world, or loses any leaf matter" (deeds: [(Deed
   litter = world.lawn.litter
   expect litter.ledger.tally().fallen == litter.leaves.sum(leaf => leaf.mass)
 }
+
+test "a worm whose leaf is raked far away lets go, even while the night is paused" {
+  var world = World()
+  for _ in 0..150 { world.step(0.1) }
+  world.obey(:follow_a_worm)
+  for _ in 0..300 { world.step(1.0 / 60.0, 0.0) }
+  expect world.caption()?.starts_with("A tug of war") == true
+
+  world.obey(:grab(vec2(400, 300)))
+  world.obey(:drag(:rake, vec2(1400, 300)))
+  expect world.caption() == "Snapping back!"
+}
