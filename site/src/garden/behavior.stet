@@ -5,7 +5,7 @@ import shading { Vec2, direction, sin, smoothstep }
 import ../rules/ledger { carries_on }
 import ../rules/memory { Memory }
 import ./dice { Dice }
-import ./litter { Edge, Litter, keeps_leaves, keeps_shapes }
+import ./litter { Edge, Litter, keeps_leaves, keeps_places, keeps_shapes }
 import ./worm { Activity, Hold, Survey, Worm, is_same_worm }
 
 const searching_speed: F32 = 38
@@ -38,7 +38,7 @@ pub fn step(edit worm: Worm, edit litter: Litter, seconds: F32, edit dice: Dice)
   claim carries_on(old litter.ledger, litter.ledger)
   claim keeps_shapes(old litter, litter) and keeps_leaves(old litter, litter)
   claim remembers_all(old worm, worm, old litter)
-  claim if worm.activity is :tugging(hold) { worm.is_touching(litter.place_of(hold.edge)) }
+  claim worm.is_at_its_handhold(litter) and keeps_places(old litter, litter)
 
   // A leaf only goes down the burrow of a worm that has hold of it, and never moves on to another.
   claim every id, before in old litter.ledger.leaves {

@@ -19,6 +19,8 @@ pub type Lawn {
   claim every id, worm in @worms { worm.id == id }
   // A worm that has chosen a point has chosen the narrowest that it felt on that same leaf.
   claim every worm in @worms { worm.knows_its_leaf(@litter) and worm.has_its_leaf(@litter) }
+  // Whatever has moved the leaves, no worm is left holding one that its mouth isn't on.
+  claim every worm in @worms { worm.is_at_its_handhold(@litter) }
   claim every method { is_same_lawn(old self, self) }
 
 // No worm has been added, lost, moved or lengthened, and the ledger hasn't been started afresh.
@@ -53,6 +55,7 @@ pub fn Lawn.step(edit self, seconds: F32) {
     invariant is_same_lawn(old self, self)
     invariant every other in @worms { other.knows_its_leaf(@litter) }
     invariant every other in @worms[..done] { other.has_its_leaf(@litter) }
+    invariant every other in @worms[..done] { other.is_at_its_handhold(@litter) }
 
     behavior.step(edit worm, edit @litter, seconds, edit @dice)
   }

@@ -104,6 +104,7 @@ test "no gardener can break the rules, on the lawn or off its edge" (chores: [(C
   hatched = lawn.worms
   for (chore, x, y) in chores {
     do_chore(edit lawn, chore, x, y)
+    for id, worm in lawn.worms { check_worm(worm, hatched[id], lawn.litter) }
     run_for(edit lawn, 2)
     for id, worm in lawn.worms { check_worm(worm, hatched[id], lawn.litter) }
     check_leaves(lawn)

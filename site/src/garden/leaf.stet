@@ -63,6 +63,10 @@ pub spec fn Leaf.is_shaped_like(self, other: Leaf) -> Bool {
   @species == other.species and identical(@radius, other.radius)
 }
 
+pub spec fn Leaf.lies_like(self, other: Leaf) -> Bool {
+  @is_shaped_like(other) and identical(@at, other.at) and identical(@angle, other.angle)
+}
+
 pub fn Leaf.covers(self, place: Vec2) -> Bool {
   offset = (place - @at) / @radius
   offset.length() < 1.1 and @species.shape().covers(offset.rotate(direction(-@angle)))

@@ -52,6 +52,8 @@ pub type Litter {
   claim every method except [add] { keeps_shapes(old self, self) }
   // A leaf only goes by being eaten.
   claim every method except [step, eat_tufts] { keeps_leaves(old self, self) }
+  // Only time and the rake move a leaf.
+  claim every method except [step, eat_tufts, rake] { keeps_places(old self, self) }
 
 // Every id stands for the leaf that it stood for before, even if that has been eaten.
 pub spec fn keeps_shapes(before: Litter, after: Litter) -> Bool {
@@ -65,6 +67,13 @@ pub spec fn keeps_leaves(before: Litter, after: Litter) -> Bool {
     if before.has(id) {
       after.has(id) and after.leaves[id].is_shaped_like(before.leaves[id])
     }
+  }
+}
+
+// Every leaf that was there lies just as it did.
+pub spec fn keeps_places(before: Litter, after: Litter) -> Bool {
+  every id in 0..most_leaves {
+    if before.has(id) { after.has(id) and after.leaves[id].lies_like(before.leaves[id]) }
   }
 }
 

@@ -88,6 +88,11 @@ pub spec fn Worm.has_its_leaf(self, litter: Litter) -> Bool {
   if @activity.edge() is some(edge) { litter.has(edge.leaf) }
 }
 
+// If it's tugging, then its mouth is on its handhold, which is therefore within its reach.
+pub spec fn Worm.is_at_its_handhold(self, litter: Litter) -> Bool {
+  if @activity is :tugging(hold) { @is_touching(litter.place_of(hold.edge)) }
+}
+
 pub fn Worm.new(id: BurrowId, edit dice: Dice) -> Worm {
   maturity = dice.between(0, 1)
   burrow = plot.center_of(id) + dice.within(plot.cell_size * 0.4)
