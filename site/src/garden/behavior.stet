@@ -74,6 +74,13 @@ pub fn startle(edit worm: Worm, edit dice: Dice) {
   }
 }
 
+// A worm whose leaf has been moved is dragged along, or lets go if that's beyond its reach.
+pub fn follow_leaf(edit worm: Worm, litter: Litter) {
+  if worm.activity is :tugging(hold) and not worm.stretch_to(litter.place_of(hold.edge)) {
+    worm.activity = :snapping_back
+  }
+}
+
 fn rest(edit worm: Worm, edit dice: Dice) -> Activity {
   if worm.patience > 0 { return :resting }
 

@@ -65,7 +65,10 @@ pub fn Lawn.scatter(edit self, at: Vec2) { autumn.drop_leaf(edit @litter, at, 11
 
 pub fn Lawn.shake_tree(edit self, at: Vec2, radius: F32) { @showers.push(Shower(at, radius)) }
 
-pub fn Lawn.rake(edit self, at: Vec2, stroke: Vec2) { @litter.rake(at, stroke) }
+pub fn Lawn.rake(edit self, at: Vec2, stroke: Vec2) {
+  @litter.rake(at, stroke)
+  for edit worm in @worms { behavior.follow_leaf(edit worm, @litter) }
+}
 
 pub fn Lawn.tread(edit self, footstep: Footstep) { @footsteps.push(footstep) }
 
