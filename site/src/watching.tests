@@ -1,3 +1,4 @@
+import shading { vec2 }
 import ./garden/plot
 import ./garden/worm { Survey }
 import ./rules/memory { Memory, Touch }
@@ -10,6 +11,27 @@ test "a tug of war is the best thing to watch, and asking again finds another wo
   expect describe(lawn.worms[best], lawn.litter).starts_with("A tug of war with ")
   expect best_near(lawn, plot.middle, best) != best
   expect worm_at(lawn, lawn.worms[best].head()) == best
+}
+
+fn leaf_held_by(worm: Worm) -> Int? {
+  if worm.activity is :tugging(hold) { hold.edge.leaf } else { none }
+}
+
+fn rivals_of(worm: Worm, lawn: Lawn) -> Int {
+  lawn.worms.count(other => other.id != worm.id and leaf_held_by(other) == leaf_held_by(worm))
+}
+
+test "a tug of war is over as soon as the rake has torn the leaf from all but one worm" {
+  var lawn = Lawn(1)
+  for _ in 0..200 { lawn.step(0.1) }
+  fighters = lawn.worms.filter(worm => leaf_held_by(worm) is not none and rivals_of(worm, lawn) > 0)
+  for fighter in fighters { lawn.rake(fighter.head(), vec2(30, 0)) }
+
+  winner = fighters
+      .map(fighter => lawn.worms[fighter.id])
+      .first_where(worm => leaf_held_by(worm) is not none and rivals_of(worm, lawn) == 0)
+    else panic("the rake ended no tug of war")
+  expect describe(winner, lawn.litter).starts_with("Hauling ")
 }
 
 test "a worm that's underground can't be pointed at" {
