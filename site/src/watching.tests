@@ -34,6 +34,22 @@ test "a tug of war is over as soon as the rake has torn the leaf from all but on
   expect describe(winner, lawn.litter).starts_with("Hauling ")
 }
 
+test "every tugging worm's caption counts the others that have hold of its leaf" {
+  var lawn = Lawn(1)
+  for _ in 0..each(100, 200, 300) { lawn.step(0.1) }
+  if each(false, true) { lawn.rake(plot.middle, vec2(60, 0)) }
+
+  for worm in lawn.worms.filter(worm => leaf_held_by(worm) is not none) {
+    opening = match rivals_of(worm, lawn) {
+      0 => "Hauling "
+      1 => "A tug of war with 1 neighbor, "
+      else => "A tug of war with {rivals_of(worm, lawn)} neighbors, "
+    }
+
+    expect describe(worm, lawn.litter).starts_with(opening)
+  }
+}
+
 test "a worm that's underground can't be pointed at" {
   lawn = Lawn(1)
   expect worm_at(lawn, lawn.worms[9].burrow()) is none
