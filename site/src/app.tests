@@ -368,7 +368,7 @@ test "following a worm closes in on it, says what it's doing, and marks its reac
   for _ in 0..360 { world.step(1.0 / 60.0, 0.0) }
   worm = world.lawn.worms[world.watched else panic("no worm is watched")]
   expect world.camera.span < 500 and (world.camera.center - worm.head()).length() < 70
-  expect tab.texts(css(".caption")) == [watching.describe(worm, world.lawn.litter)]
+  expect tab.texts(css(".caption")) == [watching.describe(worm, world.lawn)]
 
   ring = List.filled_by(24, turn => worm.burrow() + direction(F32(turn)) * worm.length())
   expect_mostly(tab, world, ring, color => color.b > 150)

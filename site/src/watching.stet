@@ -34,24 +34,27 @@ pub fn best_near(lawn: Lawn, place: Vec2, apart_from: BurrowId?) -> BurrowId? {
   )?.id
 }
 
-pub fn describe(worm: Worm, litter: Litter) -> Text {
+pub fn describe(worm: Worm, lawn: Lawn) -> Text {
+  litter = lawn.litter
   match worm.activity {
     :resting => "Resting in its burrow."
     :searching(_) => "Searching for a leaf. It can reach {worm.length().to_fixed(0)} mm."
     :approaching(edge) => "It has found {name_of(edge, litter)}."
     :feeling(survey) => "Feeling {name_of(survey.next, litter)}. The narrowest point so far is {millimeters(survey.memory.narrowest.width)}, and its hole is {millimeters(worm.hole)}."
     :gripping(hold) => "Going for the narrowest point that it felt, which is {millimeters(litter.touch(hold.edge).width)}."
-    :tugging(hold) => describe_tug(hold.edge, litter)
+    :tugging(hold) => describe_tug(hold.edge, lawn)
     :feeding => "It has got its leaf home, and is eating."
     :retreating => "Giving up for now."
     :snapping_back => "Snapping back!"
   }
 }
 
-fn describe_tug(edge: Edge, litter: Litter) -> Text {
-  rivals = Int(litter.leaves[edge.leaf].holders) - 1
-  if rivals <= 0 { return "Hauling {name_of(edge, litter)} home." }
-  "A tug of war with {rivals.with_noun("neighbor")}, over {name_of(edge, litter)}!"
+// A leaf's own count of its holders is a step old, and a pause can make that step last.
+fn describe_tug(edge: Edge, lawn: Lawn) -> Text {
+  holders =
+    lawn.worms.count(worm => worm.activity is :tugging(hold) and hold.edge.leaf == edge.leaf)
+  if holders == 1 { return "Hauling {name_of(edge, lawn.litter)} home." }
+  "A tug of war with {(holders - 1).with_noun("neighbor")}, over {name_of(edge, lawn.litter)}!"
 }
 
 fn name_of(edge: Edge, litter: Litter) -> Text {

@@ -8,7 +8,7 @@ test "a tug of war is the best thing to watch, and asking again finds another wo
   for _ in 0..200 { lawn.step(0.1) }
 
   best = best_near(lawn, plot.middle, none) else panic("there are no worms")
-  expect describe(lawn.worms[best], lawn.litter).starts_with("A tug of war with ")
+  expect describe(lawn.worms[best], lawn).starts_with("A tug of war with ")
   expect best_near(lawn, plot.middle, best) != best
   expect worm_at(lawn, lawn.worms[best].head()) == best
 }
@@ -31,7 +31,7 @@ test "a tug of war is over as soon as the rake has torn the leaf from all but on
       .map(fighter => lawn.worms[fighter.id])
       .first_where(worm => leaf_held_by(worm) is not none and rivals_of(worm, lawn) == 0)
     else panic("the rake ended no tug of war")
-  expect describe(winner, lawn.litter).starts_with("Hauling ")
+  expect describe(winner, lawn).starts_with("Hauling ")
 }
 
 test "every tugging worm's caption counts the others that have hold of its leaf" {
@@ -46,7 +46,7 @@ test "every tugging worm's caption counts the others that have hold of its leaf"
       else => "A tug of war with {rivals_of(worm, lawn)} neighbors, "
     }
 
-    expect describe(worm, lawn.litter).starts_with(opening)
+    expect describe(worm, lawn).starts_with(opening)
   }
 }
 
@@ -63,6 +63,6 @@ test "a worm that's feeling a leaf reports its narrowest point, and not its late
   memory.feel(Touch { point: 2, width: 220 })
   survey = Survey { memory, next: Edge { leaf: oak, point: 3 }, is_clockwise: true }
   worm = Worm { ..lawn.worms[0], hole: 95, activity: :feeling(survey) }
-  expect describe(worm, lawn.litter)
+  expect describe(worm, lawn)
     == "Feeling an oak leaf. The narrowest point so far is 14.3 mm, and its hole is 9.5 mm."
 }

@@ -120,5 +120,5 @@ pub fn World.step(edit self, seconds: F64, speed: F64 = 1.0) {
 pub fn World.lantern_place(self) -> Vec2 { @camera.place_under(@lantern * @camera.window) }
 
 pub fn World.caption(self) -> Text? {
-  @watched.map(id => watching.describe(@lawn.worms[id], @lawn.litter))
+  @watched.map(id => watching.describe(@lawn.worms[id], @lawn))
 }
