@@ -257,6 +257,22 @@ test "a drag scatters leaves, which are drawn as they fall" {
   expect_mostly(tab, world, falling.filter(place => is_clear_of_leaves(bare, place)), is_autumnal)
 }
 
+test "leaves that are scattered during a pause are seen at once" {
+  set_time_limit(20m)
+  tab = open_lawn()
+  tab.click("Pause")
+  drag(tab, vec2(250, 400), vec2(700, 400))
+  let_pass(tab, 200ms)
+
+  bare = twin_after(50ms)
+  var world = copy bare
+  world.obey(:grab(vec2(250, 400)))
+  world.obey(:drag(:scatter, vec2(700, 400)))
+  thrown =
+    places_of_leaves(world)[bare.lawn.litter.leaves.size..].filter(place => is_bare(bare, place))
+  expect_mostly(tab, world, thrown, is_autumnal)
+}
+
 test "a drag with the rake leaves bare grass behind it, and a pile at its end" {
   set_time_limit(20m)
   tab = open_lawn()
