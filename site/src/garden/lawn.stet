@@ -5,6 +5,7 @@ import ./autumn { Shower }
 import ./behavior
 import ./dice { Dice }
 import ./footstep { Footstep, seconds_to_fade }
+import ./leaf { seconds_to_appear }
 import ./litter { Litter, keeps_leaves, keeps_shapes }
 import ./worm { Worm, is_same_worm }
 
@@ -61,7 +62,10 @@ pub fn Lawn.step(edit self, seconds: F32) {
   }
 }
 
-pub fn Lawn.scatter(edit self, at: Vec2) { autumn.drop_leaf(edit @litter, at, 110, edit @dice) }
+// A leaf from the gardener's hand is in the light from the start.
+pub fn Lawn.scatter(edit self, at: Vec2) {
+  autumn.drop_leaf(edit @litter, at, 110, edit @dice, age: seconds_to_appear)
+}
 
 pub fn Lawn.shake_tree(edit self, at: Vec2, radius: F32) { @showers.push(Shower(at, radius)) }
 

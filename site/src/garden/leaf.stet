@@ -10,6 +10,9 @@ import ./species { Species }
 
 const fall_speed: F32 = 210
 
+// How long a leaf from the trees takes to come down into the light.
+pub const seconds_to_appear: F32 = 0.2
+
 // The ledger takes a leaf that weighs nothing to have been eaten.
 pub type Mass = Milligrams where it > 0
 

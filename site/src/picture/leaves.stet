@@ -5,7 +5,7 @@ import shading {
   Quad, Rgb, Rgba, Vec2, abs, black, cos, direction, fract, mix, noise, rgb, saturate, sign,
   smoothstep, vec2,
 }
-import ../garden/leaf { Leaf }
+import ../garden/leaf { Leaf, seconds_to_appear }
 import ../garden/species { LobePlace, Species }
 import ./night { Night, shadow_slant }
 
@@ -63,7 +63,7 @@ fn place_of(pixel: Fragment) -> Vec2 { (pixel.uv * 2 - 1) * margin }
 
 // A new leaf fades in, as it comes down into the light.
 fn presence(leaf: Leaf) -> F32 {
-  if leaf.is_airborne() { saturate(leaf.age * 5) } else { 1 }
+  if leaf.is_airborne() { saturate(leaf.age / seconds_to_appear) } else { 1 }
 }
 
 fn color_at(pixel: Fragment, leaf: Leaf, night: Night) -> Rgba? {
