@@ -212,6 +212,36 @@ test "dragging slides the lawn, and a key zooms in" {
   expect_mostly(tab, world, open_grass(world), is_green)
 }
 
+// Pauses the night, and says how many milligrams a drag of 450 pixels scatters. That's about 20,000
+// at first, and four times as many when the view is at its widest.
+fn weigh_a_drag(tab: BrowserTab) -> Int {
+  if tab.attribute("Pause", "aria-pressed") != "true" { tab.click("Pause") }
+  tab.click("Scatter")
+  wait(300ms)
+  before = figures(tab)[3]
+  drag(tab, vec2(250, 400), vec2(700, 400))
+  wait(300ms)
+  figures(tab)[3] - before
+}
+
+fn open_without_gpu() -> BrowserTab {
+  tab = open_blank_tab()
+  tab.resize(960, 600)
+  tab.visit("/")
+  wait(50ms)
+  tab
+}
+
+test "a key zooms out after a click on Hurry" {
+  set_time_limit(20m)
+  expect weigh_a_drag(open_without_gpu()) < 30_000
+
+  tab = open_without_gpu()
+  tab.click("Hurry")
+  tab.press("0")
+  expect weigh_a_drag(tab) > 50_000
+}
+
 test "a tap leaves a bootprint, and the worms around it vanish" {
   set_time_limit(20m)
   (tab, world) = (open_lawn(), twin_after(4050ms))
