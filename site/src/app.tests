@@ -228,6 +228,9 @@ fn open_without_gpu() -> BrowserTab {
   tab = open_blank_tab()
   tab.resize(960, 600)
   tab.visit("/")
+
+  // Asking this moves the test to Chromium. The simulated browser gives the canvas no size.
+  expect tab.bounding_box(css("canvas")).width == 960.0
   wait(50ms)
   tab
 }
@@ -240,6 +243,18 @@ test "a key zooms out after a click on Hurry" {
   tab.click("Hurry")
   tab.press("0")
   expect weigh_a_drag(tab) > 50_000
+}
+
+test "the view's keys work whichever button has the focus" {
+  set_time_limit(20m)
+  tab = open_without_gpu()
+  buttons = tab.texts(css("button"))
+  expect buttons.size == 8
+  for button in buttons {
+    tab.reload()
+    tab.press_in(button, "0")
+    expect weigh_a_drag(tab) > 50_000
+  }
 }
 
 test "a tap leaves a bootprint, and the worms around it vanish" {
@@ -382,6 +397,21 @@ test "a right click doesn't startle a worm, though a left one sends it home" {
   tab.right_click(css("canvas"))
   expect caption_soon(tab)[0].starts_with("A tug of war with ")
   tab.click(css("canvas"))
+  expect caption_soon(tab) == ["Resting in its burrow."]
+}
+
+test "Space presses the button that has the focus, and otherwise stamps" {
+  set_time_limit(20m)
+  tab = open_without_gpu()
+  wait(14s)
+  tab.click("Pause")
+  tab.click("Follow")
+  wait(6s)
+
+  tab.press_in("Rake", "space")
+  expect tab.attribute("Rake", "aria-pressed") == "true"
+  expect caption_soon(tab)[0].starts_with("A tug of war with ")
+  tab.press_in(css("canvas"), "space")
   expect caption_soon(tab) == ["Resting in its burrow."]
 }
 
