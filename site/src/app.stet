@@ -4,7 +4,7 @@ import ./panels { Balance, Controls, Hint }
 import ./stage
 
 view Page() {
-  <main class="dark">
+  <main class="dark" on.keydown={hands.press_key(event)}>
     <LawnCanvas/>
     <header class="glass">
       <h1>"The Lawn Clears Itself"</h1>

@@ -47,10 +47,14 @@ fn send_all(orders: [Order]) {
   for order in orders { stage.send(order) }
 }
 
-fn press_key(event: KeyEvent) {
+// The buttons have no use for the view's keys, so those work wherever the focus is.
+pub fn press_key(event: KeyEvent) {
   (width, height) = Window.size()
   if event.key == " " { stage.send(:stamp(pixel(F64(width), F64(height)) / 2)) }
-  if gestures.key(event, F64(width), F64(height)) is some(motion) { stage.send(move_view(motion)) }
+
+  as_if_on_lawn = KeyEvent { ..event, target_is_self: true }
+  motion = gestures.key(as_if_on_lawn, F64(width), F64(height)) else return
+  stage.send(move_view(motion))
 }
 
 pub view LawnCanvas() {
@@ -66,6 +70,5 @@ pub view LawnCanvas() {
     on.pointercancel={@gesture.pointers.cancel(event)}
     on.wheel.prevent={stage.send(turn_wheel(event))}
     on.contextmenu={event.prevent_default()}
-    on.keydown={press_key(event)}
   ></canvas>
 }
