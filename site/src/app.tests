@@ -257,6 +257,17 @@ test "the view's keys work whichever button has the focus" {
   }
 }
 
+test "the tool in hand can be used with only a keyboard" {
+  set_time_limit(20m)
+  tab = open_without_gpu()
+  tab.press_in("Pause", "enter")
+  wait(300ms)
+  before = figures(tab)[3]
+  tab.press("shift+right")
+  wait(300ms)
+  expect figures(tab)[3] > before + 10_000
+}
+
 test "a tap leaves a bootprint, and the worms around it vanish" {
   set_time_limit(20m)
   (tab, world) = (open_lawn(), twin_after(4050ms))
