@@ -48,13 +48,17 @@ fn send_all(orders: [Order]) {
 }
 
 // The buttons have no use for the view's keys, so those work wherever the focus is.
-pub fn press_key(event: KeyEvent) {
-  (width, height) = Window.size()
-  if event.key == " " { stage.send(:stamp(pixel(F64(width), F64(height)) / 2)) }
+fn orders_for_key(event: KeyEvent, width: F64, height: F64, _in_hand: Tool?) -> List<Order> {
+  if event.key == " " { return [:stamp(pixel(width, height) / 2)] }
 
   as_if_on_lawn = KeyEvent { ..event, target_is_self: true }
-  motion = gestures.key(as_if_on_lawn, F64(width), F64(height)) else return
-  stage.send(move_view(motion))
+  motion = gestures.key(as_if_on_lawn, width, height) else return []
+  [move_view(motion)]
+}
+
+pub fn press_key(event: KeyEvent) {
+  (width, height) = Window.size()
+  send_all(orders_for_key(event, F64(width), F64(height), @tool))
 }
 
 pub view LawnCanvas() {

@@ -46,3 +46,28 @@ test "the wheel zooms around the pointer" {
   expect (before.span / after.span).is_near(1.35, 0.001)
   expect (after.place_under(vec2(700, 200)) - before.place_under(vec2(700, 200))).length() < 0.01
 }
+
+test "Shift and an arrow do what a drag from the middle does, with every tool" {
+  held = each(Tool.all)
+  (key, x, y) = each(
+    ("ArrowLeft", 96.0, 300.0),
+    ("ArrowRight", 864.0, 300.0),
+    ("ArrowUp", 480.0, 60.0),
+    ("ArrowDown", 480.0, 540.0),
+  )
+
+  by_key = world_after(orders_for_key(KeyEvent { key, shift: true }, 960.0, 600.0, held))
+  by_mouse = world_after([:grab(vec2(480, 300)), :drag(held, pixel(x, y))])
+  expect by_key.camera == World().camera
+  expect by_key.lawn == by_mouse.lawn and by_key.lawn != World().lawn
+}
+
+test "the other keys of the view move it, and leave the lawn alone" {
+  (key, shift, in_hand) = each<(Text, Bool, Tool?)>(
+    ("ArrowLeft", false, :rake),
+    ("ArrowLeft", true, none),
+    ("+", true, :rake),
+  )
+  world = world_after(orders_for_key(KeyEvent { key, shift }, 960.0, 600.0, in_hand))
+  expect world.camera != World().camera and world.lawn == World().lawn
+}
