@@ -48,11 +48,17 @@ fn send_all(orders: [Order]) {
 }
 
 // The buttons have no use for the view's keys, so those work wherever the focus is.
-fn orders_for_key(event: KeyEvent, width: F64, height: F64, _in_hand: Tool?) -> List<Order> {
-  if event.key == " " { return [:stamp(pixel(width, height) / 2)] }
+fn orders_for_key(event: KeyEvent, width: F64, height: F64, in_hand: Tool?) -> List<Order> {
+  middle = pixel(width, height) / 2
+  if event.key == " " { return [:stamp(middle)] }
 
   as_if_on_lawn = KeyEvent { ..event, target_is_self: true }
   motion = gestures.key(as_if_on_lawn, width, height) else return []
+  if event.shift and event.key.starts_with("Arrow") and in_hand is some(held) {
+    // An arrow slides the lawn the other way, by a tenth of the window.
+    return [:grab(middle), :drag(held, middle - pixel(motion.dx, motion.dy) * 4)]
+  }
+
   [move_view(motion)]
 }
 
@@ -64,7 +70,7 @@ pub fn press_key(event: KeyEvent) {
 pub view LawnCanvas() {
   <canvas
     role="img"
-    aria-label="A lawn at night, where earthworms pull autumn leaves into their burrows. Tap or press Space to stamp. The arrow keys move the view, and plus and minus zoom."
+    aria-label="A lawn at night, where earthworms pull autumn leaves into their burrows. Tap or press Space to stamp. The arrow keys move the view, and plus and minus zoom. Shift and an arrow use the chosen tool."
     tabindex="0"
     autofocus
     on.mount={await stage.play(element)}
