@@ -501,3 +501,10 @@ test "on a phone the buttons fit, and a pinch scatters nothing" {
   wait(500ms)
   expect figures(tab)[3] > before[3]
 }
+
+test "Pause is on the screen of a phone that's 320 pixels wide" {
+  tab = open_tab("/")
+  tab.resize(320, 568)
+  pause = tab.bounding_box("Pause")
+  expect pause.x + pause.width <= 320.0
+}
