@@ -508,3 +508,19 @@ test "Pause is on the screen of a phone that's 320 pixels wide" {
   pause = tab.bounding_box("Pause")
   expect pause.x + pause.width <= 320.0
 }
+
+test "every panel fits the window, and holds its words, at any width from 320 pixels" {
+  set_time_limit(20m)
+  tab = open_without_gpu()
+  tab.click("Follow")
+  wait(300ms)
+  tab.click("Pause")
+  for width in [320, 340, 359, 360, 390, 480, 620, 621, 960] {
+    tab.resize(width, 568)
+    for panel in tab.bounding_boxes(css(".glass")) {
+      expect panel.x >= 0.0 and panel.x + panel.width <= F64(width)
+    }
+
+    expect not tab.overflows_horizontally(css(".glass, dl, button"))
+  }
+}
