@@ -41,3 +41,9 @@ footer { position: fixed; inset: auto 0.5rem 0.75rem; display: grid; justify-ite
   .fallen { margin: 0; padding: 0; border: 0; }
   .controls button { min-width: 2.4rem; padding-inline: 0.15rem; font-size: 0.6rem; }
 }
+
+@media (max-width: 359px) {
+  .balance dl { display: grid; grid-template-columns: 1fr 1fr; gap: 0.2rem 0; }
+  .controls { gap: 0; }
+  .controls button { min-width: 2.2rem; padding-inline: 0; }
+}
