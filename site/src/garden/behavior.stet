@@ -47,6 +47,12 @@ pub fn step(edit worm: Worm, edit litter: Litter, seconds: F32, edit dice: Dice)
     after == before or (is_held and before.burrow is none and after.burrow == worm.id)
   }
 
+  // It goes in at the worm's own hole, and by the point that the worm chose.
+  claim if old worm.activity is :tugging(hold) {
+    litter.ledger.leaves[hold.edge.leaf] == old litter.ledger.leaves[hold.edge.leaf]
+      or litter.stands_by(hold.edge, worm.burrow())
+  }
+
   worm.patience -= seconds
   worm.flex(seconds)
   worm.activity = match replace(edit worm.activity, :resting) {

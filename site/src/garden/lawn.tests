@@ -1,5 +1,6 @@
 import shading { vec2 }
 import ../rules/ledger { BurrowId, LeafId }
+import ./litter { Edge }
 import ./plot
 
 fn run_for(edit lawn: Lawn, seconds: Int) {
@@ -45,6 +46,12 @@ fn check_leaves(lawn: Lawn) {
 
   for tuft in litter.tufts {
     expect accounts[tuft.leaf].burrow == tuft.burrow and tuft.at == lawn.worms[tuft.burrow].burrow()
+
+    // A leaf stays where it last lay, so this shows that it was hauled all the way, by an end that
+    // fits.
+    (handhold, worm) = (Edge { leaf: tuft.leaf, point: tuft.grip }, lawn.worms[tuft.burrow])
+    expect (litter.place_of(handhold) - tuft.at).length() <= F32(worm.hole) / 20
+    expect litter.touch(handhold).width <= worm.hole and litter.leaves[tuft.leaf].is_end(tuft.grip)
   }
 
   seen = litter.loose + litter.tufts.map(tuft => tuft.leaf)

@@ -81,6 +81,11 @@ pub spec fn Litter.has(self, id: LeafId) -> Bool {
   id < @leaves.size and not @ledger.leaves[id].is_empty()
 }
 
+// Whether a leaf is a tuft at this place, and went in by this point.
+pub spec fn Litter.stands_by(self, edge: Edge, at: Vec2) -> Bool {
+  any tuft in @tufts { tuft.leaf == edge.leaf and tuft.grip == edge.point and identical(tuft.at, at) }
+}
+
 spec fn tufts_of(tufts: [Tuft], id: Int) -> Int { tufts.count(tuft => tuft.leaf == id) }
 
 proof fn tufts_split(tufts: [Tuft], at: Int, id: Int) {
@@ -215,6 +220,7 @@ pub fn Litter.pull(edit self, edge: Edge, force: Vec2) {
 pub fn Litter.plant(edit self, edge: Edge, burrow: BurrowId, at: Vec2) {
   claim if not old @is_lying(edge.leaf) { identical(self, old self) }
   claim if old @is_lying(edge.leaf) { @ledger.leaves[edge.leaf].burrow == burrow }
+  claim if old @is_lying(edge.leaf) { @stands_by(edge, at) }
   claim are_others_alike(old @ledger, @ledger, edge.leaf)
 
   if not @is_lying(edge.leaf) or not @ledger.draw_in(edge.leaf, burrow, 1) { return }
