@@ -71,7 +71,11 @@ pub fn step(edit worm: Worm, edit litter: Litter, seconds: F32, edit dice: Dice)
 // A worm that's out drops whatever it's doing, and one that's in stays in for a while.
 pub fn startle(edit worm: Worm, edit dice: Dice) {
   claim is_same_worm(old worm, worm)
-  claim worm.activity is :resting | :feeding | :snapping_back
+  claim if old worm.activity is :resting | :feeding {
+    identical(worm.activity, old worm.activity)
+  } else {
+    worm.activity is :snapping_back
+  }
 
   if worm.activity is not :resting | :feeding {
     worm.activity = :snapping_back

@@ -25,6 +25,7 @@ test "thousands of worms come out, and each keeps its tail in its own cell of th
 fn check_worm(worm: Worm, hatched: Worm, litter: Litter) {
   expect worm.burrow() == hatched.burrow() and worm.length() == hatched.length()
   expect (worm.head() - hatched.burrow()).length() <= hatched.length() + 0.001
+  expect worm.activity is not :resting or not worm.is_out()
   :tugging(hold) = worm.activity else return
 
   width = litter.touch(hold.edge).width
@@ -90,6 +91,19 @@ test "a footstep sends every nearby worm home at once, and they come back later"
 
   run_for(edit lawn, 15)
   expect count_out_within(lawn, 0, 520) > 40 and lawn.footsteps.is_empty()
+}
+
+test "a footstep anywhere sends home every worm that it shakes, whatever each is doing" {
+  var lawn = Lawn(1)
+  run_for(edit lawn, 15)
+  at = each(vec2(0, 0), vec2(1234, 2345), plot.size + 300)
+  steps_a_second = each(10, 60)
+  shaken = lawn.worms.filter(worm => (worm.burrow() - at).length() <= 520)
+  expect not shaken.is_empty()
+
+  lawn.tread(Footstep { at, heading: vec2(0, -1), is_left: false })
+  for _ in 0..steps_a_second * 3 / 2 { lawn.step(1 / F32(steps_a_second)) }
+  expect shaken.all(worm => not lawn.worms[worm.id].is_out())
 }
 
 type Chore = scatter | rake(i8, i8) | tread | shake_tree
