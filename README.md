@@ -8,13 +8,18 @@ It's written in Stet, and needs a browser that has WebGPU.
     stet prove   # proves the rules
     stet test    # takes ten minutes or so, since the page's tests draw in software
 
+## Open questions about the spec
+
+- **Should a worm remember a leaf after it has gone home?** It forgets, and feels the leaf afresh if it comes back. So a few grips in a thousand are wider than a point that the same worm felt on an earlier visit. It could keep its memory of its last leaf instead.
+- **Should a worm give up on a leaf whose narrowest felt point isn't an end?** The spec asks for both "a narrow end" and "the narrowest point". If those differ, a worm goes on feeling, and leaves the leaf if it can reach nothing better. It could take the narrowest end instead.
+
 ## What you can do
 
-- **Tap** to stamp, or press Space. A tremor runs out, and the worms snap back.
-- **Drag** to scatter leaves, to rake them, to walk, or to look around, as the buttons choose.
-- **Scroll or pinch** to zoom, from one worm to the whole lawn. Two fingers, the right button, the arrow keys, + and - also move the view. Your lantern follows the pointer.
+- **Tap** to stamp, or press Space when no button has the focus. A tremor runs out, and the worms snap back.
+- **Drag** to scatter leaves, to rake them, to walk, or to look around, as the buttons choose. Shift and an arrow key make one such drag from the middle of the window.
+- **Scroll or pinch** to zoom, from one worm out to as much of the lawn as will fill the window. Two fingers, the right button, the arrow keys, + and - also move the view. Your lantern follows the pointer.
 - **Point at a worm's head** to see its reach, the points that it has felt and the narrowest of them. **Follow** takes you to a worm that's worth watching, and then to the next.
-- **Shake** the tree for a shower of leaves, **Hurry** the night to six times its speed, or **Pause** it.
+- **Shake** the tree for a shower of leaves, **Hurry** the night to six times its speed, or **Pause** it. During a pause, scattered leaves hang in the air, the rake still works, and tremors and showers wait.
 
 The lawn holds 9,000 leaves at a time, and says when it's full. Every visit starts from the same carpet, and nothing is saved.
 
@@ -24,10 +29,10 @@ The modules in site/src/rules keep the four rules in whole numbers, and no other
 
 ### A worm grips the narrowest point that it has felt
 
-- **Proved.** When a worm's head comes to the point that it's feeling for, that point goes into its memory. No step of the worm adds anything else, or loses anything until it turns for home. Every worm that's going for a grip or tugging has felt that point, has felt none narrower, and can fit it in its hole. All that it remembers is of the leaf that it's at, even though ids are used again. A tugging worm's own step ends with its mouth on the point. A memory gives a handhold whenever any point in it fits.
-- **Only tested.** That a felt width is the leaf's real width at its real size, to within about 1% of the leaf's length. Where an outline's points lie, and that the head comes to none but the one that it's feeling for. That a worm does take a handhold that fits, since one that never gripped would satisfy the claims.
+- **Proved.** When a worm's head comes to the point that it's feeling for, that point goes into its memory. No step of the worm adds anything else, or loses anything until it turns for home. Every worm that's going for a grip or tugging has felt that point, has felt none narrower, and can fit it in its hole, and the point is one that the outline marks as an end. All that it remembers is of the leaf that it's at, even though ids are used again. A tugging worm's mouth is on that point, after every step and every stroke of the rake. A memory gives a handhold whenever any point in it fits.
+- **Only tested.** That a felt width is right for the leaf at its real size, to within a quarter of a millimeter. Where an outline's points lie, that its ends are the stalk and the tips of the lobes, and that the head comes to none but the one that it's feeling for. That a worm does take an end that fits, since one that never gripped would satisfy the claims.
 
-A worm that goes home forgets the leaf, and feels it afresh if it comes back. Of two equally narrow points, it takes the later.
+A point's width is how much leaf crosses a small circle around it, whose radius is about a fifteenth of the leaf's length. So it's less than the leaf's breadth on a broad side, and twice the stalk's thickness partway along the stalk. Of two equally narrow points, a worm takes the later.
 
 ### A worm never reaches beyond its own length
 
@@ -36,8 +41,8 @@ A worm that goes home forgets the leaf, and feels it afresh if it comes back. Of
 
 ### A leaf enters only one burrow
 
-- **Proved.** A worm's step only takes a leaf down its own burrow, and only if it's tugging that leaf. No two worms have the same burrow in the ledger. Once a leaf has entered a burrow, the ledger refuses it to every other, and its castings go to that burrow alone. Each leaf in the ledger is in the lawn's lists just once, either loose or as one tuft of that burrow, and nothing else is in them. Its id can't be used again until all of it is eaten.
-- **Only tested.** That a tuft stands and is drawn at its burrow's place, and that the first of two worms wins when both get a leaf home at once.
+- **Proved.** A worm's step only takes a leaf down its own burrow, and only if it's tugging that leaf. The tuft then starts at that worm's hole, with the point that the worm chose going in first. No two worms have the same burrow in the ledger. Once a leaf has entered a burrow, the ledger refuses it to every other, and its castings go to that burrow alone. Each leaf in the ledger is in the lawn's lists just once, either loose or as one tuft of that burrow, and nothing else is in them. Its id can't be used again until all of it is eaten.
+- **Only tested.** That a leaf is hauled all the way to the hole before it goes in, that its tuft stays and is drawn there, and that the first of two worms wins when both get a leaf home at once.
 
 ### Leaf matter adds up exactly
 
@@ -50,9 +55,9 @@ A worm that goes home forgets the leaf, and feels it afresh if it comes back. Of
 
 They say nothing of a step that panics or never ends, and either would stop the world. Some indexes and sums are only checked as the page runs. So are two things that the code panics on: a new leaf whose id is in use, and a tuft in the wrong burrow. The proof that there's only one world relies on Stet's model of a page, which is experimental.
 
-A worm that's startled is proved to let go of its leaf. Which worms a footstep startles, and that they get home, are only tested, as are all other motion, the camera, the controls and the shaders.
+A worm that's startled is proved to let go of its leaf and start snapping back, unless it's at home already. Which worms a footstep startles, and that they get home, are only tested, as are all other motion, the camera, the controls and the shaders.
 
-Tests run the lawn for six minutes, and garden it at random for eight, through a full lawn and ids that are used again, checking the rules as they go. The page's tests scatter, rake, walk, stamp, pan, pinch and turn the wheel. They look in the picture for grass, leaves, worms, holes, tufts, castings, earth, sprouts, bootprints, ripples, a watched worm's marks and the lantern. A test's browser can click the right button, but can't drag with it or aim the wheel, so those two are tested with made-up events. Dew, shadows and the moon's dappling have only been looked at. It has only been run on a software GPU, so its frame rate on a real one isn't known.
+Tests run the lawn for six minutes, and garden it at random for eight, through a full lawn and ids that are used again, checking the rules as they go. The page's tests scatter, rake, walk, stamp, pan, pinch, turn the wheel and press keys, and fit the panels to windows from 320 pixels wide. They look in the picture for grass, leaves, worms, holes, tufts, castings, earth, sprouts, bootprints, ripples, a watched worm's marks and the lantern. A test's browser can click the right button, but can't drag with it or aim the wheel, so those two are tested with made-up events, and have been tried once in Chromium itself. Dew, shadows and the moon's dappling have only been looked at. It has only been run on a software GPU, so its frame rate on a real one isn't known.
 
 ## The code
 
@@ -63,4 +68,4 @@ It's all in site/src.
 - picture/ has the shaders, and scene.stet puts them in order. There are no images.
 - world.stet joins the lawn to the camera and the tools, stage.stet runs it, and hands.stet and panels.stet are the controls.
 
-The page uses Stet's look, icons and extra/gestures. It leaves out extra/zoomable, which magnifies a finished picture and takes every drag, where this canvas is redrawn at each scale and a drag is usually a tool. It leaves out widgets/tooltips, since every button has a label, and widgets/shortcuts, since the few keys belong to the canvas and extra/gestures reads all but Space. The four figures are a list of terms, and not a table for extra/data_table.
+The page uses Stet's look, icons and extra/gestures. It leaves out extra/zoomable, which magnifies a finished picture and takes every drag, where this canvas is redrawn at each scale and a drag is usually a tool. It leaves out widgets/tooltips, since every button has a label, and widgets/shortcuts, since extra/gestures already reads all the keys but Space. The four figures are a list of terms, and not a table for extra/data_table.
