@@ -47,11 +47,11 @@ fn send_all(orders: [Order]) {
   for order in orders { stage.send(order) }
 }
 
-// The buttons have no use for the view's keys, so those work wherever the focus is.
 fn orders_for_key(event: KeyEvent, width: F64, height: F64, in_hand: Tool?) -> List<Order> {
   middle = pixel(width, height) / 2
   if event.key == " " { return [:stamp(middle)] }
 
+  // The buttons have no use for the view's keys, so those work wherever the focus is.
   as_if_on_lawn = KeyEvent { ..event, target_is_self: true }
   motion = gestures.key(as_if_on_lawn, width, height) else return []
   if event.shift and event.key.starts_with("Arrow") and in_hand is some(held) {

@@ -81,5 +81,7 @@ view PaceButton(pace: stage.Pace, icon: icons.Drawing, label: Str) {
 
 // Space presses a button that has the focus, so it mustn't stamp as well.
 view IconButton(icon: icons.Drawing, label: Str, ...button) {
-  <button class="ghost" on.keydown={if event.key == " " { event.stop_propagation() }} ...><Icon name={icon}/>{label}</button>
+  <button class="ghost" on.keydown={if event.key == " " { event.stop_propagation() }} ...>
+    <Icon name={icon}/>{label}
+  </button>
 }

@@ -32,7 +32,12 @@ pub fn lay_carpet(edit litter: Litter, edit dice: Dice) {
 // Lets a leaf go above a place. It lands within about `spread` of there.
 pub fn drop_leaf(edit litter: Litter, at: Vec2, spread: F32, edit dice: Dice, age: F32 = 0) {
   leaf = Leaf(species_at(at, edit dice), at, edit dice)
-  litter.add(Leaf { ..leaf, age, height: dice.between(220, 480), velocity: dice.within(spread * 1.5) })
+  litter.add(Leaf {
+    ..leaf,
+    age,
+    height: dice.between(220, 480),
+    velocity: dice.within(spread * 1.5),
+  })
 }
 
 const leaves_per_second: F32 = 2.5

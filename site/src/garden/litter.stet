@@ -73,7 +73,9 @@ pub spec fn keeps_leaves(before: Litter, after: Litter) -> Bool {
 // Every leaf that was there lies just as it did.
 pub spec fn keeps_places(before: Litter, after: Litter) -> Bool {
   every id in 0..most_leaves {
-    if before.has(id) { after.has(id) and after.leaves[id].lies_like(before.leaves[id]) }
+    if before.has(id) {
+      after.has(id) and after.leaves[id].lies_like(before.leaves[id])
+    }
   }
 }
 
@@ -83,7 +85,9 @@ pub spec fn Litter.has(self, id: LeafId) -> Bool {
 
 // Whether a leaf is a tuft at this place, and went in by this point.
 pub spec fn Litter.stands_by(self, edge: Edge, at: Vec2) -> Bool {
-  any tuft in @tufts { tuft.leaf == edge.leaf and tuft.grip == edge.point and identical(tuft.at, at) }
+  any tuft in @tufts {
+    tuft.leaf == edge.leaf and tuft.grip == edge.point and identical(tuft.at, at)
+  }
 }
 
 spec fn tufts_of(tufts: [Tuft], id: Int) -> Int { tufts.count(tuft => tuft.leaf == id) }
