@@ -8,11 +8,6 @@ It's written in Stet, and needs a browser that has WebGPU.
     stet prove   # proves the rules
     stet test    # takes ten minutes or so, since the page's tests draw in software
 
-## Open questions about the spec
-
-- **Should a worm remember a leaf after it has gone home?** It forgets, and feels the leaf afresh if it comes back. So a few grips in a thousand are wider than a point that the same worm felt on an earlier visit. It could keep its memory of its last leaf instead.
-- **Should a worm give up on a leaf whose narrowest felt point isn't an end?** The spec asks for both "a narrow end" and "the narrowest point". If those differ, a worm goes on feeling, and leaves the leaf if it can reach nothing better. It could take the narrowest end instead.
-
 ## What you can do
 
 - **Tap** to stamp, or press Space when no button has the focus. A tremor runs out, and the worms snap back.
@@ -22,6 +17,17 @@ It's written in Stet, and needs a browser that has WebGPU.
 - **Shake** the tree for a shower of leaves, **Hurry** the night to six times its speed, or **Pause** it. During a pause, scattered leaves hang in the air, the rake still works, and tremors and showers wait.
 
 The lawn holds 9,000 leaves at a time, and says when it's full. Every visit starts from the same carpet, and nothing is saved.
+
+## A worm's life
+
+All times are the lawn's, so Hurry and Pause apply. Growing and breeding use no leaf matter.
+
+- **Choosing.** A worm forgets a leaf when it goes home, and feels it afresh if it comes back. If the narrowest point that it has felt isn't an end, it feels on, and gives up if it can reach nothing better.
+- **Growing.** A worm grows 1 mm for every 50 mg of its own castings, a little with each milligram, up to 200 mm. It never shrinks. Its girth and hole follow its length: the hole is 6.5 mm at 100 mm, and 12.5 mm at 200.
+- **Cocoons.** With every third leaf that it takes home, a worm lays a cocoon on the lawn, within its reach, and at least 30 mm from every burrow and cocoon. It tries 120 places spread over its reach, and takes the free one with the most loose leaves around it. If none is free, or worms and cocoons already number 4,000, that cocoon is forgone. Rakes and boots leave cocoons alone.
+- **Hatching.** After 30 seconds a cocoon becomes a pale worm, 100 mm long, with a new burrow there. It darkens as it grows, and inherits nothing from any earlier worm.
+- **Leaving.** The first 2,160 worms always stay. A hatched worm that has taken no leaf home for five minutes leaves for the deep, as soon as it's at home with nothing left to eat. Its burrow closes, watching it ends, and Follow goes on to another worm.
+- **Grass.** Heaps and bare earth show the castings of about the last six minutes, even beside a burrow that has closed. Over older ones the grass grows back, lusher than before. They all still count as castings.
 
 ## The rules
 
