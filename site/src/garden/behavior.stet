@@ -6,7 +6,7 @@ import ../rules/ledger { carries_on }
 import ../rules/memory { Memory }
 import ./dice { Dice }
 import ./litter { Edge, Litter, keeps_leaves, keeps_places, keeps_shapes }
-import ./worm { Activity, Hold, Survey, Worm, is_same_worm }
+import ./worm { Activity, Hold, Survey, Worm, is_same_size, is_same_worm }
 
 const searching_speed: F32 = 38
 const feeling_speed: F32 = 21
@@ -34,8 +34,9 @@ spec fn remembers_all(before: Worm, after: Worm, litter: Litter) -> Bool {
 pub fn step(edit worm: Worm, edit litter: Litter, seconds: F32, edit dice: Dice) {
   proved require worm.knows_its_leaf(litter)
   claim worm.knows_its_leaf(litter) and worm.has_its_leaf(litter)
-  claim is_same_worm(old worm, worm)
+  claim is_same_worm(old worm, worm) and is_same_size(old worm, worm)
   claim carries_on(old litter.ledger, litter.ledger)
+  claim litter.ledger.castings == old litter.ledger.castings
   claim keeps_shapes(old litter, litter) and keeps_leaves(old litter, litter)
   claim remembers_all(old worm, worm, old litter)
   claim worm.is_at_its_handhold(litter) and keeps_places(old litter, litter)
@@ -70,7 +71,7 @@ pub fn step(edit worm: Worm, edit litter: Litter, seconds: F32, edit dice: Dice)
 
 // A worm that's out drops whatever it's doing, and one that's in stays in for a while.
 pub fn startle(edit worm: Worm, edit dice: Dice) {
-  claim is_same_worm(old worm, worm)
+  claim is_same_worm(old worm, worm) and is_same_size(old worm, worm)
   claim if old worm.activity is :resting | :feeding {
     identical(worm.activity, old worm.activity)
   } else {

@@ -19,7 +19,16 @@ fn patch_with(worms: List<Worm>, seed: u32, radius: F32 = 50, species: Species =
 // A worm that's 130 mm long, and is on its way to `goal`.
 fn worm_at(id: BurrowId, x: Int, y: Int, goal: Vec2) -> Worm {
   body = Body(Spot { x: x * 100, y: y * 100 }, 13_000)
-  Worm { id, body, girth: 8, hole: 100, phase: F32(id), activity: :searching(goal), patience: 10 }
+  Worm {
+    id,
+    body,
+    first_length: body.length,
+    girth: 8,
+    hole: 100,
+    phase: F32(id),
+    activity: :searching(goal),
+    patience: 10,
+  }
 }
 
 fn Patch.run_until(edit self, is_done: fn(Patch) -> Bool) -> Bool {

@@ -18,13 +18,15 @@ pub type Lawn {
 }
   // No two worms share a burrow in the ledger.
   claim every id, worm in @worms { worm.id == id }
+  // A worm's size comes from its own castings, and from nothing else.
+  claim every worm in @worms { worm.is_sized_for(@litter.ledger.castings[worm.id]) }
   // A worm that has chosen a point has chosen the narrowest that it felt on that same leaf.
   claim every worm in @worms { worm.knows_its_leaf(@litter) and worm.has_its_leaf(@litter) }
   // Whatever has moved the leaves, no worm is left holding one that its mouth isn't on.
   claim every worm in @worms { worm.is_at_its_handhold(@litter) }
   claim every method { is_same_lawn(old self, self) }
 
-// No worm has been added, lost, moved or lengthened, and the ledger hasn't been started afresh.
+// No worm has been added, lost, moved or shrunk, and the ledger hasn't been started afresh.
 pub spec fn is_same_lawn(before: Lawn, after: Lawn) -> Bool {
   after.worms.size == before.worms.size
     and (every id, worm in before.worms { is_same_worm(worm, after.worms[id]) })
@@ -58,6 +60,7 @@ pub fn Lawn.step(edit self, seconds: F32) {
     invariant every other in @worms[..done] { other.has_its_leaf(@litter) }
     invariant every other in @worms[..done] { other.is_at_its_handhold(@litter) }
 
+    worm.grow(@litter.ledger.castings[worm.id])
     behavior.step(edit worm, edit @litter, seconds, edit @dice)
   }
 }

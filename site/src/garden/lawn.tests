@@ -21,15 +21,18 @@ test "thousands of worms come out, and each keeps its tail in its own cell of th
   expect seen_out.size == 2160 == plot.columns * plot.rows
 }
 
-// `hatched` is the same worm when the lawn was new, so a worm can't pass by growing or moving.
+// `hatched` is the same worm when it was new, so a worm can't pass by moving or growing too much.
 fn check_worm(worm: Worm, hatched: Worm, litter: Litter) {
-  expect worm.burrow() == hatched.burrow() and worm.length() == hatched.length()
-  expect (worm.head() - hatched.burrow()).length() <= hatched.length() + 0.001
+  length = min(hatched.length() + F32(litter.ledger.castings[worm.id]) / 50, 200)
+  expect worm.burrow() == hatched.burrow() and worm.length().is_near(length, 0.001)
+  expect (worm.head() - hatched.burrow()).length() <= length + 0.001
+  expect -0.001 <= 80 + (length - 125) * 0.6 - F32(worm.hole) < 1
+  expect worm.girth.is_near(6.5 + (length - 125) * 3.5 / 75, 0.001)
   expect worm.activity is not :resting or not worm.is_out()
   :tugging(hold) = worm.activity else return
 
   width = litter.touch(hold.edge).width
-  expect width <= hatched.hole and hold.memory.felt.all(touch => width <= touch.width)
+  expect width <= worm.hole and hold.memory.felt.all(touch => width <= touch.width)
   expect hold.memory.felt.has(litter.touch(hold.edge))
   expect (worm.head() - litter.place_of(hold.edge)).length() < 0.02
 

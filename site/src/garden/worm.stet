@@ -1,12 +1,17 @@
 // A worm's body, and how it moves. behavior.stet decides what it does.
 import shading { Vec2, mix, sin, vec2 }
-import ../rules/body { Body, Spot, farthest, units_per_millimeter }
+import ../rules/body { Body, Length, Spot, farthest, units_per_millimeter }
 import ../rules/ledger { BurrowId }
 import ../rules/memory { Memory, Touch, Width }
 import ./dice { Dice }
 import ./litter { Edge, Litter }
 import ./outline
 import ./plot
+
+const longest = 200 * units_per_millimeter
+const castings_per_millimeter = 50
+
+pub type WormLength = Length where it <= longest
 
 // A worm's progress along a leaf's edge.
 pub data Survey { memory: Memory, next: Edge, is_clockwise: Bool, has_turned: Bool = false }
@@ -47,6 +52,7 @@ pub spec fn Activity.felt(self) -> [Touch] {
 pub data Worm {
   id: BurrowId,
   body: Body,
+  first_length: WormLength,
   girth: F32,  // Its width in millimeters, when it isn't stretched.
   hole: Width,
   phase: F32,          // How far its muscles are through their cycle, as an angle.
@@ -55,13 +61,25 @@ pub data Worm {
   patience: F32,  // How many more seconds it will spend on this activity.
 }
 
-// A Body keeps its tail and its length, but a worm could be handed another Body. This says that it
-// hasn't been.
+// A Body keeps its tail and never shrinks, but a worm could be handed another Body. This says that
+// it hasn't been.
 pub spec fn is_same_worm(before: Worm, after: Worm) -> Bool {
   after.id == before.id
     and after.body.tail == before.body.tail
-    and after.body.length == before.body.length
-    and after.hole == before.hole
+    and after.first_length == before.first_length
+    and after.body.length >= before.body.length
+    and after.hole >= before.hole
+}
+
+pub spec fn is_same_size(before: Worm, after: Worm) -> Bool {
+  after.body.length == before.body.length and after.hole == before.hole
+}
+
+// It has grown 1 mm for every 50 mg, up to 200 mm. Its hole is 8 mm when it's 125 mm long, and
+// widens by 4.5 mm for every 75.
+pub spec fn Worm.is_sized_for(self, castings: Int) -> Bool {
+  @body.length == min(@first_length + castings * 100 / 50, 20_000)
+    and @hole == 80 + ((@body.length - 12_500) * 45).floor_div(7500)
 }
 
 // All that a worm remembers is true of the leaf that it's at. If it has chosen a point, then it has
@@ -96,15 +114,34 @@ pub spec fn Worm.is_at_its_handhold(self, litter: Litter) -> Bool {
 pub fn Worm.new(id: BurrowId, edit dice: Dice) -> Worm {
   maturity = dice.between(0, 1)
   burrow = plot.center_of(id) + dice.within(plot.cell_size * 0.4)
-  length = (mix(125, 200, maturity) * units_per_millimeter).to_int_clamped(0, farthest)
+  length = (mix(125, 200, maturity) * units_per_millimeter).to_int_clamped(0, longest)
+  worm_of(id, spot_at(burrow), length, edit dice)
+}
+
+fn worm_of(id: BurrowId, burrow: Spot, length: WormLength, edit dice: Dice) -> Worm {
   Worm {
     id,
-    body: Body(spot_at(burrow), length),
-    girth: mix(6.5, 10, maturity),
-    hole: u16(mix(80, 125, maturity).to_int_clamped(0, 1000)),
+    body: Body(burrow, length),
+    first_length: length,
+    girth: girth_at(length),
+    hole: hole_at(length),
     phase: dice.between(0, 300),
     patience: dice.between(-3, 9),
   }
+}
+
+fn girth_at(length: WormLength) -> F32 {
+  mix(6.5, 10, (F32(length) / units_per_millimeter - 125) / 75)
+}
+
+fn hole_at(length: WormLength) -> Width { u16(5 + length * 6 / 1000) }
+
+// `castings` is all that it has ever made, in milligrams.
+pub fn Worm.grow(edit self, castings: Size) {
+  length = min(@first_length + castings * (units_per_millimeter / castings_per_millimeter), longest)
+  if length <= @body.length { return }
+  @body.grow_to(length)
+  (@girth, @hole) = (girth_at(length), hole_at(length))
 }
 
 fn spot_at(place: Vec2) -> Spot {

@@ -12,6 +12,8 @@ pub data Spot { x: Coordinate, y: Coordinate }
 // A worm's head is never farther from its tail than the worm is long.
 pub type Body { pub readonly tail: Spot, pub readonly head: Spot, pub readonly length: Length }
   claim is_within(@tail, @head, @length)
+  // Its tail stays in its burrow, and it never shrinks.
+  claim every method { @tail == old @tail and @length >= old @length }
 
 spec fn is_within(a: Spot, b: Spot, distance: Length) -> Bool {
   (a.x - b.x) * (a.x - b.x) + (a.y - b.y) * (a.y - b.y) <= distance * distance
@@ -30,14 +32,19 @@ pub fn Body.can_reach(self, spot: Spot) -> Bool {
   across * across + down * down <= @length * @length
 }
 
-// Moves the head to a spot, or returns false and leaves it if that's out of reach. This is the only
-// way to change a Body, so the tail stays in its burrow.
+// Moves the head to a spot, or returns false and leaves it if that's out of reach.
 pub fn Body.stretch_to(edit self, spot: Spot) -> Bool {
   claim result == is_within(@tail, spot, @length)
   claim @head == (if result { spot } else { old @head })
-  claim @tail == old @tail and @length == old @length
+  claim @length == old @length
 
   if not @can_reach(spot) { return false }
   @head = spot
   true
+}
+
+pub fn Body.grow_to(edit self, length: Length) {
+  claim @length == max(old @length, length) and @head == old @head
+
+  if length > @length { @length = length }
 }
