@@ -46,7 +46,7 @@ test "a browser with no GPU is told so" {
 }
 
 fn worm_middles(world: World) -> List<Vec2> {
-  stretched = world.lawn.worms.filter(worm => (worm.head() - worm.burrow()).length() > 50)
+  stretched = world.lawn.worms.values().filter(worm => (worm.head() - worm.burrow()).length() > 50)
   stretched.map(worm => worms.pose_of(worm).spine(0.5))
 }
 
@@ -56,7 +56,7 @@ test "worms are drawn where they've stretched to, and empty burrows are dark" {
   let_pass(tab, 4s)
   expect_mostly(tab, world, worm_middles(world), is_pink)
 
-  holes = world.lawn.worms.filter(worm => not worm.is_out()).map(worm => worm.burrow())
+  holes = world.lawn.worms.values().filter(worm => not worm.is_out()).map(worm => worm.burrow())
   expect_mostly(tab, world, holes.filter(place => is_clear_of_leaves(world, place)), is_black)
 }
 
@@ -77,7 +77,7 @@ test "where the carpet was thick, there are castings, dark earth, clover and toa
   (tab, world) = (open_lawn(is_hurried: true), twin_after(60_050ms, is_hurried: true))
   let_pass(tab, 60s)
 
-  all = world.lawn.worms.map(worm => burrows.burrow_of(worm, world.lawn.litter))
+  all = world.lawn.worms.map((_, worm) => burrows.burrow_of(worm, world.lawn.litter))
   rich = all
     .filter(burrow => burrow.richness > 0.5)
     .sorted_by(burrow => (burrow.at - world.camera.center).length().to_int_clamped())

@@ -92,7 +92,7 @@ pub fn is_bare(world: World, place: Vec2) -> Bool {
   is_in_plain_view(world, place)
     and is_clear_of_leaves(world, place)
     and world.lawn.litter.tufts.all(tuft => (tuft.at - vec2(0, 25) - place).length() > 30)
-    and not world.lawn.worms.any(worm => is_near_worm(worm, place))
+    and not world.lawn.worms.any((_, worm) => is_near_worm(worm, place))
 }
 
 pub fn open_grass(world: World) -> List<Vec2> {

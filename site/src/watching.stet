@@ -9,7 +9,7 @@ import ./rules/memory { Width }
 // The worm whose head is at this place, or nearly.
 pub fn worm_at(lawn: Lawn, place: Vec2) -> BurrowId? {
   var nearest: BurrowId? = none, least_gap: F32 = 30
-  for worm in lawn.worms {
+  for _, worm in lawn.worms {
     gap = (worm.head() - place).length()
     if worm.is_out() and gap < least_gap { (nearest, least_gap) = (worm.id, gap) }
   }
@@ -28,7 +28,7 @@ fn interest(worm: Worm, litter: Litter) -> F32 {
 }
 
 pub fn best_near(lawn: Lawn, place: Vec2, apart_from: BurrowId?) -> BurrowId? {
-  others = lawn.worms.filter(worm => apart_from != worm.id)
+  others = lawn.worms.values().filter(worm => apart_from != worm.id)
   others.max_by(
     worm => (interest(worm, lawn.litter) - (worm.head() - place).length()).to_int_clamped()
   )?.id
@@ -52,7 +52,7 @@ pub fn describe(worm: Worm, lawn: Lawn) -> Text {
 // A leaf's own count of its holders is a step old, and a pause can make that step last.
 fn describe_tug(edge: Edge, lawn: Lawn) -> Text {
   holders =
-    lawn.worms.count(worm => worm.activity is :tugging(hold) and hold.edge.leaf == edge.leaf)
+    lawn.worms.count((_, worm) => worm.activity is :tugging(hold) and hold.edge.leaf == edge.leaf)
   if holders == 1 { return "Hauling {name_of(edge, lawn.litter)} home." }
   "A tug of war with {(holders - 1).with_noun("neighbor")}, over {name_of(edge, lawn.litter)}!"
 }

@@ -18,13 +18,14 @@ fn leaf_held_by(worm: Worm) -> Int? {
 }
 
 fn rivals_of(worm: Worm, lawn: Lawn) -> Int {
-  lawn.worms.count(other => other.id != worm.id and leaf_held_by(other) == leaf_held_by(worm))
+  lawn.worms.count((_, other) => other.id != worm.id and leaf_held_by(other) == leaf_held_by(worm))
 }
 
 test "a tug of war is over as soon as the rake has torn the leaf from all but one worm" {
   var lawn = Lawn(1)
   for _ in 0..200 { lawn.step(0.1) }
-  fighters = lawn.worms.filter(worm => leaf_held_by(worm) is not none and rivals_of(worm, lawn) > 0)
+  fighters =
+    lawn.worms.values().filter(worm => leaf_held_by(worm) is not none and rivals_of(worm, lawn) > 0)
   for fighter in fighters { lawn.rake(fighter.head(), vec2(30, 0)) }
 
   winner = fighters
@@ -39,7 +40,7 @@ test "every tugging worm's caption counts the others that have hold of its leaf"
   for _ in 0..each(100, 200, 300) { lawn.step(0.1) }
   if each(false, true) { lawn.rake(plot.middle, vec2(60, 0)) }
 
-  for worm in lawn.worms.filter(worm => leaf_held_by(worm) is not none) {
+  for worm in lawn.worms.values().filter(worm => leaf_held_by(worm) is not none) {
     opening = match rivals_of(worm, lawn) {
       0 => "Hauling "
       1 => "A tug of war with 1 neighbor, "

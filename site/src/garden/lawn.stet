@@ -1,6 +1,6 @@
 // The whole garden, which moves on in short steps.
 import shading { Vec2 }
-import ../rules/ledger { burrow_count, carries_on }
+import ../rules/ledger { BurrowId, burrow_count, carries_on }
 import ./autumn { Shower }
 import ./behavior
 import ./dice { Dice }
@@ -11,7 +11,7 @@ import ./worm { Worm, is_same_worm }
 
 pub type Lawn {
   pub readonly litter: Litter = Litter(),
-  pub readonly worms: List<Worm> = [],
+  pub readonly worms: Map<BurrowId, Worm> = Map(),
   pub readonly footsteps: List<Footstep> = [],
   showers: List<Shower> = [],
   dice: Dice,
@@ -19,11 +19,11 @@ pub type Lawn {
   // No two worms share a burrow in the ledger.
   claim every id, worm in @worms { worm.id == id }
   // A worm's size comes from its own castings, and from nothing else.
-  claim every worm in @worms { worm.is_sized_for(@litter.ledger.castings[worm.id]) }
+  claim every _, worm in @worms { worm.is_sized_for(@litter.ledger.castings[worm.id]) }
   // A worm that has chosen a point has chosen the narrowest that it felt on that same leaf.
-  claim every worm in @worms { worm.knows_its_leaf(@litter) and worm.has_its_leaf(@litter) }
+  claim every _, worm in @worms { worm.knows_its_leaf(@litter) and worm.has_its_leaf(@litter) }
   // Whatever has moved the leaves, no worm is left holding one that its mouth isn't on.
-  claim every worm in @worms { worm.is_at_its_handhold(@litter) }
+  claim every _, worm in @worms { worm.is_at_its_handhold(@litter) }
   claim every method { is_same_lawn(old self, self) }
 
 // No worm has been added, lost, moved or shrunk, and the ledger hasn't been started afresh.
@@ -35,7 +35,7 @@ pub spec fn is_same_lawn(before: Lawn, after: Lawn) -> Bool {
 
 pub fn Lawn.new(seed: u32) -> Lawn {
   var lawn = Lawn { dice: Dice(seed) }
-  for id in 0..burrow_count { lawn.worms.push(Worm(id, edit lawn.dice)) }
+  for id in 0..burrow_count { lawn.worms[id] = Worm(id, edit lawn.dice) }
   autumn.lay_carpet(edit lawn.litter, edit lawn.dice)
   lawn
 }
@@ -54,11 +54,11 @@ pub fn Lawn.step(edit self, seconds: F32) {
 
   // The leaves move first, so that each step ends with the worms' mouths on their handholds.
   @litter.step(seconds)
-  for done, edit worm in @worms {
+  for _, edit worm in @worms {
     invariant is_same_lawn(old self, self)
-    invariant every other in @worms { other.knows_its_leaf(@litter) }
-    invariant every other in @worms[..done] { other.has_its_leaf(@litter) }
-    invariant every other in @worms[..done] { other.is_at_its_handhold(@litter) }
+    invariant every _, other in @worms { other.knows_its_leaf(@litter) }
+    invariant every id, other in @worms { _rest.has(id) or other.has_its_leaf(@litter) }
+    invariant every id, other in @worms { _rest.has(id) or other.is_at_its_handhold(@litter) }
 
     worm.grow(@litter.ledger.castings[worm.id])
     behavior.step(edit worm, edit @litter, seconds, edit @dice)
@@ -74,7 +74,7 @@ pub fn Lawn.shake_tree(edit self, at: Vec2, radius: F32) { @showers.push(Shower(
 
 pub fn Lawn.rake(edit self, at: Vec2, stroke: Vec2) {
   @litter.rake(at, stroke)
-  for edit worm in @worms { behavior.follow_leaf(edit worm, @litter) }
+  for _, edit worm in @worms { behavior.follow_leaf(edit worm, @litter) }
 }
 
 pub fn Lawn.tread(edit self, footstep: Footstep) { @footsteps.push(footstep) }
@@ -83,7 +83,7 @@ fn Lawn.shake_soil(edit self, seconds: F32) {
   for edit step in @footsteps {
     step.age += seconds
     if not step.is_shaking() { continue }
-    for edit worm in @worms {
+    for _, edit worm in @worms {
       if (worm.burrow() - step.at).length() <= step.tremor_radius() {
         behavior.startle(edit worm, edit @dice)
       }

@@ -11,7 +11,7 @@ test "thousands of worms come out, and each keeps its tail in its own cell of th
   var lawn = Lawn(1), seen_out = Set<Int>()
   for _ in 0..20 {
     run_for(edit lawn, 1)
-    for worm in lawn.worms {
+    for _, worm in lawn.worms {
       expect (worm.burrow() - plot.center_of(worm.id)).length() < 45
       expect 125 <= worm.length() <= 200
       if worm.is_out() { seen_out.add(worm.id) }
@@ -79,7 +79,7 @@ test "the lawn clears itself in six minutes, and keeps every rule meanwhile" {
 
 fn count_out_within(lawn: Lawn, nearest: F32, farthest: F32) -> Int {
   lawn.worms.count(
-    worm => worm.is_out() and nearest <= (worm.burrow() - plot.middle).length() < farthest
+    (_, worm) => worm.is_out() and nearest <= (worm.burrow() - plot.middle).length() < farthest
   )
 }
 
@@ -101,7 +101,7 @@ test "a footstep anywhere sends home every worm that it shakes, whatever each is
   run_for(edit lawn, 15)
   at = each(vec2(0, 0), vec2(1234, 2345), plot.size + 300)
   steps_a_second = each(10, 60)
-  shaken = lawn.worms.filter(worm => (worm.burrow() - at).length() <= 520)
+  shaken = lawn.worms.values().filter(worm => (worm.burrow() - at).length() <= 520)
   expect not shaken.is_empty()
 
   lawn.tread(Footstep { at, heading: vec2(0, -1), is_left: false })

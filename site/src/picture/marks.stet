@@ -65,7 +65,7 @@ fn Ring.color_at(self, at: Vec2, night: Night) -> Rgba {
 
 pub fn draw(edit pass: RenderPass, lawn: Lawn, watched: BurrowId?, night: Night) {
   var rings = List<Ring>()
-  for worm in lawn.worms {
+  for _, worm in lawn.worms {
     if night.shows(worm.burrow()) { mark_worm(edit rings, worm, lawn.litter, watched == worm.id) }
   }
 

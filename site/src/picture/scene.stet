@@ -87,7 +87,7 @@ fn leaves_in_view(litter: Litter, night: Night) -> (List<Leaf>, List<Leaf>) {
 
 fn worms_in_view(lawn: Lawn, night: Night) -> List<worms.Pose> {
   var poses = List<worms.Pose>()
-  for worm in lawn.worms {
+  for _, worm in lawn.worms {
     if worm.is_out() and night.shows(worm.burrow()) { poses.push(worms.pose_of(worm)) }
   }
 
@@ -100,7 +100,7 @@ fn tufts_in_view(litter: Litter, night: Night) -> List<tufts.Cone> {
 
 fn burrows_in_view(lawn: Lawn, night: Night) -> List<Burrow> {
   var found = List<Burrow>()
-  for worm in lawn.worms {
+  for _, worm in lawn.worms {
     if night.shows(worm.burrow()) { found.push(burrows.burrow_of(worm, lawn.litter)) }
   }
 

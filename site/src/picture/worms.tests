@@ -31,9 +31,9 @@ test "so is every worm on the lawn, as it flexes, hauls and snaps back" {
   var lawn = Lawn(1), hauling = 0, snapping = 0
   for _ in 0..30 {
     for _ in 0..10 { lawn.step(0.1) }
-    for worm in lawn.worms { check_drawing(worm) }
-    hauling += lawn.worms.count(worm => worm.activity is :tugging(_))
-    snapping += lawn.worms.count(worm => worm.activity is :snapping_back)
+    for _, worm in lawn.worms { check_drawing(worm) }
+    hauling += lawn.worms.count((_, worm) => worm.activity is :tugging(_))
+    snapping += lawn.worms.count((_, worm) => worm.activity is :snapping_back)
   }
 
   expect hauling > 1000 and snapping > 10
