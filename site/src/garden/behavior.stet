@@ -48,6 +48,14 @@ pub fn step(edit worm: Worm, edit litter: Litter, seconds: F32, edit dice: Dice)
     after == before or (is_held and before.burrow is none and after.burrow == worm.id)
   }
 
+  // The worm counts each leaf that it takes home, and nothing else.
+  claim if old worm.activity is :tugging(hold)
+      and litter.ledger.leaves[hold.edge.leaf] != old litter.ledger.leaves[hold.edge.leaf] {
+    worm.leaves_taken == old worm.leaves_taken + 1
+  } else {
+    worm.leaves_taken == old worm.leaves_taken
+  }
+
   // It goes in at the worm's own hole, and by the point that the worm chose.
   claim if old worm.activity is :tugging(hold) {
     litter.ledger.leaves[hold.edge.leaf] == old litter.ledger.leaves[hold.edge.leaf]
@@ -203,6 +211,7 @@ fn tug(
   homeward = worm.burrow() - worm.head()
   if homeward.length() < worm.girth / 2 {
     litter.plant(hold.edge, worm.id, worm.burrow())
+    worm.leaves_taken += 1
     worm.patience = dice.between(12, 40)
     return :feeding
   }

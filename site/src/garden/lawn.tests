@@ -1,7 +1,10 @@
-import shading { vec2 }
-import ../rules/ledger { BurrowId, LeafId }
+import shading { direction, vec2 }
+import ../rules/ledger { LeafId }
+import ../rules/memory { Memory }
+import ./leaf { Leaf }
 import ./litter { Edge }
-import ./plot
+import ./outline
+import ./worm { Hold, place_of, spot_at }
 
 fn run_for(edit lawn: Lawn, seconds: Int) {
   for _ in 0..seconds * 10 { lawn.step(0.1) }
@@ -70,6 +73,7 @@ test "the lawn clears itself in six minutes, and keeps every rule meanwhile" {
     run_for(edit lawn, 3)
     for id, worm in lawn.worms { check_worm(worm, hatched[id], lawn.litter) }
     check_leaves(lawn)
+    check_cocoons(lawn)
   }
 
   tally = lawn.litter.ledger.tally()
@@ -132,6 +136,7 @@ test "no gardener can break the rules, on the lawn or off its edge" (chores: [(C
     run_for(edit lawn, 2)
     for id, worm in lawn.worms { check_worm(worm, hatched[id], lawn.litter) }
     check_leaves(lawn)
+    check_cocoons(lawn)
   }
 }
 
@@ -197,10 +202,118 @@ test "a gardener who works for eight minutes fills the lawn, and the rules hold 
     run_for(edit lawn, 2)
     for id, worm in lawn.worms { check_worm(worm, hatched[id], lawn.litter) }
     check_leaves(lawn)
+    check_cocoons(lawn)
     notebook.note_tufts(lawn.litter)
     notebook.check_matter(lawn.litter)
     expect lawn.litter.is_full() == (lawn.litter.loose.size + lawn.litter.tufts.size == 9000)
   }
 
   expect chores_when_full > 100 and notebook.planted_again > 1000
+}
+
+// A lawn with no leaves, whose worms stay at home until a test gives them something to do.
+fn bare_lawn(seed: u32 = 1) -> Lawn {
+  var lawn = Lawn(seed)
+  lawn.litter = Litter()
+  for _, edit worm in lawn.worms { worm.patience = 1e6 }
+  lawn
+}
+
+const middle_worm = 1110
+
+fn cherry_leaf(at: Vec2) -> Leaf {
+  Leaf { species: :cherry, radius: 50, mass: 600, quirk: 0.5, at, angle: 0 }
+}
+
+// Lays a leaf of 600 mg with its stalk at a worm's hole, and in its mouth.
+fn hand_leaf(edit lawn: Lawn, id: BurrowId) {
+  to_stalk = cherry_leaf(Vec2.zero()).place_of(outline.stalk)
+  lawn.litter.add(cherry_leaf(lawn.worms[id].burrow() - to_stalk))
+  edge = Edge { leaf: lawn.litter.loose.last() else panic("it was added"), point: outline.stalk }
+  lawn.worms[id].activity = :tugging(Hold { memory: Memory(lawn.litter.touch(edge)), edge })
+  lawn.worms[id].patience = 1e6
+}
+
+// Has a worm take a leaf home in one step, and then stay there.
+fn feed(edit lawn: Lawn, id: BurrowId) {
+  hand_leaf(edit lawn, id)
+  lawn.step(0.1)
+  expect lawn.worms[id].activity is :feeding
+  lawn.worms[id].patience = 1e6
+}
+
+// How many cocoons there are after each leaf.
+fn feed_and_count(edit lawn: Lawn, id: BurrowId, leaves: Int) -> List<Int> {
+  var counts = List<Int>()
+  for _ in 0..leaves {
+    feed(edit lawn, id)
+    counts.push(lawn.cocoons.size)
+  }
+
+  counts
+}
+
+// This measures in millimeters, and shares nothing with the rule's whole numbers.
+fn check_cocoons(lawn: Lawn) {
+  expect lawn.worms.size + lawn.cocoons.size <= 4000
+  burrows = lawn.worms.map((_, worm) => worm.burrow())
+  places = lawn.cocoons.map(laid => place_of(laid.at))
+  for index, at in places {
+    expect 0 <= at.x <= 5400 and 0 <= at.y <= 3240
+    expect burrows.all(other => (other - at).length() > 29.999)
+    expect places[..index].all(other => (other - at).length() > 29.999)
+  }
+}
+
+test "a worm lays a cocoon with every third leaf, within its reach, even in a corner of the lawn" {
+  var lawn = bare_lawn(each(1, 2, 3))
+  id = each(middle_worm, 0, 2159)
+  expect feed_and_count(edit lawn, id, 9) == [0, 0, 1, 1, 1, 2, 2, 2, 3]
+  worm = lawn.worms[id]
+  expect lawn.cocoons.all(laid => (place_of(laid.at) - worm.burrow()).length() <= worm.length())
+  check_cocoons(lawn)
+}
+
+test "a cocoon is laid on the side that has more loose leaves" {
+  var lawn = bare_lawn(each(1, 2, 3))
+  (burrow, side) = (lawn.worms[middle_worm].burrow(), direction(F32(each(0..6))))
+  for _ in 0..5 { lawn.litter.add(cherry_leaf(burrow + side * 130)) }
+  for _ in 0..4 { lawn.litter.add(cherry_leaf(burrow - side * 130)) }
+  expect feed_and_count(edit lawn, middle_worm, 3) == [0, 0, 1]
+  expect (place_of(lawn.cocoons[0].at) - burrow).dot(side) > 0
+}
+
+test "a worm lays until its reach is crowded, and then forgoes its cocoons" {
+  var lawn = bare_lawn()
+  for _ in 0..400 { lawn.lay_cocoon(middle_worm) }
+  check_cocoons(lawn)
+  crowd = lawn.cocoons.size
+  expect 25 < crowd < 150
+  expect feed_and_count(edit lawn, middle_worm, 3) == [crowd, crowd, crowd]
+}
+
+test "neighbors who take their third leaves in the same step keep their cocoons apart" {
+  var lawn = bare_lawn()
+  for _ in 0..20 {
+    lawn.litter.add(cherry_leaf(lawn.worms[middle_worm].burrow() + 45))
+  }
+
+  for id in [middle_worm, middle_worm + 1, middle_worm + 60, middle_worm + 61] {
+    lawn.worms[id].leaves_taken = 2
+    hand_leaf(edit lawn, id)
+  }
+
+  lawn.step(0.1)
+  expect lawn.cocoons.size == 4
+  check_cocoons(lawn)
+}
+
+test "a cocoon is forgone while worms and cocoons number 4,000, and isn't made up later" {
+  var lawn = bare_lawn()
+  for id in 0..2160 { lawn.lay_cocoon(id) }
+  expect lawn.cocoons.size == 1840
+  expect feed_and_count(edit lawn, middle_worm, 3) == [1840, 1840, 1840]
+
+  lawn.cocoons.truncate(1830)
+  expect feed_and_count(edit lawn, middle_worm, 3) == [1830, 1830, 1831]
 }

@@ -59,6 +59,7 @@ pub data Worm {
   slackness: F32 = 1,  // From 0 when it's taut to 1 when it lies in loose curves.
   activity: Activity = :resting,
   patience: F32,  // How many more seconds it will spend on this activity.
+  leaves_taken: Size = 0,
 }
 
 // A Body keeps its tail and never shrinks, but a worm could be handed another Body. This says that
@@ -144,14 +145,14 @@ pub fn Worm.grow(edit self, castings: Size) {
   (@girth, @hole) = (girth_at(length), hole_at(length))
 }
 
-fn spot_at(place: Vec2) -> Spot {
+pub fn spot_at(place: Vec2) -> Spot {
   Spot {
     x: (place.x * units_per_millimeter).round().to_int_clamped(-farthest, farthest),
     y: (place.y * units_per_millimeter).round().to_int_clamped(-farthest, farthest),
   }
 }
 
-fn place_of(spot: Spot) -> Vec2 { vec2(F32(spot.x), F32(spot.y)) / units_per_millimeter }
+pub fn place_of(spot: Spot) -> Vec2 { vec2(F32(spot.x), F32(spot.y)) / units_per_millimeter }
 
 pub fn Worm.burrow(self) -> Vec2 { place_of(@body.tail) }
 
