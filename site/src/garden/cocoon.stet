@@ -6,6 +6,8 @@ import ./dice { Dice }
 import ./litter { Litter }
 import ./worm { Worm, spot_at }
 
+pub const seconds_to_hatch = 30.0
+
 pub data Cocoon { at: Spot, age: F64 = 0.0 }
 
 const elbow_room = 30 * units_per_millimeter

@@ -1,16 +1,16 @@
 // The whole garden, which moves on in short steps.
 import shading { Vec2 }
 import ../rules/body { Spot }
-import ../rules/ledger { BurrowId, burrow_count, carries_on }
+import ../rules/ledger { BurrowId, first_burrows, carries_on }
 import ./autumn { Shower }
 import ./behavior
-import ./cocoon { Cocoon, are_30_mm_apart, are_apart }
+import ./cocoon { Cocoon, are_30_mm_apart, are_apart, seconds_to_hatch }
 import ./dice { Dice }
 import ./footstep { Footstep, seconds_to_fade }
 import ./leaf { seconds_to_appear }
 import ./litter { Litter, keeps_leaves, keeps_shapes }
 import ./plot
-import ./worm { Worm, is_same_worm }
+import ./worm { Worm, hatchling, is_same_worm }
 
 const leaves_per_cocoon = 3
 const most_worms_and_cocoons = 4000
@@ -19,12 +19,16 @@ pub type Lawn {
   pub readonly litter: Litter = Litter(),
   pub readonly worms: Map<BurrowId, Worm> = Map(),
   pub readonly cocoons: List<Cocoon> = [],  // The oldest is first.
+  pub readonly hatched: Size = 0,
   pub readonly footsteps: List<Footstep> = [],
   showers: List<Shower> = [],
   dice: Dice,
 }
   // No two worms share a burrow in the ledger.
-  claim every id, worm in @worms { worm.id == id }
+  claim every id, worm in @worms { worm.id == id and id < @litter.ledger.castings.size }
+  claim @worms.size == 2160 + @hatched and @litter.ledger.castings.size == 2160 + @hatched
+  claim every id in 0..2160 { @worms.has(id) }
+  claim every id, worm in @worms { id < 2160 or worm.first_length == 10_000 }
   // A worm's size comes from its own castings, and from nothing else.
   claim every _, worm in @worms { worm.is_sized_for(@litter.ledger.castings[worm.id]) }
   // A worm that has chosen a point has chosen the narrowest that it felt on that same leaf.
@@ -41,21 +45,28 @@ pub type Lawn {
     every j, other in @cocoons { i == j or are_30_mm_apart(laid.at, other.at) }
   }
   claim every method { is_same_lawn(old self, self) }
-  // Only time brings or takes a cocoon, so rakes and boots leave them alone.
-  claim every pub method except [step] { identical(@cocoons, old @cocoons) }
+  // Only time brings or takes a worm or a cocoon, so rakes and boots leave them alone.
+  claim every pub method except [step] {
+    identical(@cocoons, old @cocoons)
+      and @hatched == old @hatched
+      and @worms.size == old @worms.size
+  }
 
-// No worm has been added, lost, moved or shrunk, and the ledger hasn't been started afresh.
+// Each worm either has a burrow that's been dug since, or was there before and hasn't been moved or
+// shrunk. The ledger hasn't been started afresh.
 pub spec fn is_same_lawn(before: Lawn, after: Lawn) -> Bool {
-  after.worms.size == before.worms.size
-    and (every id, worm in before.worms { is_same_worm(worm, after.worms[id]) })
-    and carries_on(before.litter.ledger, after.litter.ledger)
+  carries_on(before.litter.ledger, after.litter.ledger)
+    and (every id, worm in after.worms {
+      id >= before.litter.ledger.castings.size
+        or (before.worms.get(id) is some(was) and is_same_worm(was, worm))
+    })
 }
 
 pub fn Lawn.new(seed: u32) -> Lawn {
-  var lawn = Lawn { dice: Dice(seed) }
-  for id in 0..burrow_count { lawn.worms[id] = Worm(id, edit lawn.dice) }
-  autumn.lay_carpet(edit lawn.litter, edit lawn.dice)
-  lawn
+  var dice = Dice(seed), worms = Map<BurrowId, Worm>(), litter = Litter()
+  for id in 0..first_burrows { worms[id] = Worm(id, edit dice) }
+  autumn.lay_carpet(edit litter, edit dice)
+  Lawn { litter, worms, dice }
 }
 
 pub fn Lawn.step(edit self, seconds: F32) {
@@ -85,7 +96,22 @@ pub fn Lawn.step(edit self, seconds: F32) {
     if worm.leaves_taken == next_cocoon { laying.push(worm.id) }
   }
 
+  for edit laid in @cocoons { laid.age += F64(seconds) }
+  while @cocoons.first() is some(oldest) and oldest.age >= seconds_to_hatch { @hatch_oldest() }
   for id in laying { @lay_cocoon(id) }
+}
+
+fn Lawn.hatch_oldest(edit self) {
+  require @cocoons.size > 0
+  claim @hatched == old @hatched + 1 and identical(@cocoons[..], (old @cocoons)[1..])
+  claim @worms.get(2160 + old @hatched) is some(young)
+    and young.body.tail == (old @cocoons)[0].at
+    and young.body.length == 10_000
+    and young.leaves_taken == 0
+
+  id = @litter.dig()
+  @worms[id] = hatchling(id, @cocoons.remove(0).at, edit @dice)
+  @hatched += 1
 }
 
 // The cocoon is forgone if there's no room for it.

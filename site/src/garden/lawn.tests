@@ -24,11 +24,32 @@ test "thousands of worms come out, and each keeps its tail in its own cell of th
   expect seen_out.size == 2160 == plot.columns * plot.rows
 }
 
-// `hatched` is the same worm when it was new, so a worm can't pass by moving or growing too much.
-fn check_worm(worm: Worm, hatched: Worm, litter: Litter) {
-  length = min(hatched.length() + F32(litter.ledger.castings[worm.id]) / 50, 200)
-  expect worm.burrow() == hatched.burrow() and worm.length().is_near(length, 0.001)
-  expect (worm.head() - hatched.burrow()).length() <= length + 0.001
+// Each worm's burrow and length when it was new, so that none can pass by moving or growing more.
+data Birth { burrow: Vec2, length: F32 }
+
+fn births_on(lawn: Lawn) -> Map<BurrowId, Birth> {
+  Map.of(
+    lawn.worms.values(),
+    worm => (worm.id, Birth { burrow: worm.burrow(), length: worm.length() }),
+  )
+}
+
+fn check_worms(lawn: Lawn, edit births: Map<BurrowId, Birth>) {
+  for id, worm in lawn.worms {
+    check_worm(
+      worm,
+      births.get_or_insert(id, Birth { burrow: worm.burrow(), length: 100 }),
+      lawn.litter,
+    )
+  }
+
+  expect lawn.worms.size == 2160 + lawn.hatched
+}
+
+fn check_worm(worm: Worm, birth: Birth, litter: Litter) {
+  length = min(birth.length + F32(litter.ledger.castings[worm.id]) / 50, 200)
+  expect worm.burrow() == birth.burrow and worm.length().is_near(length, 0.001)
+  expect (worm.head() - birth.burrow).length() <= length + 0.001
   expect -0.001 <= 80 + (length - 125) * 0.6 - F32(worm.hole) < 1
   expect worm.girth.is_near(6.5 + (length - 125) * 3.5 / 75, 0.001)
   expect worm.activity is not :resting or not worm.is_out()
@@ -68,10 +89,11 @@ fn check_leaves(lawn: Lawn) {
 test "the lawn clears itself in six minutes, and keeps every rule meanwhile" {
   set_time_limit(3m)
   var lawn = Lawn(1)
-  (hatched, carpet) = (lawn.worms, lawn.litter.loose.size)
+  var births = births_on(lawn)
+  carpet = lawn.litter.loose.size
   for _ in 0..120 {
     run_for(edit lawn, 3)
-    for id, worm in lawn.worms { check_worm(worm, hatched[id], lawn.litter) }
+    check_worms(lawn, edit births)
     check_leaves(lawn)
     check_cocoons(lawn)
   }
@@ -129,12 +151,12 @@ fn do_chore(edit lawn: Lawn, chore: Chore, x: u8, y: u8) {
 test "no gardener can break the rules, on the lawn or off its edge" (chores: [(Chore, u8, u8); 8]) {
   set_time_limit(3m)
   var lawn = Lawn(2)
-  hatched = lawn.worms
+  var births = births_on(lawn)
   for (chore, x, y) in chores {
     do_chore(edit lawn, chore, x, y)
-    for id, worm in lawn.worms { check_worm(worm, hatched[id], lawn.litter) }
+    check_worms(lawn, edit births)
     run_for(edit lawn, 2)
-    for id, worm in lawn.worms { check_worm(worm, hatched[id], lawn.litter) }
+    check_worms(lawn, edit births)
     check_leaves(lawn)
     check_cocoons(lawn)
   }
@@ -156,10 +178,11 @@ data Notebook {
   standing: Map<LeafId, BurrowId> = Map(),
   ever_planted: Set<LeafId> = Set(),
   planted_again: Int = 0,
-  taken_by: List<Int> = List.filled(burrow_count, 0),  // The milligrams that each burrow has had.
+  taken_by: List<Int> = [],  // The milligrams that each burrow has had.
 }
 
 fn Notebook.note_tufts(edit self, litter: Litter) {
+  @taken_by.grow_by(litter.ledger.castings.size - @taken_by.size, 0)
   for tuft in litter.tufts {
     if @standing.get(tuft.leaf) is some(burrow) {
       expect tuft.burrow == burrow
@@ -192,7 +215,7 @@ test "a gardener who works for eight minutes fills the lawn, and the rules hold 
   set_time_limit(5m)
   seed: u32 = each(3, 4, 5)
   var lawn = Lawn(seed), dice = Dice(seed + 100), notebook = Notebook {}, chores_when_full = 0
-  hatched = lawn.worms
+  var births = births_on(lawn)
   for _ in 0..240 {
     for _ in 0..3 {
       if lawn.litter.is_full() { chores_when_full += 1 }
@@ -200,7 +223,7 @@ test "a gardener who works for eight minutes fills the lawn, and the rules hold 
     }
 
     run_for(edit lawn, 2)
-    for id, worm in lawn.worms { check_worm(worm, hatched[id], lawn.litter) }
+    check_worms(lawn, edit births)
     check_leaves(lawn)
     check_cocoons(lawn)
     notebook.note_tufts(lawn.litter)
@@ -316,4 +339,50 @@ test "a cocoon is forgone while worms and cocoons number 4,000, and isn't made u
 
   lawn.cocoons.truncate(1830)
   expect feed_and_count(edit lawn, middle_worm, 3) == [1830, 1830, 1831]
+}
+
+test "a cocoon that's raked and stamped on hatches where it was laid, after 30 seconds" {
+  var lawn = bare_lawn()
+  steps_a_second = each(10, 60)
+  expect feed_and_count(edit lawn, middle_worm, 3) == [0, 0, 1]
+  at = place_of(lawn.cocoons[0].at)
+  lawn.rake(at, vec2(60, 0))
+  lawn.tread(Footstep { at, heading: vec2(0, -1), is_left: true })
+  for _ in 1..30 * steps_a_second { lawn.step(1 / F32(steps_a_second)) }
+  expect (lawn.worms.size, lawn.cocoons.size, lawn.hatched) == (2160, 1, 0)
+
+  lawn.step(1 / F32(steps_a_second))
+  expect (lawn.worms.size, lawn.cocoons.size, lawn.hatched) == (2161, 0, 1)
+  young = lawn.worms[2160]
+  expect young.burrow() == at and young.length() == 100 and young.hole == 65
+  expect young.leaves_taken == 0 and lawn.litter.ledger.castings[2160] == 0
+}
+
+// A bare lawn on which worm 2160 has just hatched.
+fn lawn_with_hatchling(seed: u32 = 1) -> Lawn {
+  var lawn = bare_lawn(seed)
+  lawn.lay_cocoon(middle_worm)
+  while lawn.hatched == 0 { lawn.step(0.1) }
+  lawn
+}
+
+test "a hatchling is startled, feeds, breeds and grows like any other worm" {
+  var lawn = lawn_with_hatchling()
+  burrow = lawn.worms[2160].burrow()
+  run_for(edit lawn, 2)
+  expect lawn.worms[2160].is_out()
+  lawn.tread(Footstep { at: burrow + 200, heading: vec2(0, -1), is_left: true })
+  run_for(edit lawn, 1)
+  expect not lawn.worms[2160].is_out()
+
+  for turn in 0..12 {
+    lawn.litter.add(cherry_leaf(burrow + direction(F32(turn)) * 55))
+  }
+
+  for _ in 0..2900 {
+    if lawn.cocoons.is_empty() { lawn.step(0.1) }
+  }
+
+  expect lawn.cocoons.size == 1 and lawn.worms[2160].leaves_taken == 3
+  expect lawn.worms[2160].length() > 102
 }

@@ -50,6 +50,7 @@ pub type Litter {
   }
   claim every method except [add] { @ledger.fallen == old @ledger.fallen }
   claim every method except [add] { keeps_shapes(old self, self) }
+  claim every method except [dig] { @ledger.castings.size == old @ledger.castings.size }
   // A leaf only goes by being eaten.
   claim every method except [step, eat_tufts] { keeps_leaves(old self, self) }
   // Only time and the rake move a leaf.
@@ -109,6 +110,8 @@ pub fn Litter.is_full(self) -> Bool {
   prove if @free_ids.size > 0 { @ledger.leaves[@free_ids[0]].is_empty() }
   @leaves.size == most_leaves and @free_ids.is_empty()
 }
+
+pub fn Litter.dig(edit self) -> BurrowId { @ledger.dig() }
 
 // Does nothing if the lawn is full.
 pub fn Litter.add(edit self, leaf: Leaf) {

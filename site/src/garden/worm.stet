@@ -1,7 +1,7 @@
 // A worm's body, and how it moves. behavior.stet decides what it does.
 import shading { Vec2, mix, sin, vec2 }
 import ../rules/body { Body, Length, Spot, farthest, units_per_millimeter }
-import ../rules/ledger { BurrowId }
+import ../rules/ledger { BurrowId, first_burrows }
 import ../rules/memory { Memory, Touch, Width }
 import ./dice { Dice }
 import ./litter { Edge, Litter }
@@ -9,6 +9,7 @@ import ./outline
 import ./plot
 
 const longest = 200 * units_per_millimeter
+pub const hatchling_length = 100 * units_per_millimeter
 const castings_per_millimeter = 50
 
 pub type WormLength = Length where it <= longest
@@ -119,6 +120,11 @@ pub fn Worm.new(id: BurrowId, edit dice: Dice) -> Worm {
   worm_of(id, spot_at(burrow), length, edit dice)
 }
 
+// It comes out at once.
+pub fn hatchling(id: BurrowId, burrow: Spot, edit dice: Dice) -> Worm {
+  Worm { ..worm_of(id, burrow, hatchling_length, edit dice), patience: 0 }
+}
+
 fn worm_of(id: BurrowId, burrow: Spot, length: WormLength, edit dice: Dice) -> Worm {
   Worm {
     id,
@@ -159,6 +165,8 @@ pub fn Worm.burrow(self) -> Vec2 { place_of(@body.tail) }
 pub fn Worm.head(self) -> Vec2 { place_of(@body.head) }
 
 pub fn Worm.length(self) -> F32 { F32(@body.length) / units_per_millimeter }
+
+pub fn Worm.was_hatched(self) -> Bool { @id >= first_burrows }
 
 pub fn Worm.is_out(self) -> Bool { @body.head != @body.tail }
 

@@ -1,10 +1,11 @@
 // Where every milligram of leaf is, and which burrow each leaf has entered. Other modules can only
 // change a Ledger through these methods, so its rules hold whatever the worms and the gardener do.
 
-pub const burrow_count = 2160
+pub const first_burrows = 2160
 pub const most_leaves = 9000
 
-pub type BurrowId = Int where 0 <= it < burrow_count
+// Burrows are numbered as they're dug, and no number is used twice.
+pub type BurrowId = Size
 pub type LeafId = Int where 0 <= it < most_leaves
 
 // Some or all of one leaf.
@@ -21,9 +22,9 @@ pub fn Account.is_empty(self) -> Bool {
 
 pub type Ledger {
   pub readonly leaves: List<Account>,
-  pub readonly castings: List<Size>,
+  pub readonly castings: List<Size>,  // For every burrow that there has ever been.
   pub readonly fallen: Size,
-} where leaves.size == most_leaves and castings.size == burrow_count
+} where leaves.size == most_leaves and castings.size >= first_burrows
   // All that has ever fallen is on the surface, underground or in castings.
   claim @fallen
     == @leaves.sum(leaf => leaf.above) + @leaves.sum(leaf => leaf.below) + @castings.sum()
@@ -37,7 +38,8 @@ pub type Ledger {
 // What stays true of a ledger however long it's kept, and wouldn't if it were started afresh.
 pub spec fn carries_on(before: Ledger, after: Ledger) -> Bool {
   after.fallen >= before.fallen
-    and (every burrow in 0..burrow_count { after.castings[burrow] >= before.castings[burrow] })
+    and after.castings.size >= before.castings.size
+    and (every burrow, made in before.castings { after.castings[burrow] >= made })
 }
 
 pub spec fn keeps_burrows(before: Ledger, after: Ledger) -> Bool {
@@ -47,18 +49,27 @@ pub spec fn keeps_burrows(before: Ledger, after: Ledger) -> Bool {
 }
 
 pub fn Ledger.new() -> Ledger {
-  claim result.fallen == 0
+  claim result.fallen == 0 and result.castings == List.filled(first_burrows, 0)
   claim every leaf in result.leaves { leaf == Account {} }
 
   Ledger {
     leaves: List.filled(most_leaves, Account {}),
-    castings: List.filled(burrow_count, 0),
+    castings: List.filled(first_burrows, 0),
     fallen: 0,
   }
 }
 
 pub spec fn are_others_alike(before: Ledger, after: Ledger, leaf: LeafId) -> Bool {
   every other in 0..most_leaves { other == leaf or after.leaves[other] == before.leaves[other] }
+}
+
+// Records a new burrow, which has no castings.
+pub fn Ledger.dig(edit self) -> BurrowId {
+  claim result == old @castings.size and @castings == old @castings + [0]
+  claim @leaves == old @leaves and @fallen == old @fallen
+
+  @castings.push(0)
+  @castings.size - 1
 }
 
 // Records a new leaf. An id can be used again, but only once nothing is left of its last leaf.
@@ -103,7 +114,8 @@ pub fn Ledger.digest(edit self, leaf: LeafId, amount: Milligrams) {
   claim @leaves[leaf].below == max(before.below - amount, 0)
   claim @leaves[leaf].above == before.above and @leaves[leaf].burrow == before.burrow
   claim are_others_alike(old self, self, leaf) and @fallen == old @fallen
-  claim every other in 0..burrow_count {
+  claim @castings.size == old @castings.size
+  claim every other in 0..@castings.size {
     before.burrow == other or @castings[other] == (old @castings)[other]
   }
 
