@@ -73,8 +73,8 @@ fn World.follow_a_worm(edit self) {
   (@is_following, @pointer) = (true, vec2(0.5, 0.5))
 }
 
-// A worm is watched until it has been home for a few seconds. A camera that's following then goes
-// on to another.
+// A worm is watched until it has been home for a few seconds, or has left the lawn. A camera that's
+// following then goes on to another.
 fn World.keep_watch(edit self, seconds: F32) {
   id = @watched else return
   worm = @lawn.worms[id]
@@ -84,6 +84,10 @@ fn World.keep_watch(edit self, seconds: F32) {
 
   @seconds_unseen = if worm.is_out() { 0 } else { @seconds_unseen + seconds }
   if @seconds_unseen < (if worm.activity is :feeding { 5 } else { 1.5 }) { return }
+  @stop_watching()
+}
+
+fn World.stop_watching(edit self) {
   @seconds_unseen = 0
   if @is_following { @follow_a_worm() } else { @watched = none }
 }
@@ -115,6 +119,7 @@ pub fn World.step(edit self, seconds: F64, speed: F64 = 1.0) {
   if speed == 0.0 { return }
   @time += seconds * speed
   @lawn.step(F32(seconds * speed))
+  if @watched is some(id) and not @lawn.worms.has(id) { @stop_watching() }
 }
 
 pub fn World.lantern_place(self) -> Vec2 { @camera.place_under(@lantern * @camera.window) }

@@ -76,3 +76,52 @@ test "a worm whose leaf is raked far away lets go, even while the night is pause
   world.obey(:drag(:rake, vec2(1400, 300)))
   expect world.caption() == "Snapping back!"
 }
+
+// A fresh world, a few steps before a hatchling that's out on the grass comes home and leaves.
+fn world_with_leaver() -> (World, BurrowId) {
+  var world = World()
+  while world.lawn.left == 0 { world.step(0.1) }
+  for _ in 0..100 {
+    var later = copy world.lawn
+    for _ in 0..5 { later.step(0.1) }
+    for id, worm in world.lawn.worms {
+      if worm.is_out() and not later.worms.has(id) { return (world, id) }
+    }
+
+    world.lawn = later
+  }
+
+  panic("no worm left as it came home")
+}
+
+test "Follow goes on to another worm when its own leaves" {
+  set_time_limit(3m)
+  var (world, leaver) = world_with_leaver()
+  (world.watched, world.is_following) = (leaver, true)
+  while world.lawn.worms.has(leaver) {
+    expect world.watched == leaver
+    world.step(0.1)
+  }
+
+  next = world.watched else panic("no worm is watched")
+  expect next != leaver and world.caption() is not none
+  for _ in 0..30 { world.step(0.1, 0.0) }
+  expect (world.camera.center - world.lawn.worms[next].head()).length() < 200
+}
+
+test "the caption of a worm that's pointed at goes when it leaves, and passes to no hatchling" {
+  set_time_limit(3m)
+  var (world, leaver) = world_with_leaver()
+  head = world.lawn.worms[leaver].head()
+  world.obey(:point((head - world.camera.view().top_left) / world.camera.millimeters_per_pixel()))
+  while world.lawn.worms.has(leaver) {
+    expect world.watched == leaver
+    world.step(0.1)
+  }
+
+  hatched = world.lawn.hatched
+  while world.lawn.hatched < hatched + 20 {
+    expect world.caption() is none
+    world.step(0.1)
+  }
+}

@@ -63,6 +63,7 @@ pub fn step(edit worm: Worm, edit litter: Litter, seconds: F32, edit dice: Dice)
   }
 
   worm.patience -= seconds
+  worm.seconds_unfed += F64(seconds)
   worm.flex(seconds)
   worm.activity = match replace(edit worm.activity, :resting) {
     :resting => rest(edit worm, edit dice)
@@ -212,6 +213,7 @@ fn tug(
   if homeward.length() < worm.girth / 2 {
     litter.plant(hold.edge, worm.id, worm.burrow())
     worm.leaves_taken += 1
+    (worm.last_leaf, worm.seconds_unfed) = (hold.edge.leaf, 0.0)
     worm.patience = dice.between(12, 40)
     return :feeding
   }

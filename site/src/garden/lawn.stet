@@ -20,15 +20,20 @@ pub type Lawn {
   pub readonly worms: Map<BurrowId, Worm> = Map(),
   pub readonly cocoons: List<Cocoon> = [],  // The oldest is first.
   pub readonly hatched: Size = 0,
+  pub readonly left: Size = 0,
   pub readonly footsteps: List<Footstep> = [],
   showers: List<Shower> = [],
   dice: Dice,
 }
   // No two worms share a burrow in the ledger.
   claim every id, worm in @worms { worm.id == id and id < @litter.ledger.castings.size }
-  claim @worms.size == 2160 + @hatched and @litter.ledger.castings.size == 2160 + @hatched
+  claim @worms.size == 2160 + @hatched - @left and @litter.ledger.castings.size == 2160 + @hatched
   claim every id in 0..2160 { @worms.has(id) }
   claim every id, worm in @worms { id < 2160 or worm.first_length == 10_000 }
+  // A burrow never closes while any of a leaf is in it.
+  claim every account in @litter.ledger.leaves {
+    if account.burrow is some(id) { account.is_empty() or @worms.has(id) }
+  }
   // A worm's size comes from its own castings, and from nothing else.
   claim every _, worm in @worms { worm.is_sized_for(@litter.ledger.castings[worm.id]) }
   // A worm that has chosen a point has chosen the narrowest that it felt on that same leaf.
@@ -99,6 +104,17 @@ pub fn Lawn.step(edit self, seconds: F32) {
   for edit laid in @cocoons { laid.age += F64(seconds) }
   while @cocoons.first() is some(oldest) and oldest.age >= seconds_to_hatch { @hatch_oldest() }
   for id in laying { @lay_cocoon(id) }
+  @close_burrows()
+}
+
+fn Lawn.close_burrows(edit self) {
+  claim every id, worm in old @worms { @worms.has(id) == not worm.is_leaving(@litter.ledger) }
+  claim identical(@litter, old @litter) and identical(@cocoons, old @cocoons)
+
+  leaving = @worms.count((_, worm) => worm.is_leaving(@litter.ledger))
+  if leaving == 0 { return }
+  @worms.retain((_, worm) => not worm.is_leaving(@litter.ledger))
+  @left += leaving
 }
 
 fn Lawn.hatch_oldest(edit self) {

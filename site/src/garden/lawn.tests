@@ -43,7 +43,8 @@ fn check_worms(lawn: Lawn, edit births: Map<BurrowId, Birth>) {
     )
   }
 
-  expect lawn.worms.size == 2160 + lawn.hatched
+  expect lawn.worms.size == 2160 + lawn.hatched - lawn.left
+  expect 2160.all_below(id => lawn.worms.has(id))
 }
 
 fn check_worm(worm: Worm, birth: Birth, litter: Litter) {
@@ -385,4 +386,69 @@ test "a hatchling is startled, feeds, breeds and grows like any other worm" {
 
   expect lawn.cocoons.size == 1 and lawn.worms[2160].leaves_taken == 3
   expect lawn.worms[2160].length() > 102
+}
+
+// Takes a step, and rakes away the leaves that have fallen near a place, so that no worm there
+// finds one.
+fn step_with_none_near(edit lawn: Lawn, at: Vec2) {
+  lawn.step(0.1)
+  for place in lawn.litter.loose.map(id => lawn.litter.leaves[id].at) {
+    if (place - at).length() < 300 { lawn.rake(place, vec2(900, 0)) }
+  }
+}
+
+test "a hatchling that never gets a leaf leaves when it's first at home after five minutes" {
+  var lawn = lawn_with_hatchling(each(1, 2, 3, 4))
+  burrow = lawn.worms[2160].burrow()
+  for _ in 1..3000 { step_with_none_near(edit lawn, burrow) }
+  expect lawn.worms.has(2160)
+
+  var last_seen = lawn.worms[2160]
+  for _ in 0..300 {
+    step_with_none_near(edit lawn, burrow)
+    last_seen = lawn.worms.get(2160) else break
+    expect last_seen.is_out()
+  }
+
+  // It was within one stride of home.
+  expect (last_seen.head() - burrow).length() < 12
+  expect (lawn.worms.size, lawn.hatched, lawn.left) == (2160, 1, 1)
+}
+
+test "a hatchling that gets one leaf stays until it's eaten, and hands nothing on" {
+  var lawn = lawn_with_hatchling()
+  burrow = lawn.worms[2160].burrow()
+  feed(edit lawn, 2160)
+  while lawn.litter.ledger.castings[2160] < 600 {
+    expect lawn.worms.has(2160)
+    lawn.step(0.1)
+  }
+
+  expect not lawn.worms.has(2160) and lawn.left == 1
+  expect lawn.litter.ledger.tally().castings == 600 and lawn.has_room_at(spot_at(burrow))
+
+  lawn.cocoons.push(Cocoon { at: spot_at(burrow) })
+  run_for(edit lawn, 31)
+  heir = lawn.worms[2161]
+  expect heir.burrow() == burrow and heir.length() == 100 and heir.leaves_taken == 0
+}
+
+test "a leaf starts a hatchling's five minutes afresh, and none leaves with a leaf in its burrow" {
+  var lawn = lawn_with_hatchling()
+  lawn.worms[2160].seconds_unfed = 290.0
+  feed(edit lawn, 2160)
+  expect lawn.worms[2160].seconds_unfed == 0.0
+
+  lawn.worms[2160].seconds_unfed = 999.0
+  lawn.worms[2160].last_leaf = each(none, some(8000))
+  lawn.step(0.1)
+  expect lawn.worms.has(2160)
+}
+
+test "leaving changes none of the figures, and the first worms stay however hungry they are" {
+  var lawn = lawn_with_hatchling()
+  for _, edit worm in lawn.worms { worm.seconds_unfed = 9999.0 }
+  before = lawn.litter.ledger.tally()
+  lawn.close_burrows()
+  expect lawn.worms.size == 2160 and lawn.left == 1 and lawn.litter.ledger.tally() == before
 }

@@ -1,7 +1,7 @@
 // A worm's body, and how it moves. behavior.stet decides what it does.
 import shading { Vec2, mix, sin, vec2 }
 import ../rules/body { Body, Length, Spot, farthest, units_per_millimeter }
-import ../rules/ledger { BurrowId, first_burrows }
+import ../rules/ledger { BurrowId, LeafId, Ledger, first_burrows }
 import ../rules/memory { Memory, Touch, Width }
 import ./dice { Dice }
 import ./litter { Edge, Litter }
@@ -11,6 +11,7 @@ import ./plot
 const longest = 200 * units_per_millimeter
 pub const hatchling_length = 100 * units_per_millimeter
 const castings_per_millimeter = 50
+const seconds_to_give_up = 300.0
 
 pub type WormLength = Length where it <= longest
 
@@ -61,6 +62,8 @@ pub data Worm {
   activity: Activity = :resting,
   patience: F32,  // How many more seconds it will spend on this activity.
   leaves_taken: Size = 0,
+  last_leaf: LeafId? = none,
+  seconds_unfed: F64 = 0.0,  // Since it hatched, or last took a leaf home.
 }
 
 // A Body keeps its tail and never shrinks, but a worm could be handed another Body. This says that
@@ -169,6 +172,20 @@ pub fn Worm.length(self) -> F32 { F32(@body.length) / units_per_millimeter }
 pub fn Worm.was_hatched(self) -> Bool { @id >= first_burrows }
 
 pub fn Worm.is_out(self) -> Bool { @body.head != @body.tail }
+
+// Whether it's time for it to leave for the deep.
+pub fn Worm.is_leaving(self, ledger: Ledger) -> Bool {
+  claim result
+    == (@id >= 2160
+      and @seconds_unfed >= 5.0 * 60.0
+      and @body.head == @body.tail
+      and (every leaf in ledger.leaves { leaf.burrow != @id or leaf.above + leaf.below == 0 }))
+
+  @was_hatched()
+    and @seconds_unfed >= seconds_to_give_up
+    and not @is_out()
+    and not ledger.has_leaf_in(@id, @last_leaf)
+}
 
 pub fn Worm.can_reach(self, place: Vec2) -> Bool { @body.can_reach(spot_at(place)) }
 

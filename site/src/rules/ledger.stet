@@ -20,6 +20,8 @@ pub fn Account.is_empty(self) -> Bool {
   @above == 0 and @below == 0
 }
 
+pub fn Account.is_in(self, burrow: BurrowId) -> Bool { @burrow == burrow and not @is_empty() }
+
 pub type Ledger {
   pub readonly leaves: List<Account>,
   pub readonly castings: List<Size>,  // For every burrow that there has ever been.
@@ -70,6 +72,13 @@ pub fn Ledger.dig(edit self) -> BurrowId {
 
   @castings.push(0)
   @castings.size - 1
+}
+
+// Whether any of a leaf is in a burrow. Trying the `likeliest` first usually saves a search.
+pub fn Ledger.has_leaf_in(self, burrow: BurrowId, likeliest: LeafId?) -> Bool {
+  claim result == (any leaf in @leaves { leaf.burrow == burrow and leaf.above + leaf.below > 0 })
+
+  (likeliest is some(id) and @leaves[id].is_in(burrow)) or @leaves.any(leaf => leaf.is_in(burrow))
 }
 
 // Records a new leaf. An id can be used again, but only once nothing is left of its last leaf.
