@@ -307,6 +307,14 @@ test "a cocoon is laid on the side that has more loose leaves" {
   expect (place_of(lawn.cocoons[0].at) - burrow).dot(side) > 0
 }
 
+test "when there's no room beside a pile, cocoons are still laid on that side" {
+  var lawn = bare_lawn(each(1, 2, 3))
+  (burrow, side) = (lawn.worms[middle_worm].burrow(), direction(F32(each(0..6))))
+  for _ in 0..50 { lawn.litter.add(cherry_leaf(burrow + side * 200)) }
+  for _ in 0..10 { lawn.lay_cocoon(middle_worm) }
+  expect lawn.cocoons.count(laid => (place_of(laid.at) - burrow).dot(side) > 0) == 10
+}
+
 test "a worm lays until its reach is crowded, and then forgoes its cocoons" {
   var lawn = bare_lawn()
   for _ in 0..400 { lawn.lay_cocoon(middle_worm) }
@@ -451,4 +459,65 @@ test "leaving changes none of the figures, and the first worms stay however hung
   before = lawn.litter.ledger.tally()
   lawn.close_burrows()
   expect lawn.worms.size == 2160 and lawn.left == 1 and lawn.litter.ledger.tally() == before
+}
+
+fn loose_within(lawn: Lawn, radius: F32) -> Int {
+  lawn.litter.loose.count(id => (lawn.litter.leaves[id].at - plot.middle).length() < radius)
+}
+
+// Draws the rake toward the middle from each leaf within a meter of it, until that's in the pile.
+fn rake_up_pile(edit lawn: Lawn, radius: F32) {
+  gathered =
+    lawn.litter.loose.filter(id => (lawn.litter.leaves[id].at - plot.middle).length() < 1000)
+  for id in gathered {
+    while (lawn.litter.leaves[id].at - plot.middle).length() > radius {
+      at = lawn.litter.leaves[id].at
+      inward = (plot.middle - at).normalize_or_zero() * 8
+      lawn.rake(at - inward * 8, inward)
+    }
+  }
+}
+
+fn worms_within(lawn: Lawn, radius: F32) -> Int {
+  lawn.worms.count((_, worm) => (worm.burrow() - plot.middle).length() < radius)
+}
+
+test "a colony gathers at a raked pile, however tight, and has eaten half of it in 30 minutes" {
+  set_time_limit(10m)
+  var lawn = Lawn(1)
+  var births = births_on(lawn)
+  rake_up_pile(edit lawn, each(20, 120))
+  (pile, neighbors) = (loose_within(lawn, 300), worms_within(lawn, 300))
+  expect 1200 < pile < 1300
+
+  var largest_colony = 0
+  for _ in 0..360 {
+    run_for(edit lawn, 5)
+    check_worms(lawn, edit births)
+    check_cocoons(lawn)
+    largest_colony = max(largest_colony, worms_within(lawn, 300))
+  }
+
+  expect largest_colony > neighbors * 3 and loose_within(lawn, 300) * 2 < pile
+}
+
+test "a lawn that's kept full reaches 4,000, and falls back toward 2,160 when the feeding stops" {
+  set_time_limit(10m)
+  var lawn = Lawn(1), dice = Dice(7), notebook = Notebook {}, seconds_at_most = 0
+  var births = births_on(lawn)
+  for second in 0..1500 {
+    while second < 480 and not lawn.litter.is_full() {
+      lawn.scatter(vec2(dice.between(0, 1), dice.between(0, 1)) * plot.size)
+    }
+
+    run_for(edit lawn, 1)
+    if lawn.worms.size + lawn.cocoons.size == 4000 { seconds_at_most += 1 }
+    check_worms(lawn, edit births)
+    check_leaves(lawn)
+    check_cocoons(lawn)
+    notebook.note_tufts(lawn.litter)
+    notebook.check_matter(lawn.litter)
+  }
+
+  expect seconds_at_most > 60 and lawn.litter.loose.size < 200 and lawn.worms.size < 2600
 }

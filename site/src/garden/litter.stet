@@ -199,11 +199,6 @@ pub fn Litter.edge_near(self, at: Vec2) -> Edge? {
   nearest
 }
 
-// How many leaves are lying within a cell's width of a place.
-pub fn Litter.count_near(self, at: Vec2) -> Int {
-  @cells.near(at).count(id => (@leaves[id].at - at).length() <= plot.cell_size and @is_lying(id))
-}
-
 pub fn Litter.place_of(self, edge: Edge) -> Vec2 { @leaves[edge.leaf].place_of(edge.point) }
 
 pub fn Litter.touch(self, edge: Edge) -> Touch { @leaves[edge.leaf].touch(edge.point) }
