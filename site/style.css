@@ -17,12 +17,13 @@ h1 { margin: 0; font-size: 1.3rem; font-weight: 500; }
 .castings { --swatch: #8a6240; }
 .shares { display: flex; height: 6px; margin: 0.4rem 0 0.5rem; border-radius: 3px; overflow: hidden; }
 .shares span { background: var(--swatch); }
-.balance dl { display: block; margin: 0; font-size: 0.78rem; font-variant-numeric: tabular-nums; }
+header dl { display: block; margin: 0; font-size: 0.78rem; font-variant-numeric: tabular-nums; }
 .balance dl div { display: flex; justify-content: space-between; gap: 0 1rem; }
-.balance dd { margin: 0; white-space: nowrap; }
-.balance dt { color: inherit; font: inherit; opacity: 0.8; white-space: nowrap; }
+header dd { margin: 0; white-space: nowrap; }
+header dt { color: inherit; font: inherit; opacity: 0.8; white-space: nowrap; }
 .balance dt::before { content: "●"; margin-right: 0.4em; color: var(--swatch, transparent); }
 .fallen { margin-top: 0.2rem; padding-top: 0.2rem; border-top: 1px solid rgb(251 238 214 / 0.2); }
+.population dl { display: flex; justify-content: space-between; gap: 0 0.6rem; margin-top: 0.3rem; padding-top: 0.3rem; border-top: 1px solid rgb(251 238 214 / 0.2); }
 
 footer { position: fixed; inset: auto 0.5rem 0.75rem; display: grid; justify-items: center; gap: 0.4rem; pointer-events: none; }
 .caption { margin: 0; padding: 0.35rem 1rem; font: italic 1.05rem/1.4 var(--font-heading); color: #bdf1ff; text-align: center; }
@@ -36,7 +37,10 @@ footer { position: fixed; inset: auto 0.5rem 0.75rem; display: grid; justify-ite
 @media (max-width: 620px) {
   header { right: 0.75rem; }
   h1 { font-size: 1.1rem; }
-  .balance dl { display: flex; justify-content: space-between; gap: 0; font-size: 0.66rem; }
+  header dl { font-size: 0.66rem; }
+  .balance dl { display: flex; justify-content: space-between; gap: 0; }
+  .population dl { flex-wrap: wrap; gap: 0 0.3rem; }
+  .population dl div { display: flex; gap: 0.25em; }
   .balance dl div { display: block; }
   .fallen { margin: 0; padding: 0; border: 0; }
   .controls button { min-width: 2.4rem; padding-inline: 0.15rem; font-size: 0.6rem; }

@@ -1,6 +1,6 @@
 // The page: the lawn's canvas, and the words and buttons over it.
 import ./hands { LawnCanvas }
-import ./panels { Balance, Controls, Hint }
+import ./panels { Balance, Controls, Hint, Population }
 import ./stage
 
 view Page() {
@@ -9,6 +9,7 @@ view Page() {
     <header class="glass">
       <h1>"The Lawn Clears Itself"</h1>
       <Balance tally={stage.tally}/>
+      <Population census={stage.census}/>
     </header>
     <footer>
       if stage.caption is some(caption) { <p class="caption glass">{caption}</p> }

@@ -131,14 +131,14 @@ fn roughness(tab: BrowserTab, world: World, places: [Vec2]) -> Int {
 
 // The four figures of the balance, in milligrams.
 fn figures(tab: BrowserTab) -> List<Int> {
-  tab.texts(css("dd"))
+  tab.texts(css(".balance dd"))
     .filter_map(text => text.replace(",", "").replace(".", "").replace(" g", "").to_int())
 }
 
 test "the figures start with everything on the surface, and add up as the worms work" {
   set_time_limit(20m)
   tab = open_lawn(is_hurried: true)
-  expect tab.texts(css("dt")) == ["On the surface", "Underground", "In castings", "All that fell"]
+  expect tab.texts(css(".balance dt")) == ["On the surface", "Underground", "In castings", "All that fell"]
   carpet = figures(tab)[3]
   expect carpet > 2_000_000 and figures(tab) == [carpet, 0, 0, carpet]
 
@@ -170,6 +170,40 @@ test "each figure, and its share of the bar, is the ledger's to the milligram" {
     expect tab.bounding_box(part).width
       .is_near(whole * F64(shares[index]) / F64(ledger.fallen), 0.5)
   }
+}
+
+// The worms, the cocoons, and how many have hatched and left.
+fn population(tab: BrowserTab) -> List<Int> {
+  tab.texts(css(".population dd")).filter_map(text => text.replace(",", "").to_int())
+}
+
+test "the figures count the worms and cocoons, and those that have hatched and left" {
+  set_time_limit(20m)
+  tab = open_without_gpu()
+  expect tab.texts(css(".population dt")) == ["Worms", "Cocoons", "Hatched", "Left"]
+  expect population(tab) == [2160, 0, 0, 0]
+
+  tab.click("Hurry")
+  tab.set_frame_rate(20)
+  for _ in 0..16 {
+    wait(5s)
+    [worms, _, hatched, left] = population(tab) else panic("a figure is missing")
+    expect worms == 2160 + hatched - left
+  }
+
+  tab.set_frame_rate(60)
+  tab.click("Pause")
+  wait(300ms)
+  paused = population(tab)
+  wait(60s)
+  expect population(tab) == paused
+
+  [worms, cocoons, hatched, left] = paused else panic("a figure is missing")
+  expect worms > hatched > left > cocoons > 0
+
+  tab.resize(320, 568)
+  expect not tab.overflows_horizontally(css("header, dl"))
+  for figure in tab.bounding_boxes(css("dd")) { expect figure.x + figure.width <= 320.0 }
 }
 
 test "nothing changes while the lawn is paused" {
@@ -393,7 +427,7 @@ fn caption_soon(tab: BrowserTab) -> List<Text> {
   wait(500ms)
   tab.click("Pause")
   wait(300ms)
-  tab.texts(css(".caption"))
+  tab.texts(css(".caption")).map(caption => caption.cut_text(" It's ").0)
 }
 
 test "a right click doesn't startle a worm, though a left one sends it home" {

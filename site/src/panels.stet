@@ -1,5 +1,6 @@
 // The figures and buttons that float over the lawn.
 import icons { Icon }
+import ./garden/lawn { Census }
 import ./hands
 import ./rules/ledger { Tally }
 import ./stage
@@ -26,6 +27,17 @@ pub view Balance(tally: Tally) {
       <div class="underground"><dt>"Underground"</dt><dd>{grams(tally.underground)}</dd></div>
       <div class="castings"><dt>"In castings"</dt><dd>{grams(tally.castings)}</dd></div>
       <div class="fallen"><dt>"All that fell"</dt><dd>{grams(tally.fallen)}</dd></div>
+    </dl>
+  </aside>
+}
+
+pub view Population(census: Census) {
+  <aside class="population" aria-label="How many worms there are">
+    <dl>
+      <div><dt>"Worms"</dt><dd>{census.worms.with_commas()}</dd></div>
+      <div><dt>"Cocoons"</dt><dd>{census.cocoons.with_commas()}</dd></div>
+      <div><dt>"Hatched"</dt><dd>{census.hatched.with_commas()}</dd></div>
+      <div><dt>"Left"</dt><dd>{census.left.with_commas()}</dd></div>
     </dl>
   </aside>
 }

@@ -3,6 +3,7 @@ import browser
 import gpu
 import graphics
 import shading { vec2 }
+import ./garden/lawn { Census }
 import ./picture/scene
 import ./rules/ledger { Tally }
 import ./world { Order, World }
@@ -18,6 +19,7 @@ pub table Pace | speed: F64 {
 
 pub var pace = Pace.natural
 pub var tally = Tally {}
+pub var census = Census {}
 pub var is_lawn_full = false
 pub var caption: Text? = none
 
@@ -79,6 +81,7 @@ pub fn play(canvas: HTMLCanvasElement) {
 
 fn report(world: World) {
   @tally = world.lawn.litter.ledger.tally()
+  @census = world.lawn.census()
   @is_lawn_full = world.lawn.litter.is_full()
   @caption = world.caption()
 }

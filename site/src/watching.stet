@@ -35,6 +35,11 @@ pub fn best_near(lawn: Lawn, place: Vec2, apart_from: BurrowId?) -> BurrowId? {
 }
 
 pub fn describe(worm: Worm, lawn: Lawn) -> Text {
+  leaves = worm.leaves_taken.with_noun("leaf", "leaves")
+  "{describe_activity(worm, lawn)} It's {worm.length().to_fixed(0)} mm long, and has taken {leaves} home."
+}
+
+fn describe_activity(worm: Worm, lawn: Lawn) -> Text {
   litter = lawn.litter
   match worm.activity {
     :resting => "Resting in its burrow."

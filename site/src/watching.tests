@@ -1,6 +1,7 @@
 import shading { vec2 }
+import ./garden/dice { Dice }
 import ./garden/plot
-import ./garden/worm { Survey }
+import ./garden/worm { Survey, hatchling }
 import ./rules/memory { Memory, Touch }
 
 test "a tug of war is the best thing to watch, and asking again finds another worm" {
@@ -64,6 +65,19 @@ test "a worm that's feeling a leaf reports its narrowest point, and not its late
   memory.feel(Touch { point: 2, width: 220 })
   survey = Survey { memory, next: Edge { leaf: oak, point: 3 }, is_clockwise: true }
   worm = Worm { ..lawn.worms[0], hole: 95, activity: :feeling(survey) }
-  expect describe(worm, lawn)
+  expect describe_activity(worm, lawn)
     == "Feeling an oak leaf. The narrowest point so far is 14.3 mm, and its hole is 9.5 mm."
+}
+
+test "a caption also gives the worm's length, and the leaves that it has taken home" {
+  lawn = Lawn(1)
+  var worm = Worm { ..lawn.worms[0], leaves_taken: 1 }
+  worm.grow(9999)
+  expect describe(worm, lawn)
+    == "Resting in its burrow. It's 200 mm long, and has taken 1 leaf home."
+
+  var dice = Dice(1)
+  worm = hatchling(2160, worm.body.tail, edit dice)
+  expect describe(worm, lawn)
+    == "Resting in its burrow. It's 100 mm long, and has taken 0 leaves home."
 }

@@ -74,6 +74,15 @@ pub fn Lawn.new(seed: u32) -> Lawn {
   Lawn { litter, worms, dice }
 }
 
+pub data Census { worms: Int = 0, cocoons: Int = 0, hatched: Int = 0, left: Int = 0 }
+
+pub fn Lawn.census(self) -> Census {
+  claim result.worms == 2160 + result.hatched - result.left
+  claim result.worms >= 2160 and result.worms + result.cocoons <= 4000
+
+  Census { worms: @worms.size, cocoons: @cocoons.size, hatched: @hatched, left: @left }
+}
+
 pub fn Lawn.step(edit self, seconds: F32) {
   @shake_soil(seconds)
   autumn.step(edit @litter, seconds, edit @dice)
