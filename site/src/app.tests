@@ -1,8 +1,9 @@
 import shading { Vec2, direction, vec2 }
 import test_tabs { BrowserTab, TestColor, css, open_blank_tab, open_tab, wait }
+import ./garden/worm { place_of }
 import ./looking {
   color_of, drag, open_grass, expect_mostly, is_autumnal, is_bare, is_black, is_clear_of_leaves,
-  is_dark_brown, is_green, is_pink, let_pass, open_lawn, pixel_of, twin_after,
+  is_dark_brown, is_green, is_pale, is_pink, let_pass, open_lawn, pixel_of, twin_after,
 }
 import ./picture/burrows
 import ./picture/sprouts
@@ -72,6 +73,30 @@ test "leaves that have been pulled in stand up from their burrows" {
   expect_mostly(tab, world, middles.filter(place => is_clear_of_leaves(world, place)), is_autumnal)
 }
 
+test "cocoons and pale young worms are in the opening view within five minutes" {
+  set_time_limit(20m)
+  (tab, world) = (open_lawn(is_hurried: true), twin_after(25_050ms, is_hurried: true))
+  let_pass(tab, 25s)
+  expect_mostly(
+    tab,
+    world,
+    world.lawn.cocoons.map(laid => place_of(laid.at)),
+    color => is_pale(color) and color.b > 200,
+  )
+
+  young = world.lawn.worms.values()
+    .filter(worm => worm.was_hatched() and (worm.head() - worm.burrow()).length() > 40)
+  expect_mostly(tab, world, young.map(worm => worms.pose_of(worm).spine(0.6)), is_pale)
+
+  old_hands = world.lawn.worms.values().filter(worm => not worm.was_hatched() and worm.is_out())
+  expect_mostly(
+    tab,
+    world,
+    old_hands.map(worm => worms.pose_of(worm).spine(0.6)),
+    color => not is_pale(color),
+  )
+}
+
 test "where the carpet was thick, there are castings, dark earth, clover and toadstools" {
   set_time_limit(20m)
   (tab, world) = (open_lawn(is_hurried: true), twin_after(60_050ms, is_hurried: true))
@@ -138,7 +163,8 @@ fn figures(tab: BrowserTab) -> List<Int> {
 test "the figures start with everything on the surface, and add up as the worms work" {
   set_time_limit(20m)
   tab = open_lawn(is_hurried: true)
-  expect tab.texts(css(".balance dt")) == ["On the surface", "Underground", "In castings", "All that fell"]
+  expect tab.texts(css(".balance dt"))
+    == ["On the surface", "Underground", "In castings", "All that fell"]
   carpet = figures(tab)[3]
   expect carpet > 2_000_000 and figures(tab) == [carpet, 0, 0, carpet]
 

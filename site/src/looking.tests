@@ -56,6 +56,11 @@ pub fn is_autumnal(color: TestColor) -> Bool { color.r > 100 and color.r > color
 
 pub fn is_pink(color: TestColor) -> Bool { color.r > color.g + 15 and color.b > 80 }
 
+// Nearly white, though the light may be dim.
+pub fn is_pale(color: TestColor) -> Bool {
+  color.r > 110 and color.g * 8 > color.r * 7 and color.b * 4 > color.r * 3
+}
+
 pub fn is_black(color: TestColor) -> Bool { color.r + color.g + color.b < 20 }
 
 pub fn is_dark_brown(color: TestColor) -> Bool { 120 > color.r > color.g > color.b }
@@ -63,7 +68,7 @@ pub fn is_dark_brown(color: TestColor) -> Bool { 120 > color.r > color.g > color
 // Whether a place is in the window, and isn't behind a panel.
 fn is_in_plain_view(world: World, place: Vec2) -> Bool {
   pixel = pixel_of(world, place)
-  5 < pixel.x < 955 and 5 < pixel.y < 450 and (pixel.x > 240 or pixel.y > 170)
+  5 < pixel.x < 955 and 5 < pixel.y < 450 and (pixel.x > 240 or pixel.y > 205)
 }
 
 // Reading a pixel is slow, so this looks at the dozen places that are nearest to the middle. Things

@@ -33,6 +33,11 @@ fn Night.moon_glow(self, at: Vec2) -> F32 {
   0.4 + 0.9 * smoothstep(0.38, 0.62, boughs * 0.6 + clouds * 0.4)
 }
 
+// The paint for something that shines by itself, and has this color however it's lit.
+pub fn Night.shining(self, color: Rgb, at: Vec2) -> Rgb {
+  color / (moonlight * @moon_glow(at) + flame * @lantern_glow(at))
+}
+
 // The color on the screen of something that was painted at `uv`.
 pub fn Night.light(self, paint: Rgb, uv: Vec2) -> Rgb {
   at = @view.top_left + @view.size * uv

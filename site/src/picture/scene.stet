@@ -7,6 +7,7 @@ import ../garden/lawn { Lawn }
 import ../garden/leaf { Leaf }
 import ../garden/litter { Litter }
 import ./burrows { Burrow }
+import ./cocoons
 import ./footprints
 import ./leaves
 import ./marks
@@ -71,6 +72,7 @@ fn draw_layers(edit pass: RenderPass, world: World, plants: [sprouts.Sprout], ni
   marks.draw(edit pass, lawn, world.watched, night)
   sprouts.draw(edit pass, plants.filter(plant => plant.kind == :toadstool), night)
   tufts.draw(edit pass, tufts_in_view(lawn.litter, night), night)
+  cocoons.draw(edit pass, lawn.cocoons, night)
   leaves.draw(edit pass, falling, night)
 }
 

@@ -12,7 +12,20 @@ const segments = 28
 
 // `bends` has the heights of three waves across the straight line from the burrow to the head, and
 // `length` is about that of the curve that they make.
-pub type Pose { burrow: Vec2, head: Vec2, bends: Vec3, length: F32, radius: F32, phase: F32 }
+pub type Pose {
+  burrow: Vec2,
+  head: Vec2,
+  bends: Vec3,
+  length: F32,
+  radius: F32,
+  phase: F32,
+  paleness: F32,
+}
+
+// From 1 when it hatches to 0 when it's as dark as the first worms.
+fn paleness_of(worm: Worm) -> F32 {
+  if worm.was_hatched() { saturate((160 - worm.length()) / 60) } else { 0 }
+}
 
 // The waves only take up length that the worm has to spare. A curve is no longer than
 // hypot(reach, slack) if the squares of its weights add up to at most 1.
@@ -29,6 +42,7 @@ pub fn pose_of(worm: Worm) -> Pose {
     length: reach.hypot(slack * weights.length()),
     radius: worm.girth * mix(0.62, 0.44, reach / worm.length()),
     phase: worm.phase,
+    paleness: paleness_of(worm),
   }
 }
 
@@ -56,7 +70,9 @@ fn Pose.corner(self, number: Size, shift: Vec2, night: Night) -> (Vec4, Skin) {
 }
 
 // The pale band that a grown worm has, from 0 to 1.
-fn Pose.saddle(self, from_head: F32) -> F32 { smoothstep(1.5, 1, abs(from_head / @radius - 9)) }
+fn Pose.saddle(self, from_head: F32) -> F32 {
+  smoothstep(1.5, 1, abs(from_head / @radius - 9)) * (1 - @paleness)
+}
 
 // The head tapers to a blunt point, and swellings travel back from it.
 fn Pose.radius_at(self, from_head: F32) -> F32 {
@@ -70,7 +86,9 @@ fn Pose.color_at(self, skin: Skin, night: Night) -> Rgba {
   radius = @radius_at(skin.from_head)
   slope = skin.offset / radius
   normal = Vec3.of(slope, sqrt(saturate(1 - slope.length_squared()))).normalize_or_zero()
-  flesh = rgb(0.5, 0.12, 0.13).mix(rgb(0.72, 0.3, 0.24), smoothstep(0, 75, skin.from_head))
+  flesh = rgb(0.5, 0.12, 0.13)
+    .mix(rgb(0.72, 0.3, 0.24), smoothstep(0, 75, skin.from_head))
+    .mix(rgb(1.35, 1.15, 1.1), @paleness)
   saddle = @saddle(skin.from_head)
 
   // The rings fade out when they're too fine for the pixels.

@@ -1,6 +1,7 @@
 import shading { direction }
 import ../garden/dice { Dice }
 import ../garden/lawn { Lawn }
+import ../garden/worm { hatchling }
 
 fn check_drawing(worm: Worm) {
   pose = pose_of(worm)
@@ -37,4 +38,16 @@ test "so is every worm on the lawn, as it flexes, hauls and snaps back" {
   }
 
   expect hauling > 1000 and snapping > 10
+}
+
+test "a hatchling darkens as it grows, and none of the first worms is pale" {
+  var dice = Dice(1)
+  first = Worm(700, edit dice)
+  var young = hatchling(2160, first.body.tail, edit dice), shades = List<F32>()
+  for castings in [0, 1500, 3000] {
+    young.grow(castings)
+    shades.push(pose_of(young).paleness)
+  }
+
+  expect shades == [1, 0.5, 0] and Lawn(1).worms.all((_, worm) => pose_of(worm).paleness == 0)
 }
