@@ -102,7 +102,7 @@ test "where the carpet was thick, there are castings, dark earth, clover and toa
   (tab, world) = (open_lawn(is_hurried: true), twin_after(60_050ms, is_hurried: true))
   let_pass(tab, 60s)
 
-  all = world.lawn.worms.map((_, worm) => burrows.burrow_of(worm, world.lawn.litter))
+  all = world.lawn.soil.heaps.map(heap => burrows.burrow_of(heap, world.lawn))
   rich = all
     .filter(burrow => burrow.richness > 0.5)
     .sorted_by(burrow => (burrow.at - world.camera.center).length().to_int_clamped())
@@ -124,6 +124,7 @@ test "where the carpet was thick, there are castings, dark earth, clover and toa
   leaflets = grown
     .filter(sprout => sprout.kind == :clover)
     .map(sprout => sprout.at + direction(sprout.quirk * -20) * 5)
+    .filter(place => is_bare(world, place))
   expect_mostly(tab, world, leaflets, is_green)
 
   // Toadstools are few, and the window's edges are dim, so bring a patch of them to the middle.
@@ -142,6 +143,58 @@ test "where the carpet was thick, there are castings, dark earth, clover and toa
   var closer = copy world
   closer.camera.pan(slide)
   expect_mostly(tab, closer, caps, color => color.g > 170 and color.b > 140)
+}
+
+// Places all over the window where the ground has no heap, hole or sprout on it.
+fn open_ground(world: World) -> List<Vec2> {
+  all = world.lawn.soil.heaps.map(heap => burrows.burrow_of(heap, world.lawn))
+  plants = sprouts.around(all)
+  List
+    .filled_by(48 * 30, n => world.camera.place_under(vec2(F32(n % 48), F32(n / 48)) * 20))
+    .filter(place => is_bare(world, place))
+    .filter(
+      place => plants.all(plant => (plant.at - place).length() > plant.radius * plant.kind.room)
+    )
+    .filter(place => all.all(burrow => (burrow.heap() - place).length() > 25))
+}
+
+test "where the drifts lay there's dark earth at minute nine, and lusher grass at minute thirty" {
+  set_time_limit(20m)
+  (tab, fresh) = (open_lawn(is_hurried: true), twin_after(250ms, is_hurried: true))
+  let_pass(tab, 200ms)
+  first_grass = open_grass(fresh)[..16]
+  first_colors = first_grass.map(place => color_of(tab, fresh, place))
+
+  let_pass(tab, 89_800ms)
+  ninth = twin_after(90_050ms, is_hurried: true)
+  carpet = places_of_leaves(fresh)
+
+  // Where a drift is thickest, about 36 leaves lie this near.
+  drifts = open_ground(ninth).filter(place => carpet.count(at => (at - place).length() < 150) >= 27)
+  expect_mostly(tab, ninth, drifts, is_dark_brown)
+
+  closed = ninth.lawn.soil.heaps.filter(heap => not ninth.lawn.worms.has(heap.burrow))
+  expect_mostly(
+    tab,
+    ninth,
+    closed.map(heap => heap.at).filter(at => is_clear_of_leaves(ninth, at)),
+    color => not is_black(color),
+  )
+
+  let_pass(tab, 210s)
+  last = twin_after(300_050ms, is_hurried: true)
+  expect_mostly(tab, last, drifts.filter(place => is_bare(last, place)), is_green)
+  expect_mostly(tab, last, open_grass(last), is_green)
+
+  var was_green = 0, is_now_green = 0
+  for index, place in first_grass {
+    now = color_of(tab, last, place)
+    if not is_bare(last, place) or not is_green(now) { continue }
+    was_green += first_colors[index].g - first_colors[index].b
+    is_now_green += now.g - now.b
+  }
+
+  expect is_now_green > was_green * 3 / 2
 }
 
 // The middle one of the places' contrasts, each between a few neighboring pixels.

@@ -10,6 +10,7 @@ import ./footstep { Footstep, seconds_to_fade }
 import ./leaf { seconds_to_appear }
 import ./litter { Litter, keeps_leaves, keeps_shapes }
 import ./plot
+import ./soil { Soil }
 import ./worm { Worm, hatchling, is_same_worm }
 
 const leaves_per_cocoon = 3
@@ -21,6 +22,7 @@ pub type Lawn {
   pub readonly cocoons: List<Cocoon> = [],  // The oldest is first.
   pub readonly hatched: Size = 0,
   pub readonly left: Size = 0,
+  pub readonly soil: Soil,
   pub readonly footsteps: List<Footstep> = [],
   showers: List<Shower> = [],
   dice: Dice,
@@ -70,8 +72,10 @@ pub spec fn is_same_lawn(before: Lawn, after: Lawn) -> Bool {
 pub fn Lawn.new(seed: u32) -> Lawn {
   var dice = Dice(seed), worms = Map<BurrowId, Worm>(), litter = Litter()
   for id in 0..first_burrows { worms[id] = Worm(id, edit dice) }
+  var soil = Soil()
+  for _, worm in worms { soil.start_heap(worm) }
   autumn.lay_carpet(edit litter, edit dice)
-  Lawn { litter, worms, dice }
+  Lawn { litter, worms, soil, dice }
 }
 
 pub data Census { worms: Int = 0, cocoons: Int = 0, hatched: Int = 0, left: Int = 0 }
@@ -114,6 +118,7 @@ pub fn Lawn.step(edit self, seconds: F32) {
   while @cocoons.first() is some(oldest) and oldest.age >= seconds_to_hatch { @hatch_oldest() }
   for id in laying { @lay_cocoon(id) }
   @close_burrows()
+  @soil.step(seconds, @litter.ledger, @worms)
 }
 
 fn Lawn.close_burrows(edit self) {
@@ -136,6 +141,7 @@ fn Lawn.hatch_oldest(edit self) {
 
   id = @litter.dig()
   @worms[id] = hatchling(id, @cocoons.remove(0).at, edit @dice)
+  @soil.start_heap(@worms[id])
   @hatched += 1
 }
 

@@ -22,7 +22,11 @@ pub fn draw(world: World, canvas: HTMLCanvasElement) {
   var frame = Frame(canvas)
   night = night_over(world, frame)
   holes = burrows_in_view(world.lawn, night)
-  richness = draw_map(edit frame, night, (edit pass) => burrows.draw_richness(edit pass, holes))
+  richness = draw_map(edit frame, night, (edit pass) => {
+    burrows.draw_richness(edit pass, holes)
+    burrows.draw_lushness(edit pass, world.lawn.soil, night)
+  })
+
   ripples = draw_map(
     edit frame,
     night,
@@ -102,8 +106,8 @@ fn tufts_in_view(litter: Litter, night: Night) -> List<tufts.Cone> {
 
 fn burrows_in_view(lawn: Lawn, night: Night) -> List<Burrow> {
   var found = List<Burrow>()
-  for _, worm in lawn.worms {
-    if night.shows(worm.burrow()) { found.push(burrows.burrow_of(worm, lawn.litter)) }
+  for heap in lawn.soil.heaps {
+    if night.shows(heap.at) { found.push(burrows.burrow_of(heap, lawn)) }
   }
 
   found

@@ -24,9 +24,9 @@ pub fn around(burrows: [Burrow]) -> List<Sprout> {
     bed = burrow.at + direction(burrow.quirk * 3.6 + 1.8) * 38
     for number in 0..3 {
       needed = (if kind == :toadstool { 0.58 } else { 0.42 }) + F32(number) * 0.09
-      if burrow.richness <= needed { break }
+      if burrow.fertility <= needed { break }
       quirk = fract(burrow.quirk * 91 + F32(number) * 0.36)
-      radius = (14 - F32(number) * 2.5) * smoothstep(needed, needed + 0.08, burrow.richness)
+      radius = (14 - F32(number) * 2.5) * smoothstep(needed, needed + 0.08, burrow.fertility)
       sprouts.push(Sprout { kind, at: bed + direction(quirk * tau) * 14, radius, quirk })
     }
   }

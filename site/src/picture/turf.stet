@@ -10,21 +10,26 @@ import ./night { Night }
 const clump_spacing: F32 = 22
 const blades_per_clump = 5
 
-// From 0 on poor turf to about 1 where many leaves have been eaten. The noise roughens its edges.
-fn richness_at(at: Vec2, richness_map: Texture, view: Camera2d) -> F32 {
-  richness_map.sample((at - view.top_left) / view.size).r * (0.7 + noise(at / 23) * 0.6)
+// Each runs from 0 on poor turf to about 1 where many leaves have been eaten, lately or long ago.
+data Richness { recent: F32, older: F32 }
+
+// The noise roughens its edges.
+fn richness_at(at: Vec2, richness_map: Texture, view: Camera2d) -> Richness {
+  both = richness_map.sample((at - view.top_left) / view.size).rg() * (0.7 + noise(at / 23) * 0.6)
+  Richness { recent: both.x, older: both.y }
 }
 
-fn soil_color(at: Vec2, richness: F32) -> Rgb {
+fn soil_color(at: Vec2, richness: Richness) -> Rgb {
   tilted = at.rotate(direction(0.6))
   grit = noise(tilted / 2.6)
   moss = smoothstep(0.25, 0.65, noise(at / 130) * 0.7 + noise(at / 17) * 0.3)
   poor = rgb(0.05, 0.085, 0.05).mix(rgb(0.02, 0.075, 0.04), moss)
+  sward = poor.mix(rgb(0.025, 0.12, 0.025), smoothstep(0.05, 0.8, richness.older))
 
   // The slope of the noise toward the moon lights the earth as if it were in clods.
   relief = noise((tilted + vec2(0.5, 2)) / 6) - noise(tilted / 6)
   rich = rgb(0.034, 0.025, 0.014) * (1 + relief * 1.6)
-  poor.mix(rich, smoothstep(0.16, 0.4, richness + (grit - 0.5) * 0.14)) * (0.7 + grit * 0.6)
+  sward.mix(rich, smoothstep(0.16, 0.4, richness.recent + (grit - 0.5) * 0.14)) * (0.7 + grit * 0.6)
 }
 
 // `span` goes from its root to its tip, and `quirk` is a random number from 0 to 1.
@@ -56,13 +61,20 @@ fn sow_blade(cell: Vec2, blade: u32) -> Blade {
   }
 }
 
-// Castings bury most of the grass, and what's left grows taller and greener.
-fn Blade.fed(self, richness: F32) -> Blade {
-  lushness = smoothstep(0.05, 0.5, richness)
-  survival = if @quirk > 0.93 { 1 } else { smoothstep(0.1, 0, richness - 0.15 - @quirk * 0.3) }
+// Recent castings bury most of the grass, and what's left grows taller and greener. Over older ones
+// it all grows so, and taller still.
+fn Blade.fed(self, richness: Richness) -> Blade {
+  regrowth = smoothstep(0.05, 0.8, richness.older)
+  lushness = max(smoothstep(0.05, 0.5, richness.recent), regrowth)
+  survival = if @quirk > 0.93 {
+    1
+  } else {
+    smoothstep(0.1, 0, richness.recent - 0.15 - @quirk * 0.3)
+  }
+
   Blade {
     ..self,
-    span: @span * (survival * (1 + lushness * 0.3)),
+    span: @span * (survival * (1 + lushness * 0.3 + regrowth * 0.15)),
     color: @color.mix(rgb(0.09, 0.36, 0.06), lushness * 0.8),
   }
 }
