@@ -1,9 +1,10 @@
 import shading { Vec2, direction, vec2 }
 import test_tabs { BrowserTab, TestColor, css, open_blank_tab, open_tab, wait }
-import ./garden/worm { place_of }
+import ./garden/worm { Worm, place_of }
 import ./looking {
   color_of, drag, open_grass, expect_mostly, is_autumnal, is_bare, is_black, is_clear_of_leaves,
-  is_dark_brown, is_green, is_pale, is_pink, let_pass, open_lawn, pixel_of, twin_after,
+  is_dark_brown, is_green, is_pale, is_pink, is_under_leaves, let_pass, open_lawn, pixel_of,
+  twin_after,
 }
 import ./picture/burrows
 import ./picture/sprouts
@@ -46,9 +47,14 @@ test "a browser with no GPU is told so" {
   expect tab.is_visible("This page needs WebGPU.")
 }
 
+fn stretched_worms(world: World) -> List<Worm> {
+  world.lawn.worms.values().filter(worm => (worm.head() - worm.burrow()).length() > 50)
+}
+
 fn worm_middles(world: World) -> List<Vec2> {
-  stretched = world.lawn.worms.values().filter(worm => (worm.head() - worm.burrow()).length() > 50)
-  stretched.map(worm => worms.pose_of(worm).spine(0.5))
+  stretched_worms(world)
+    .filter(worm => not is_under_leaves(world, worm, 0.5))
+    .map(worm => worms.pose_of(worm).spine(0.5))
 }
 
 test "worms are drawn where they've stretched to, and empty burrows are dark" {
@@ -59,6 +65,20 @@ test "worms are drawn where they've stretched to, and empty burrows are dark" {
 
   holes = world.lawn.worms.values().filter(worm => not worm.is_out()).map(worm => worm.burrow())
   expect_mostly(tab, world, holes.filter(place => is_clear_of_leaves(world, place)), is_black)
+}
+
+test "a worm whose hole is covered comes out from under the leaf, and then crosses over others" {
+  set_time_limit(20m)
+  (tab, world) = (open_lawn(), twin_after(4050ms))
+  let_pass(tab, 4s)
+  covered = stretched_worms(world).filter(worm => is_under_leaves(world, worm, 0))
+  hidden = covered.filter(worm => is_under_leaves(world, worm, 0.3))
+  expect_mostly(tab, world, hidden.map(worm => worms.pose_of(worm).spine(0.25)), is_autumnal)
+
+  emerged = covered.filter(worm => is_clear_of_leaves(world, worms.pose_of(worm).spine(0.4)))
+  fronts =
+    emerged.flat_map(worm => [0.6, 0.7, 0.8].map(along => worms.pose_of(worm).spine(F32(along))))
+  expect_mostly(tab, world, fronts.filter(place => not is_clear_of_leaves(world, place)), is_pink)
 }
 
 test "leaves that have been pulled in stand up from their burrows" {
@@ -84,15 +104,21 @@ test "cocoons and pale young worms are in the opening view within five minutes" 
     color => is_pale(color) and color.b > 200,
   )
 
-  young = world.lawn.worms.values()
-    .filter(worm => worm.was_hatched() and (worm.head() - worm.burrow()).length() > 40)
-  expect_mostly(tab, world, young.map(worm => worms.pose_of(worm).spine(0.6)), is_pale)
-
-  old_hands = world.lawn.worms.values().filter(worm => not worm.was_hatched() and worm.is_out())
+  // The young hatch under the drifts, and show once they've cleared those.
+  let_pass(tab, 15s)
+  later = twin_after(40_050ms, is_hurried: true)
+  out = stretched_worms(later).filter(worm => not is_under_leaves(later, worm, 0.6))
+  middles = out.map(worm => (worm.was_hatched(), worms.pose_of(worm).spine(0.6)))
   expect_mostly(
     tab,
-    world,
-    old_hands.map(worm => worms.pose_of(worm).spine(0.6)),
+    later,
+    middles.filter(((is_young, _)) => is_young).map(((_, at)) => at),
+    is_pale,
+  )
+  expect_mostly(
+    tab,
+    later,
+    middles.filter(((is_young, _)) => not is_young).map(((_, at)) => at),
     color => not is_pale(color),
   )
 }

@@ -50,6 +50,12 @@ pub fn is_clear_of_leaves(world: World, place: Vec2) -> Bool {
   world.lawn.litter.loose.all(id => not world.lawn.litter.leaves[id].covers(place))
 }
 
+// Whether leaves lie over a worm all the way from its hole to this far along it.
+pub fn is_under_leaves(world: World, worm: Worm, progress: F32) -> Bool {
+  pose = worms.pose_of(worm)
+  21.all_below(step => not is_clear_of_leaves(world, pose.spine(progress * F32(step) / 20)))
+}
+
 pub fn is_green(color: TestColor) -> Bool { color.g > color.r and color.g > color.b }
 
 pub fn is_autumnal(color: TestColor) -> Bool { color.r > 100 and color.r > color.b * 2 }

@@ -3,7 +3,7 @@ import gpu
 import graphics { Fragment, RenderPass }
 import shading {
   Quad, Rgb, Rgba, Vec2, abs, black, cos, direction, fract, mix, noise, rgb, saturate, sign,
-  smoothstep, vec2,
+  smoothstep, vec2, white,
 }
 import ../garden/leaf { Leaf, seconds_to_appear }
 import ../garden/species { LobePlace, Species }
@@ -101,6 +101,20 @@ pub fn draw(edit pass: RenderPass, leaves: [Leaf], night: Night) {
       shadow_at(pixel, layer.leaf)
     } else {
       color_at(pixel, layer.leaf, night)
+    },
+  )
+}
+
+// Makes a map that's white wherever there's a leaf, for the worms to read.
+pub fn draw_cover(edit pass: RenderPass, leaves: [Leaf]) {
+  pass.draw_quads(
+    gpu.Buffer.of(leaves),
+    :alpha,
+    leaf => quad(leaf),
+    (pixel, leaf) => {
+      shape = leaf.species.shape()
+      outside = shape.outside_blade(shape.place_on_lobe(place_of(pixel)))
+      white.with_alpha(smoothstep(2, 0, outside * leaf.radius))
     },
   )
 }

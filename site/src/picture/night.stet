@@ -11,10 +11,17 @@ pub const shadow_slant: Vec2 = vec2(0.6, 0.8)
 // `pixel` is the width of one, in millimeters.
 pub data Night { view: Camera2d, pixel: F32, time: F32, lantern: Vec2, lantern_radius: F32 }
 
+// Nothing reaches into the picture from farther outside it than this.
+const margin: F32 = 200
+
+pub fn Night.surroundings(self) -> Camera2d {
+  Camera2d { top_left: @view.top_left - margin, size: @view.size + margin * 2 }
+}
+
 // Whether something that's centered here might reach into the picture.
 pub fn Night.shows(self, at: Vec2) -> Bool {
   inside = at - @view.top_left
-  -200 < inside.x < @view.size.x + 200 and -200 < inside.y < @view.size.y + 200
+  -margin < inside.x < @view.size.x + margin and -margin < inside.y < @view.size.y + margin
 }
 
 // How much of a pixel a shape covers, given how many millimeters outside it the pixel is.

@@ -1,5 +1,6 @@
 // Draws the lawn in layers, from the soil upward, and then lights it.
 import browser
+import gpu
 import graphics { Frame, RenderPass, Texture }
 import shading { black, transparent }
 import ../world { World }
@@ -33,11 +34,19 @@ pub fn draw(world: World, canvas: HTMLCanvasElement) {
     (edit pass) => footprints.draw_ripples(edit pass, world.lawn.footsteps),
   )
 
+  (lying, falling) = leaves_in_view(world.lawn.litter, night)
+  cover = frame.render_to_texture(512, 512, transparent, (edit pass) => {
+    pass.camera = night.surroundings()
+    leaves.draw_cover(edit pass, lying)
+  })
+
+  poses = worms.slip_under(worms_in_view(world.lawn, night), cover, night)
   paint = frame.render_to_texture(frame.width, frame.height, transparent, (edit pass) => {
     pass.camera = night.view
     turf.draw(edit pass, richness, night)
     burrows.draw(edit pass, holes, night)
-    draw_layers(edit pass, world, sprouts.around(holes), night)
+    draw_layers(edit pass, world, sprouts.around(holes), lying, poses, night)
+    leaves.draw(edit pass, falling, night)
   })
 
   frame.render_to_screen(black, (edit pass) => pass.fill(pixel => {
@@ -66,18 +75,24 @@ fn draw_map(edit frame: Frame, night: Night, draw_on: fn(edit RenderPass)) -> Te
   })
 }
 
-fn draw_layers(edit pass: RenderPass, world: World, plants: [sprouts.Sprout], night: Night) {
+fn draw_layers(
+  edit pass: RenderPass,
+  world: World,
+  plants: [sprouts.Sprout],
+  lying: [Leaf],
+  poses: gpu.Buffer<worms.Pose>,
+  night: Night,
+) {
   lawn = world.lawn
-  (lying, falling) = leaves_in_view(lawn.litter, night)
   sprouts.draw(edit pass, plants.filter(plant => plant.kind == :clover), night)
+  worms.draw(edit pass, poses, :under_leaves, night)
   leaves.draw(edit pass, lying, night)
   footprints.draw(edit pass, lawn.footsteps)
-  worms.draw(edit pass, worms_in_view(lawn, night), night)
+  worms.draw(edit pass, poses, :over_leaves, night)
   marks.draw(edit pass, lawn, world.watched, night)
   sprouts.draw(edit pass, plants.filter(plant => plant.kind == :toadstool), night)
   tufts.draw(edit pass, tufts_in_view(lawn.litter, night), night)
   cocoons.draw(edit pass, lawn.cocoons, night)
-  leaves.draw(edit pass, falling, night)
 }
 
 fn leaves_in_view(litter: Litter, night: Night) -> (List<Leaf>, List<Leaf>) {

@@ -1,6 +1,6 @@
 // Paints each worm as a ribbon along a curve, shaded to look round and wet.
 import gpu
-import graphics { RenderPass }
+import graphics { RenderPass, Texture }
 import math { pi }
 import shading {
   Rgba, Vec2, Vec3, Vec4, abs, black, cos, exp, mix, rgb, saturate, sin, smoothstep, sqrt, vec3,
@@ -20,6 +20,7 @@ pub type Pose {
   radius: F32,
   phase: F32,
   paleness: F32,
+  covered: F32 = 0,  // The share of it, from its burrow on, that's under leaves.
 }
 
 // From 1 when it hatches to 0 when it's as dark as the first worms.
@@ -57,7 +58,8 @@ pub fn Pose.spine(self, progress: F32) -> Vec2 {
 // A place on the ribbon. `offset` goes out to it from the spine.
 data Skin { from_head: F32, offset: Vec2 }
 
-fn Pose.corner(self, number: Size, shift: Vec2, night: Night) -> (Vec4, Skin) {
+fn Pose.corner(self, number: Size, shift: Vec2, is_over: Bool, night: Night) -> (Vec4, Skin)? {
+  if not is_over and @covered == 0 { return none }
   segment = number / 2
   progress = F32(segment) / segments
   forward = (@spine(progress + 0.02) - @spine(progress - 0.02)).normalize_or_zero()
@@ -101,26 +103,58 @@ fn Pose.color_at(self, skin: Skin, night: Night) -> Rgba {
   color.with_alpha(night.coverage(skin.offset.length() - radius))
 }
 
-fn Pose.shadow_at(self, skin: Skin) -> Rgba {
-  black.with_alpha(smoothstep(1.55, 0.6, skin.offset.length() / @radius_at(skin.from_head)) * 0.75)
+fn Pose.shadow_at(self, skin: Skin) -> F32 {
+  smoothstep(1.55, 0.6, skin.offset.length() / @radius_at(skin.from_head)) * 0.75
 }
 
-pub fn draw(edit pass: RenderPass, poses: [Pose], night: Night) {
-  buffer = gpu.Buffer.of(poses)
+// A worm whose hole is covered stays under the leaves until it first comes to open ground.
+pub fn slip_under(poses: [Pose], cover_map: Texture, night: Night) -> gpu.Buffer<Pose> {
+  mapped = night.surroundings()
+  var buffer = gpu.Buffer.of(poses)
+  buffer.each((_, edit pose) => {
+    for segment in 0..=segments {
+      at = pose.spine(F32(segment) / segments)
+      if cover_map.sample((at - mapped.top_left) / mapped.size).r < 0.1 { break }
+      pose.covered = F32(segment + 1) / segments
+    }
+  })
+
+  buffer
+}
+
+// From 0 where it's still under the leaves to 1 where it has come out, and may cross over them.
+fn Pose.openness(self, skin: Skin) -> F32 {
+  if @covered == 0 { 1 } else { smoothstep(0, 4, @length * (1 - @covered) - skin.from_head) }
+}
+
+// Worms are drawn both before the lying leaves and after them.
+pub type Layer = under_leaves | over_leaves
+
+pub fn draw(edit pass: RenderPass, poses: gpu.Buffer<Pose>, layer: Layer, night: Night) {
+  is_over = layer == :over_leaves
   pass.draw(
     :triangle_strip,
     2 * segments + 2,
     poses.size,
     :alpha,
-    (number, worm) => buffer.items()[worm].corner(number, shadow_slant * 2.5, night),
-    (_, skin, worm) => buffer.items()[worm].shadow_at(skin),
+    (number, worm) => poses.items()[worm].corner(number, shadow_slant * 2.5, is_over, night),
+    (_, skin, worm) => {
+      pose = poses.items()[worm]
+      black.with_alpha(
+        pose.shadow_at(skin) * (if is_over { pose.openness(skin) } else { 1 - pose.openness(skin) })
+      )
+    },
   )
   pass.draw(
     :triangle_strip,
     2 * segments + 2,
     poses.size,
     :alpha,
-    (number, worm) => buffer.items()[worm].corner(number, Vec2.zero(), night),
-    (_, skin, worm) => buffer.items()[worm].color_at(skin, night),
+    (number, worm) => poses.items()[worm].corner(number, Vec2.zero(), is_over, night),
+    (_, skin, worm) => {
+      pose = poses.items()[worm]
+      color = pose.color_at(skin, night)
+      color.rgb().with_alpha(color.a * (if is_over { pose.openness(skin) } else { 1 }))
+    },
   )
 }
