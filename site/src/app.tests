@@ -581,6 +581,13 @@ test "the page says when the lawn is full" {
   expect tab.is_visible("The lawn can't hold more leaves until the worms have eaten some.")
 }
 
+fn is_violet(color: TestColor) -> Bool { color.b > 200 and color.r > 150 and color.g < 100 }
+
+fn slime_of(worm: Worm, world: World) -> List<Vec2> {
+  :tugging(hold) = worm.activity else return []
+  hold.memory.felt.map(touch => world.lawn.litter.leaves[hold.edge.leaf].place_of(touch.point))
+}
+
 test "following a worm closes in on it, says what it's doing, and marks its reach and its touches" {
   set_time_limit(20m)
   tab = open_lawn()
@@ -599,10 +606,14 @@ test "following a worm closes in on it, says what it's doing, and marks its reac
   ring = List.filled_by(24, turn => worm.burrow() + direction(F32(turn)) * worm.length())
   expect_mostly(tab, world, ring, color => color.b > 150)
 
-  :tugging(hold) = worm.activity else panic("the worm isn't in a tug of war")
-  beads =
-    hold.memory.felt.map(touch => world.lawn.litter.leaves[hold.edge.leaf].place_of(touch.point))
-  expect_mostly(tab, world, beads, color => color.b > 200)
+  beads = slime_of(worm, world)
+  expect_mostly(tab, world, beads, is_violet)
+
+  // They're over twice as wide as dew or another worm's beads, which are nearly white.
+  expect_mostly(tab, world, beads.map(at => at + vec2(1.5, 0)), is_violet)
+  others = world.lawn.worms.values().flat_map(other => slime_of(other, world))
+  apart = others.filter(at => beads.all(bead => (bead - at).length() > 12))
+  expect_mostly(tab, world, apart, color => not is_violet(color))
 }
 
 test "the world carries on while the GPU is lost, and is drawn again when it's back" {

@@ -2,59 +2,36 @@
 // that's being watched has rings around its narrowest point and at the limit of its reach.
 import gpu
 import graphics { RenderPass }
-import shading { Quad, Rgba, Vec2, abs, black, rgba, smoothstep }
+import shading { Quad, Rgba, Vec2, abs, black, rgb, rgba }
 import ../garden/lawn { Lawn }
 import ../garden/leaf { Leaf }
 import ../garden/litter { Litter }
 import ../garden/worm { Worm }
-import ../rules/ledger { BurrowId, LeafId }
 import ../rules/memory { Memory }
 import ./night { Night }
 
 const slime = rgba(1.1, 1.3, 1.4, 0.7)
-const spotlight = rgba(0.3, 2.2, 3.0, 1)
-const faint_spotlight = spotlight.rgb().with_alpha(0.3)
+const faint_spotlight = rgba(0.3, 2.2, 3.0, 0.3)
+const violet = rgb(1.6, 0.08, 3.0)
 
 // A ring whose radius is 0 is a dot.
 data Ring { at: Vec2, radius: F32 = 0, thickness: F32, color: Rgba }
 
-fn mark_memory(edit rings: List<Ring>, memory: Memory, leaf: Leaf, is_watched: Bool) {
-  for touch in memory.felt {
-    rings.push(Ring {
-      at: leaf.place_of(touch.point),
-      thickness: 2.2,
-      color: if is_watched { spotlight } else { slime },
-    })
-  }
+// Each place that a worm has felt on the leaf that it's at, and the narrowest of them.
+data Felt { places: List<Vec2>, narrowest: Vec2 }
 
-  if is_watched {
-    rings.push(Ring {
-      at: leaf.place_of(memory.narrowest.point),
-      radius: 7,
-      thickness: 1.2,
-      color: spotlight,
-    })
+fn felt_on(leaf: Leaf, memory: Memory) -> Felt {
+  Felt {
+    places: memory.felt.map(touch => leaf.place_of(touch.point)),
+    narrowest: leaf.place_of(memory.narrowest.point),
   }
 }
 
-fn mark_worm(edit rings: List<Ring>, worm: Worm, litter: Litter, is_watched: Bool) {
+fn felt_by(worm: Worm, litter: Litter) -> Felt? {
   match worm.activity {
-    :feeling(survey) =>
-      mark_memory(edit rings, survey.memory, litter.leaves[survey.next.leaf], is_watched)
-    :gripping(hold) | :tugging(hold) =>
-      mark_memory(edit rings, hold.memory, litter.leaves[hold.edge.leaf], is_watched)
-    else => {}
-  }
-
-  if is_watched {
-    rings.push(Ring {
-      at: worm.burrow(),
-      radius: worm.length(),
-      thickness: 1,
-      color: faint_spotlight,
-    })
-
-    rings.push(Ring { at: worm.burrow(), radius: 10, thickness: 1, color: faint_spotlight })
+    :feeling(survey) => felt_on(litter.leaves[survey.next.leaf], survey.memory)
+    :gripping(hold) | :tugging(hold) => felt_on(litter.leaves[hold.edge.leaf], hold.memory)
+    else => none
   }
 }
 
@@ -63,12 +40,44 @@ fn Ring.color_at(self, at: Vec2, night: Night) -> Rgba {
   @color.rgb().with_alpha(@color.a * night.coverage(outside) * min(@thickness / night.pixel, 1))
 }
 
-pub fn draw(edit pass: RenderPass, lawn: Lawn, watched: BurrowId?, night: Night) {
+pub fn draw_slime(edit pass: RenderPass, lawn: Lawn, night: Night) {
   var rings = List<Ring>()
   for _, worm in lawn.worms {
-    if night.shows(worm.burrow()) { mark_worm(edit rings, worm, lawn.litter, watched == worm.id) }
+    if not night.shows(worm.burrow()) { continue }
+    felt = felt_by(worm, lawn.litter) else continue
+    for at in felt.places { rings.push(Ring { at, thickness: 2.2, color: slime }) }
   }
 
+  draw_rings(edit pass, rings, night)
+}
+
+// Its beads are large, of a color that nothing else has, and rimmed in black.
+pub fn draw_watched(edit pass: RenderPass, worm: Worm, litter: Litter, night: Night) {
+  var rings: List<Ring> = [
+    Ring { at: worm.burrow(), radius: worm.length(), thickness: 1, color: faint_spotlight },
+    Ring { at: worm.burrow(), radius: 10, thickness: 1, color: faint_spotlight },
+  ]
+
+  if felt_by(worm, litter) is some(felt) {
+    bead = max(4.5, night.pixel * 5)
+    for (extra, color) in [(bead * 0.5, black), (F32(0), night.shining(violet, felt.narrowest))] {
+      for at in felt.places {
+        rings.push(Ring { at, thickness: bead + extra, color: color.opaque() })
+      }
+
+      rings.push(Ring {
+        at: felt.narrowest,
+        radius: bead * 1.6,
+        thickness: bead * 0.3 + extra,
+        color: color.opaque(),
+      })
+    }
+  }
+
+  draw_rings(edit pass, rings, night)
+}
+
+fn draw_rings(edit pass: RenderPass, rings: [Ring], night: Night) {
   pass.draw_quads(
     gpu.Buffer.of(rings),
     :alpha,

@@ -89,10 +89,13 @@ fn draw_layers(
   leaves.draw(edit pass, lying, night)
   footprints.draw(edit pass, lawn.footsteps)
   worms.draw(edit pass, poses, :over_leaves, night)
-  marks.draw(edit pass, lawn, world.watched, night)
+  marks.draw_slime(edit pass, lawn, night)
   sprouts.draw(edit pass, plants.filter(plant => plant.kind == :toadstool), night)
   tufts.draw(edit pass, tufts_in_view(lawn.litter, night), night)
   cocoons.draw(edit pass, lawn.cocoons, night)
+  if world.watched is some(id) {
+    marks.draw_watched(edit pass, lawn.worms[id], lawn.litter, night)
+  }
 }
 
 fn leaves_in_view(litter: Litter, night: Night) -> (List<Leaf>, List<Leaf>) {
