@@ -532,7 +532,7 @@ fn caption_soon(tab: BrowserTab) -> List<Text> {
   wait(500ms)
   tab.click("Pause")
   wait(300ms)
-  tab.texts(css(".caption")).map(caption => caption.cut_text(" It's ").0)
+  tab.texts(css(".caption")).map(caption => caption.cut_text(" This worm is ").0)
 }
 
 test "a right click doesn't startle a worm, though a left one sends it home" {

@@ -36,7 +36,7 @@ pub fn best_near(lawn: Lawn, place: Vec2, apart_from: BurrowId?) -> BurrowId? {
 
 pub fn describe(worm: Worm, lawn: Lawn) -> Text {
   leaves = worm.leaves_taken.with_noun("leaf", "leaves")
-  "{describe_activity(worm, lawn)} It's {worm.length().to_fixed(0)} mm long, and has taken {leaves} home."
+  "{describe_activity(worm, lawn)} This worm is {worm.length().to_fixed(0)} mm long, and has taken {leaves} home."
 }
 
 fn describe_activity(worm: Worm, lawn: Lawn) -> Text {

@@ -74,10 +74,10 @@ test "a caption also gives the worm's length, and the leaves that it has taken h
   var worm = Worm { ..lawn.worms[0], leaves_taken: 1 }
   worm.grow(9999)
   expect describe(worm, lawn)
-    == "Resting in its burrow. It's 200 mm long, and has taken 1 leaf home."
+    == "Resting in its burrow. This worm is 200 mm long, and has taken 1 leaf home."
 
   var dice = Dice(1)
   worm = hatchling(2160, worm.body.tail, edit dice)
   expect describe(worm, lawn)
-    == "Resting in its burrow. It's 100 mm long, and has taken 0 leaves home."
+    == "Resting in its burrow. This worm is 100 mm long, and has taken 0 leaves home."
 }

@@ -74,7 +74,7 @@ test "a worm whose leaf is raked far away lets go, even while the night is pause
 
   world.obey(:grab(vec2(400, 300)))
   world.obey(:drag(:rake, vec2(1400, 300)))
-  expect world.caption()?.starts_with("Snapping back! It's ") == true
+  expect world.caption()?.starts_with("Snapping back! This worm is ") == true
 }
 
 // A fresh world, a few steps before a hatchling that's out on the grass comes home and leaves.
