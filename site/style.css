@@ -43,7 +43,11 @@ footer { position: fixed; inset: auto 0.5rem 0.75rem; display: grid; justify-ite
   .population dl div { display: flex; gap: 0.25em; }
   .balance dl div { display: block; }
   .fallen { margin: 0; padding: 0; border: 0; }
-  .controls button { min-width: 2.4rem; padding-inline: 0.15rem; font-size: 0.6rem; }
+  footer { inset: auto 0.25rem 0.25rem; gap: 2px; }
+  .caption { padding: 2px 0.5rem; font-size: 0.8rem; line-height: 1.2; border-radius: 10px; }
+  .hint { padding: 1px 0.4rem; font-size: 0.66rem; line-height: 1.2; }
+  .controls { padding: 2px; }
+  .controls button { min-width: 2.4rem; padding: 0.3rem 0.15rem 0.2rem; font-size: 0.6rem; }
 }
 
 @media (max-width: 359px) {

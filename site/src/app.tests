@@ -652,6 +652,27 @@ test "on a phone the buttons fit, and a pinch scatters nothing" {
   expect figures(tab)[3] > before[3]
 }
 
+test "on a phone the longest caption, the longest hint and the buttons keep to a fifth of it" {
+  set_time_limit(20m)
+  tab = open_blank_tab()
+  tab.add_touch_screen()
+  tab.resize(360, 740)
+  tab.visit("/")
+  for _ in 0..25 { tab.tap("Shake") }
+  wait(3s)
+  expect tab.has_text(css(".hint"), "The lawn can't hold more leaves")
+
+  var has_seen_longest = false
+  for _ in 0..20 {
+    tab.tap("Follow")
+    wait(300ms)
+    if tab.has_text(css(".caption"), "The narrowest point so far") { has_seen_longest = true }
+    expect tab.bounding_box(css(".caption")).y >= 740.0 * 4.0 / 5.0
+  }
+
+  expect has_seen_longest and tab.bounding_box("Pause").height >= 40.0
+}
+
 test "Pause is on the screen of a phone that's 320 pixels wide" {
   tab = open_tab("/")
   tab.resize(320, 568)
