@@ -47,6 +47,9 @@ pub fn draw(world: World, canvas: HTMLCanvasElement) {
     burrows.draw(edit pass, holes, night)
     draw_layers(edit pass, world, sprouts.around(holes), lying, poses, night)
     leaves.draw(edit pass, falling, night)
+    if world.watched is some(id) {
+      marks.draw_watched(edit pass, world.lawn.worms[id], world.lawn.litter, night)
+    }
   })
 
   frame.render_to_screen(black, (edit pass) => pass.fill(pixel => {
@@ -93,9 +96,6 @@ fn draw_layers(
   sprouts.draw(edit pass, plants.filter(plant => plant.kind == :toadstool), night)
   tufts.draw(edit pass, tufts_in_view(lawn.litter, night), night)
   cocoons.draw(edit pass, lawn.cocoons, night)
-  if world.watched is some(id) {
-    marks.draw_watched(edit pass, lawn.worms[id], lawn.litter, night)
-  }
 }
 
 fn leaves_in_view(litter: Litter, night: Night) -> (List<Leaf>, List<Leaf>) {
