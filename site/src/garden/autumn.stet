@@ -1,9 +1,8 @@
 // The unseen trees over the lawn, and the leaves that they drop.
 import shading { Vec2, noise, smoothstep, vec2 }
-import ../rules/ledger { carries_on }
 import ./dice { Dice }
 import ./leaf { Leaf }
-import ./litter { Litter, keeps_leaves }
+import ./litter { Litter, only_gains_leaves }
 import ./plot
 import ./species { Species }
 
@@ -60,7 +59,7 @@ pub fn Shower.is_over(self) -> Bool { @seconds_left <= 0 }
 
 // A wider shower has more leaves, but not in proportion to its area, which would fill the lawn.
 pub fn Shower.step(edit self, edit litter: Litter, seconds: F32, edit dice: Dice) {
-  claim carries_on(old litter.ledger, litter.ledger) and keeps_leaves(old litter, litter)
+  claim only_gains_leaves(old litter, litter)
 
   @seconds_left -= seconds
   @leaves_due += @radius / 4 * seconds / shower_seconds

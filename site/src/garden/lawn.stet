@@ -8,10 +8,10 @@ import ./cocoon { Cocoon, are_30_mm_apart, are_apart, seconds_to_hatch }
 import ./dice { Dice }
 import ./footstep { Footstep, seconds_to_fade }
 import ./leaf { seconds_to_appear }
-import ./litter { Litter, keeps_leaves, keeps_shapes }
+import ./litter { Litter, only_gains_leaves }
 import ./plot
 import ./soil { Soil }
-import ./worm { Worm, hatchling, is_same_worm }
+import ./worm { Worm, hatchling, is_same_size, is_same_worm }
 
 const leaves_per_cocoon = 3
 const most_worms_and_cocoons = 4000
@@ -84,41 +84,79 @@ pub fn Lawn.census(self) -> Census {
   claim result.worms == 2160 + result.hatched - result.left
   claim result.worms >= 2160 and result.worms + result.cocoons <= 4000
 
+  proof pigeonhole(range_list(0, 2160), id => id, @worms.keys())
   Census { worms: @worms.size, cocoons: @cocoons.size, hatched: @hatched, left: @left }
 }
 
 pub fn Lawn.step(edit self, seconds: F32) {
   @shake_soil(seconds)
+  @drop_leaves(seconds)
+  laying = @move_worms(seconds)
+  @hatch_cocoons(seconds)
+  for id in laying {
+    invariant is_same_lawn(old self, self)
+
+    @lay_cocoon(id)
+  }
+
+  @close_burrows()
+  @soil.step(seconds, @litter.ledger, @worms)
+}
+
+fn Lawn.drop_leaves(edit self, seconds: F32) {
   autumn.step(edit @litter, seconds, edit @dice)
   for edit shower in @showers {
-    invariant carries_on(old @litter.ledger, @litter.ledger)
-    invariant keeps_leaves(old @litter, @litter)
+    invariant only_gains_leaves(old @litter, @litter)
 
     shower.step(edit @litter, seconds, edit @dice)
   }
 
   @showers.retain(shower => not shower.is_over())
+}
 
+// Returns the worms that have just taken home a leaf that earns a cocoon.
+fn Lawn.move_worms(edit self, seconds: F32) -> List<BurrowId> {
   // The leaves move first, so that each step ends with the worms' mouths on their handholds.
   @litter.step(seconds)
+  spec moved = @litter
   var laying = List<BurrowId>()
   for _, edit worm in @worms {
-    invariant is_same_lawn(old self, self)
+    invariant carries_on(old @litter.ledger, @litter.ledger)
+      and @litter.ledger.castings == moved.ledger.castings
+    invariant every id, other in @worms {
+      (old @worms).get(id) is some(was)
+        and is_same_worm(was, other)
+        and (not _rest.has(id) or is_same_size(was, other))
+    }
+
+    invariant every account in @litter.ledger.leaves {
+      if account.burrow is some(id) { account.is_empty() or @worms.has(id) }
+    }
+
     invariant every _, other in @worms { other.knows_its_leaf(@litter) }
     invariant every id, other in @worms { _rest.has(id) or other.has_its_leaf(@litter) }
     invariant every id, other in @worms { _rest.has(id) or other.is_at_its_handhold(@litter) }
+    invariant every id, other in @worms {
+      _rest.has(id) or other.is_sized_for(moved.ledger.castings[id])
+    }
 
+    prove worm.knows_its_leaf(@litter)
     worm.grow(@litter.ledger.castings[worm.id])
     next_cocoon = (worm.leaves_taken / leaves_per_cocoon + 1) * leaves_per_cocoon
     behavior.step(edit worm, edit @litter, seconds, edit @dice)
     if worm.leaves_taken == next_cocoon { laying.push(worm.id) }
   }
 
+  laying
+}
+
+fn Lawn.hatch_cocoons(edit self, seconds: F32) {
   for edit laid in @cocoons { laid.age += F64(seconds) }
-  while @cocoons.first() is some(oldest) and oldest.age >= seconds_to_hatch { @hatch_oldest() }
-  for id in laying { @lay_cocoon(id) }
-  @close_burrows()
-  @soil.step(seconds, @litter.ledger, @worms)
+  while @cocoons.first() is some(oldest) and oldest.age >= seconds_to_hatch {
+    invariant is_same_lawn(old self, self)
+
+    @hatch_oldest()
+  }
 }
 
 fn Lawn.close_burrows(edit self) {
@@ -175,7 +213,11 @@ pub fn Lawn.shake_tree(edit self, at: Vec2, radius: F32) { @showers.push(Shower(
 
 pub fn Lawn.rake(edit self, at: Vec2, stroke: Vec2) {
   @litter.rake(at, stroke)
-  for _, edit worm in @worms { behavior.follow_leaf(edit worm, @litter) }
+  for _, edit worm in @worms {
+    invariant every id, other in @worms { _rest.has(id) or other.is_at_its_handhold(@litter) }
+
+    behavior.follow_leaf(edit worm, @litter)
+  }
 }
 
 pub fn Lawn.tread(edit self, footstep: Footstep) { @footsteps.push(footstep) }

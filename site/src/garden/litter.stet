@@ -80,6 +80,17 @@ pub spec fn keeps_places(before: Litter, after: Litter) -> Bool {
   }
 }
 
+// Leaves may have fallen, but nothing has moved, entered a burrow or been eaten.
+pub spec fn only_gains_leaves(before: Litter, after: Litter) -> Bool {
+  carries_on(before.ledger, after.ledger)
+    and after.ledger.castings == before.ledger.castings
+    and keeps_leaves(before, after)
+    and keeps_places(before, after)
+    and (every id, account in after.ledger.leaves {
+      account.burrow is none or account == before.ledger.leaves[id]
+    })
+}
+
 pub spec fn Litter.has(self, id: LeafId) -> Bool {
   id < @leaves.size and not @ledger.leaves[id].is_empty()
 }
