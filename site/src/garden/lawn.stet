@@ -29,6 +29,7 @@ pub type Lawn {
 }
   // No two worms share a burrow in the ledger.
   claim every id, worm in @worms { worm.id == id and id < @litter.ledger.castings.size }
+  // The first worms stay, and each of the others began 100 mm long, in a burrow of its own.
   claim @worms.size == 2160 + @hatched - @left and @litter.ledger.castings.size == 2160 + @hatched
   claim every id in 0..2160 { @worms.has(id) }
   claim every id, worm in @worms { id < 2160 or worm.first_length == 10_000 }
@@ -42,9 +43,9 @@ pub type Lawn {
   claim every _, worm in @worms { worm.knows_its_leaf(@litter) and worm.has_its_leaf(@litter) }
   // Whatever has moved the leaves, no worm is left holding one that its mouth isn't on.
   claim every _, worm in @worms { worm.is_at_its_handhold(@litter) }
+  // There's room for every cocoon: it's on the lawn, and clear of every burrow and other cocoon.
   claim @worms.size + @cocoons.size <= 4000
-  // A cocoon is on the lawn, and clear of every burrow and every other cocoon.
-  claim every laid in @cocoons { plot.has(laid.at) }
+  claim every laid in @cocoons { 0 <= laid.at.x <= 540_000 and 0 <= laid.at.y <= 324_000 }
   claim every laid in @cocoons {
     every _, worm in @worms { are_30_mm_apart(laid.at, worm.body.tail) }
   }
@@ -52,6 +53,8 @@ pub type Lawn {
     every j, other in @cocoons { i == j or are_30_mm_apart(laid.at, other.at) }
   }
   claim every method { is_same_lawn(old self, self) }
+  // A worm only goes by leaving for the deep.
+  claim every method except [step, close_burrows] { @left == old @left }
   // Only time brings or takes a worm or a cocoon, so rakes and boots leave them alone.
   claim every pub method except [step] {
     identical(@cocoons, old @cocoons)
@@ -81,6 +84,8 @@ pub fn Lawn.new(seed: u32) -> Lawn {
 pub data Census { worms: Int = 0, cocoons: Int = 0, hatched: Int = 0, left: Int = 0 }
 
 pub fn Lawn.census(self) -> Census {
+  claim result.worms == @worms.size and result.cocoons == @cocoons.size
+  claim result.hatched == @litter.ledger.castings.size - 2160
   claim result.worms == 2160 + result.hatched - result.left
   claim result.worms >= 2160 and result.worms + result.cocoons <= 4000
 
@@ -114,8 +119,14 @@ fn Lawn.drop_leaves(edit self, seconds: F32) {
   @showers.retain(shower => not shower.is_over())
 }
 
+spec fn has_earned_cocoon(before: Worm, after: Worm) -> Bool {
+  after.leaves_taken > before.leaves_taken and after.leaves_taken % 3 == 0
+}
+
 // Returns the worms that have just taken home a leaf that earns a cocoon.
 fn Lawn.move_worms(edit self, seconds: F32) -> List<BurrowId> {
+  claim every id, worm in @worms { result.has(id) == has_earned_cocoon((old @worms)[id], worm) }
+
   // The leaves move first, so that each step ends with the worms' mouths on their handholds.
   @litter.step(seconds)
   spec moved = @litter
@@ -138,6 +149,14 @@ fn Lawn.move_worms(edit self, seconds: F32) -> List<BurrowId> {
     invariant every id, other in @worms { _rest.has(id) or other.is_at_its_handhold(@litter) }
     invariant every id, other in @worms {
       _rest.has(id) or other.is_sized_for(moved.ledger.castings[id])
+    }
+
+    invariant every id, other in @worms {
+      not _rest.has(id) or other.leaves_taken == (old @worms)[id].leaves_taken
+    }
+
+    invariant every id, other in @worms {
+      laying.has(id) == has_earned_cocoon((old @worms)[id], other)
     }
 
     prove worm.knows_its_leaf(@litter)
