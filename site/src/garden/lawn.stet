@@ -94,6 +94,8 @@ pub fn Lawn.census(self) -> Census {
 }
 
 pub fn Lawn.step(edit self, seconds: F32) {
+  claim every _, worm in @worms { not worm.is_leaving(@litter.ledger) }
+
   @shake_soil(seconds)
   @drop_leaves(seconds)
   laying = @move_worms(seconds)
