@@ -6,7 +6,7 @@ It's written in Stet, and needs a browser that has WebGPU.
 
     stet run     # serves it at http://127.0.0.1:8080
     stet prove   # proves the rules
-    stet test    # takes ten minutes or so, since the page's tests draw in software
+    stet test    # takes a quarter of an hour or so, since the page's tests draw in software
 
 ## What you can do
 

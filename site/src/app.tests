@@ -185,7 +185,7 @@ fn open_ground(world: World) -> List<Vec2> {
 }
 
 test "where the drifts lay there's dark earth at minute nine, and lusher grass at minute thirty" {
-  set_time_limit(20m)
+  set_time_limit(45m)
   (tab, fresh) = (open_lawn(is_hurried: true), twin_after(250ms, is_hurried: true))
   let_pass(tab, 200ms)
   first_grass = open_grass(fresh)[..16]
