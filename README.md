@@ -11,12 +11,19 @@ It's written in Stet, and needs a browser that has WebGPU.
 ## What you can do
 
 - **Tap** to stamp, or press Space when no button has the focus. A tremor runs out, and the worms snap back.
-- **Drag** to scatter leaves, to rake them, to walk, or to look around, as the buttons choose. Shift and an arrow key make one such drag from the middle of the window.
+- **Drag** to scatter leaves, to rake them, to pull one, to walk, or to look around, as the buttons choose. Shift and an arrow key make one such drag from the middle of the window.
 - **Scroll or pinch** to zoom, from one worm out to as much of the lawn as will fill the window. Two fingers, the right button, the arrow keys, + and - also move the view. Your lantern follows the pointer.
 - **Point at a worm's head** to see its reach, its length and the leaves that it has taken home. The points that it has felt are violet, and the narrowest has a ring. **Follow** takes you to a worm that's worth watching, and then to the next.
-- **Shake** the tree for a shower of leaves, **Hurry** the night to six times its speed, or **Pause** it. During a pause, scattered leaves hang in the air, the rake still works, and tremors and showers wait.
+- **Shake** the tree for a shower of leaves, **Hurry** the night to six times its speed, or **Pause** it. During a pause, scattered leaves hang in the air, Rake and Pull still work, and tremors and showers wait.
 
 The figures say where the leaf matter is, how many worms and cocoons there are, and how many worms have hatched and left. The lawn holds 9,000 leaves at a time, and says when it's full. Every visit starts from the same carpet, and nothing is saved.
+
+## Pulling a leaf
+
+- **Taking it.** A press with Pull holds the topmost loose leaf there, by the place that you pressed. A tuft isn't loose, and a press on bare ground takes nothing. The leaf only comes to the top once you drag it, so a tap leaves it as it was, and stamps. One that's in the air is above those on the ground, and comes down when you drag it.
+- **Dragging it.** It slides after the pointer without turning, stays on the lawn, and moves no other leaf. If the view moves while you hold it, it catches up when the pointer next moves.
+- **The worms** find, feel and grip it like any other, but can't haul it or take it in, even over their own holes. One that has hold of it stretches after it and doesn't tire. It snaps back if a footstep startles it, or if you draw its handhold beyond its length. If it's watched, its caption says that it's in a tug of war with you, and it stays watched whichever worms the pointer passes.
+- **Letting go.** You let go when you lift your finger or the button, put down a second finger or choose another tool, and when the browser interrupts the touch. What's left of that drag moves the view. The leaf stays where it is and is an ordinary one again, and a worm that has hold of it hauls on. You hold one leaf at most, so Shift and an arrow let go of any that the pointer has, as well as their own.
 
 ## A worm's life
 
@@ -28,7 +35,7 @@ All times are the lawn's, so Hurry and Pause apply. Growing and breeding use no 
 - **Hatching.** After 30 seconds a cocoon becomes a pale worm, 100 mm long, with a new burrow there. It darkens as it grows, until it's 160 mm long, and inherits nothing from any earlier worm.
 - **Leaving.** The first 2,160 worms always stay. A hatched worm that has taken no leaf home for five minutes leaves for the deep, as soon as it's at home with nothing left to eat. Its burrow closes, watching it ends, and Follow goes on to another worm.
 - **Grass.** Heaps and bare earth show the castings of about the last six minutes, even beside a burrow that has closed. Over older ones the grass grows back, lusher than before. They all still count as castings. Clover and toadstools go by all of a burrow's castings, and wither with the last of a closed burrow's heap.
-- **Coming out.** A worm whose hole is covered stays under the leaves until it reaches open ground, so one in the middle of a pile can't be seen. Cocoons and a watched worm's marks are drawn over the leaves.
+- **Coming out.** A worm whose hole is covered stays under the leaves until it reaches open ground, so one in the middle of a pile can't be seen. Only the watched worm shows through whatever covers it, dimly, from hole to head. Cocoons and a watched worm's marks are drawn over the leaves.
 
 ## The rules
 
