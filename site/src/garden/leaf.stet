@@ -1,6 +1,6 @@
 // One leaf, and how it moves while it's loose.
 import math { tau }
-import shading { Vec2, direction, sin, vec2 }
+import shading { Vec2, cos, direction, mix, saturate, sin, vec2 }
 import ../rules/ledger { Milligrams }
 import ../rules/memory { Touch }
 import ./dice { Dice }
@@ -75,6 +75,19 @@ pub fn Leaf.covers(self, place: Vec2) -> Bool {
   offset.length() < 1.1 and @species.shape().covers(offset.rotate(direction(-@angle)))
 }
 
+// How much larger than life it looks, along its length and across it. A leaf in the air is nearer
+// to the viewer, and looks narrower as it rocks.
+pub fn Leaf.magnification(self) -> Vec2 {
+  rock = mix(1, 0.74 + 0.26 * cos(@age * 6 + @quirk * 70), saturate(@height / 90))
+  vec2(1, rock) * (1 + @height / 700)
+}
+
+// The part of it that's seen at a place, if any, as the way there from its middle once it has landed.
+pub fn Leaf.part_seen_at(self, place: Vec2) -> Vec2? {
+  part = ((place - @at).rotate(direction(-@angle)) / @magnification()).rotate(direction(@angle))
+  if @covers(@at + part) { part } else { none }
+}
+
 // A falling leaf swings from side to side, and loses the speed that it was thrown with.
 pub fn Leaf.flutter(edit self, seconds: F32) {
   @age += seconds
@@ -99,3 +112,6 @@ pub fn Leaf.slide(edit self, seconds: F32) {
   @angle += @pull.twist / (0.6 * @radius * @radius) * seconds
   @pull = Pull {}
 }
+
+// The gardener is stronger than any number of worms.
+pub fn Leaf.stay(edit self) { (@holders, @pull) = (@pull.worms, Pull {}) }

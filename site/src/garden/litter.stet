@@ -16,11 +16,15 @@ const sensing_range: F32 = 22
 // One of the points around one leaf.
 pub data Edge { leaf: LeafId, point: u8 }
 
+// A leaf that the gardener holds, and the way from its middle to the part that's held.
+pub data Grasp { leaf: LeafId, part: Vec2 }
+
 pub type Litter {
   pub readonly ledger: Ledger = Ledger(),
   pub readonly leaves: List<Leaf> = [],   // By id.
   pub readonly loose: List<LeafId> = [],  // Later ones lie on top of earlier ones.
   pub readonly tufts: List<Tuft> = [],    // From the top of the lawn down.
+  pub readonly grasp: Grasp? = none,
   free_ids: List<LeafId> = [],
   cells: Cells = Cells(),
   seconds_to_sorting: F32 = 0,
@@ -53,8 +57,8 @@ pub type Litter {
   claim every method except [dig] { @ledger.castings.size == old @ledger.castings.size }
   // A leaf only goes by being eaten.
   claim every method except [step, eat_tufts] { keeps_leaves(old self, self) }
-  // Only time and the rake move a leaf.
-  claim every method except [step, eat_tufts, rake] { keeps_places(old self, self) }
+  // Only time, the rake and the gardener's hand move a leaf.
+  claim every method except [step, eat_tufts, rake, drag_leaf] { keeps_places(old self, self) }
 
 // Every id stands for the leaf that it stood for before, even if that has been eaten.
 pub spec fn keeps_shapes(before: Litter, after: Litter) -> Bool {
@@ -140,8 +144,15 @@ pub fn Litter.add(edit self, leaf: Leaf) {
 
 pub fn Litter.step(edit self, seconds: F32) {
   for id in @loose {
+    is_held = @is_held(id)
     edit leaf = @leaves[id]
-    if leaf.is_airborne() { leaf.flutter(seconds) } else { leaf.slide(seconds) }
+    if is_held {
+      leaf.stay()
+    } else if leaf.is_airborne() {
+      leaf.flutter(seconds)
+    } else {
+      leaf.slide(seconds)
+    }
   }
 
   @eat_tufts(seconds)
@@ -257,3 +268,32 @@ pub fn Litter.rake(edit self, at: Vec2, stroke: Vec2) {
     leaf.angle += (leaf.quirk - 0.5) * hold * 0.1
   }
 }
+
+// Whether the gardener has hold of a leaf.
+pub fn Litter.is_held(self, id: LeafId) -> Bool { @grasp is some(grasp) and grasp.leaf == id }
+
+// Takes hold of the topmost loose leaf at a place, or of nothing, in place of any that was held.
+pub fn Litter.take_leaf(edit self, at: Vec2) {
+  var topmost: Grasp? = none, is_in_air = false
+  for id in @loose {
+    leaf = @leaves[id]
+
+    // A leaf in the air is over all that have landed, even later ones.
+    if is_in_air and not leaf.is_airborne() { continue }
+    part = leaf.part_seen_at(at) else continue
+    (topmost, is_in_air) = (Grasp { leaf: id, part }, leaf.is_airborne())
+  }
+
+  @grasp = topmost
+}
+
+// Slides the held leaf over the ground and the other leaves, to bring the held part to a place.
+pub fn Litter.drag_leaf(edit self, to: Vec2) {
+  grasp = @grasp else return
+  edit leaf = @leaves[grasp.leaf]
+  (leaf.at, leaf.height) = (plot.keep_inside(to - grasp.part), 0)
+  @loose.retain(id => id != grasp.leaf)
+  @loose.push(grasp.leaf)
+}
+
+pub fn Litter.let_go(edit self) { @grasp = none }

@@ -66,3 +66,73 @@ test "a worm tells a maple's narrow back tip from its wider side tip" {
   expect memory.handhold(125)?.point == back
   expect Memory(leaf.touch(side)).handhold(110) is none
 }
+
+fn litter_of(leaves: [Leaf]) -> Litter {
+  var litter = Litter()
+  for leaf in leaves { litter.add(leaf) }
+  litter
+}
+
+test "a drag takes the upper of two leaves by the place pressed, and lays it over any that it meets" {
+  upper = Leaf { ..cherry_leaf(510, 505), angle: 0.5 }
+  before = litter_of([cherry_leaf(500, 500), upper, cherry_leaf(700, 500)])
+  var litter = copy before
+  litter.take_leaf(vec2(520, 508))
+  expect before.leaves[0].covers(vec2(520, 508)) and litter.is_held(1)
+  expect litter.leaves == before.leaves and litter.loose == [0, 1, 2]
+
+  litter.drag_leaf(vec2(720, 508))
+  expect (litter.leaves[1].at - vec2(710, 505)).length() < 0.001 and litter.leaves[1].angle == 0.5
+  expect litter.leaves[0] == before.leaves[0] and litter.leaves[2] == before.leaves[2]
+  expect litter.loose == [0, 2, 1] and litter.ledger == before.ledger
+}
+
+test "a press between the lobes of one leaf takes the leaf that shows there" {
+  maple = Leaf { ..cherry_leaf(500, 500), species: :maple, radius: 60 }
+  var litter = litter_of([cherry_leaf(530, 520), maple])
+  litter.take_leaf(vec2(530, 520))
+  expect litter.is_held(0)
+}
+
+test "a press on bare ground or on a tuft takes nothing, and a drag then moves nothing" {
+  var litter = litter_of([cherry_leaf(500, 500), cherry_leaf(700, 500)])
+  litter.plant(Edge { leaf: 0, point: 0 }, 7, vec2(450, 500))
+  before = copy litter
+  litter.take_leaf(each(vec2(500, 500), vec2(600, 500)))
+  litter.drag_leaf(vec2(700, 500))
+  litter.drag_leaf(vec2(900, 500))
+  expect litter == before
+}
+
+test "a leaf in the air is taken where it's seen, before a later one on the ground, and comes down" {
+  // From this height it looks half as large again, so its tip seems to be at x = 575.
+  var litter = litter_of([Leaf { ..cherry_leaf(500, 500), height: 350 }, cherry_leaf(560, 500)])
+  litter.take_leaf(vec2(560, 500))
+  litter.drag_leaf(vec2(900, 900))
+  expect litter.is_lying(0) and (litter.leaves[0].at - vec2(860, 900)).length() < 0.001
+}
+
+test "a held leaf stays on the lawn, and comes back under the pointer" {
+  var litter = litter_of([cherry_leaf(500, 500)])
+  litter.take_leaf(vec2(520, 500))
+  (beyond, corner) = each((vec2(-300, -9000), vec2(45, 45)), (vec2(6000, 3300), vec2(5355, 3195)))
+  litter.drag_leaf(beyond)
+  expect litter.leaves[0].at == corner
+  litter.drag_leaf(vec2(820, 600))
+  expect litter.leaves[0].at == vec2(800, 600)
+}
+
+test "no pull moves a held leaf, or is saved up for when it's let go" {
+  var litter = litter_of([cherry_leaf(500, 500)])
+  litter.take_leaf(vec2(500, 500))
+  for _ in 0..10 {
+    litter.pull(Edge { leaf: 0, point: 0 }, vec2(0, 20))
+    litter.step(0.1)
+  }
+
+  expect litter.leaves[0] == Leaf { ..cherry_leaf(500, 500), holders: 1 }
+  litter.let_go()
+  litter.pull(Edge { leaf: 0, point: 0 }, vec2(0, 20))
+  litter.step(0.1)
+  expect litter.leaves[0].at == vec2(500, 502)
+}

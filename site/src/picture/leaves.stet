@@ -2,7 +2,7 @@
 import gpu
 import graphics { Fragment, RenderPass }
 import shading {
-  Quad, Rgb, Rgba, Vec2, abs, black, cos, direction, fract, mix, noise, rgb, saturate, sign,
+  Quad, Rgb, Rgba, Vec2, abs, black, direction, fract, noise, rgb, saturate, sign,
   smoothstep, vec2, white,
 }
 import ../garden/leaf { Leaf, seconds_to_appear }
@@ -52,11 +52,9 @@ pub fn paint(leaf: Leaf, at: Vec2, blur: F32) -> Rgba? {
 // The quads have this much room around a leaf, for the soft edge of its shadow.
 const margin: F32 = 1.15
 
-// A leaf in the air is nearer to the viewer, and looks narrower as it rocks.
 fn quad(leaf: Leaf) -> Quad {
-  across = direction(leaf.angle) * (leaf.radius * margin * (1 + leaf.height / 700))
-  rock = mix(1, 0.74 + 0.26 * cos(leaf.age * 6 + leaf.quirk * 70), saturate(leaf.height / 90))
-  Quad { center: leaf.at, across, down: across.perpendicular() * rock }
+  (along, size) = (direction(leaf.angle), leaf.magnification() * (leaf.radius * margin))
+  Quad { center: leaf.at, across: along * size.x, down: along.perpendicular() * size.y }
 }
 
 fn place_of(pixel: Fragment) -> Vec2 { (pixel.uv * 2 - 1) * margin }
