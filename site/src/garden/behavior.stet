@@ -62,7 +62,7 @@ pub fn step(edit worm: Worm, edit litter: Litter, seconds: F32, edit dice: Dice)
       or litter.stands_by(hold.edge, worm.burrow())
   }
 
-  worm.patience -= seconds
+  if not worm.is_tugging_with_gardener(litter) { worm.patience -= seconds }
   worm.seconds_unfed += F64(seconds)
   worm.flex(seconds)
   worm.activity = match replace(edit worm.activity, :resting) {
@@ -198,7 +198,8 @@ fn grip(
 }
 
 // The worm heaves in time with its muscles. It loses its grip if the leaf is dragged beyond its
-// reach, or when it tires, which is much sooner in a tug of war.
+// reach, or when it tires, which is much sooner in a tug of war with a neighbor. While the gardener
+// holds the leaf, the worm can't take it in, and doesn't tire.
 fn tug(
   edit worm: Worm,
   take hold: Hold,
@@ -206,11 +207,13 @@ fn tug(
   seconds: F32,
   edit dice: Dice,
 ) -> Activity {
-  if worm.patience <= 0 or not litter.is_lying(hold.edge.leaf) { return :snapping_back }
+  is_held = litter.is_held(hold.edge.leaf)
+  has_tired = worm.patience <= 0 and not is_held
+  if has_tired or not litter.is_lying(hold.edge.leaf) { return :snapping_back }
   if not worm.stretch_to(litter.place_of(hold.edge)) { return :snapping_back }
 
   homeward = worm.burrow() - worm.head()
-  if homeward.length() < worm.girth / 2 {
+  if homeward.length() < worm.girth / 2 and not is_held {
     litter.plant(hold.edge, worm.id, worm.burrow())
     worm.leaves_taken += 1
     (worm.last_leaf, worm.seconds_unfed) = (hold.edge.leaf, 0.0)
@@ -218,7 +221,7 @@ fn tug(
     return :feeding
   }
 
-  if litter.leaves[hold.edge.leaf].holders > 1 { worm.patience -= 2 * seconds }
+  if litter.leaves[hold.edge.leaf].holders > 1 and not is_held { worm.patience -= 2 * seconds }
   strength = worm.girth * (0.3 + 2.4 * smoothstep(-0.3, 1, sin(worm.phase)))
   litter.pull(hold.edge, homeward.normalize_or_zero() * strength)
   :tugging(hold)

@@ -183,3 +183,51 @@ test "when two worms get a leaf home in the same step, only one has it" {
   expect patch.litter.tufts.map(tuft => tuft.burrow) == [1]
   expect patch.worms[0].activity is :feeding and patch.worms[1].activity is :snapping_back
 }
+
+test "a worm finds a leaf that the gardener holds, feels along it and grips an end" (seed: u32) {
+  var patch = patch_with([worm_at(0, 500, 560, vec2(500, 530))], seed)
+  patch.litter.take_leaf(vec2(500, 500))
+  before = copy patch.litter.leaves[0]
+  expect patch.run_until(now => now.worms[0].activity is :feeling(_))
+  expect patch.run_until(now => now.worms[0].activity is :tugging(_))
+  expect not patch.run_until(now => now.worms[0].activity is not :tugging(_))
+
+  :tugging(hold) = patch.worms[0].activity else panic("it isn't tugging")
+  leaf = patch.litter.leaves[0]
+  expect hold.memory.felt.size >= 8 and leaf.is_end(hold.edge.point)
+  expect leaf.at == before.at and leaf.angle == before.angle
+
+  patch.litter.let_go()
+  expect patch.run_until(now => not now.litter.tufts.is_empty())
+}
+
+test "rivals don't tire of a leaf that the gardener holds, and fight on when it's let go" {
+  var patch = patch_with([], 1)
+  patch.litter.step(0)
+  patch.worms = [
+    holding(worm_at(1, 350, 500, Vec2.zero()), patch.litter, vec2(450, 500)),
+    holding(worm_at(2, 650, 500, Vec2.zero()), patch.litter, vec2(550, 500)),
+  ]
+  patch.worms[0].patience = each<F32>(2, 0)
+  before = patch.worms.map(worm => worm.patience)
+  patch.litter.take_leaf(vec2(500, 500))
+  expect not patch.run_until(now => now.worms.any(worm => worm.activity is not :tugging(_)))
+  expect patch.worms.map(worm => worm.patience) == before
+
+  patch.litter.let_go()
+  expect patch.run_until(now => not now.litter.tufts.is_empty())
+  expect patch.litter.ledger.leaves[0].burrow == 2
+}
+
+test "a worm can't take in a leaf that the gardener holds over its hole" {
+  var patch = patch_with([], 1)
+  patch.litter.step(0)
+  patch.worms = [holding(worm_at(1, 450, 500, Vec2.zero()), patch.litter, vec2(450, 500))]
+  patch.litter.take_leaf(vec2(500, 500))
+  expect not patch.run_until(now => now.worms[0].activity is not :tugging(_))
+  expect patch.litter.loose == [0] and patch.worms[0].leaves_taken == 0
+
+  patch.litter.let_go()
+  expect patch.run_until(_ => true)
+  expect patch.litter.tufts.size == 1 and patch.worms[0].leaves_taken == 1
+}

@@ -241,6 +241,19 @@ pub fn Lawn.rake(edit self, at: Vec2, stroke: Vec2) {
   }
 }
 
+pub fn Lawn.take_leaf(edit self, at: Vec2) { @litter.take_leaf(at) }
+
+pub fn Lawn.drag_leaf(edit self, to: Vec2) {
+  @litter.drag_leaf(to)
+  for _, edit worm in @worms {
+    invariant every id, other in @worms { _rest.has(id) or other.is_at_its_handhold(@litter) }
+
+    behavior.follow_leaf(edit worm, @litter)
+  }
+}
+
+pub fn Lawn.let_go(edit self) { @litter.let_go() }
+
 pub fn Lawn.tread(edit self, footstep: Footstep) { @footsteps.push(footstep) }
 
 fn Lawn.shake_soil(edit self, seconds: F32) {

@@ -173,6 +173,10 @@ pub fn Worm.was_hatched(self) -> Bool { @id >= first_burrows }
 
 pub fn Worm.is_out(self) -> Bool { @body.head != @body.tail }
 
+pub fn Worm.is_tugging_with_gardener(self, litter: Litter) -> Bool {
+  @activity is :tugging(hold) and litter.is_held(hold.edge.leaf)
+}
+
 // Whether it's time for it to leave for the deep.
 pub fn Worm.is_leaving(self, ledger: Ledger) -> Bool {
   claim result
