@@ -46,12 +46,11 @@ footer { position: fixed; inset: auto 0.5rem 0.75rem; display: grid; justify-ite
   footer { inset: auto 0.25rem 0.25rem; gap: 2px; }
   .caption { padding: 2px 0.5rem; font-size: 0.8rem; line-height: 1.2; border-radius: 10px; }
   .hint { padding: 1px 0.4rem; font-size: 0.66rem; line-height: 1.2; }
-  .controls { padding: 2px; }
-  .controls button { min-width: 2.4rem; padding: 0.3rem 0.15rem 0.2rem; font-size: 0.6rem; }
+  .controls { gap: 0; padding: 2px; }
+  .controls button { min-width: 2.3rem; padding: 0.3rem 0 0.2rem; font-size: 0.6rem; }
 }
 
 @media (max-width: 359px) {
   .balance dl { display: grid; grid-template-columns: 1fr 1fr; gap: 0.2rem 0; }
-  .controls { gap: 0; }
-  .controls button { min-width: 2.2rem; padding-inline: 0; }
+  .controls button { min-width: 2rem; padding-inline: 1px; }
 }

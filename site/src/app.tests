@@ -388,7 +388,7 @@ test "the view's keys work whichever button has the focus" {
   set_time_limit(20m)
   tab = open_without_gpu()
   buttons = tab.texts(css("button"))
-  expect buttons.size == 8
+  expect buttons.size == 9
   for button in buttons {
     tab.reload()
     tab.press_in(button, "0")
@@ -571,6 +571,9 @@ test "the hint says what the chosen tool does" {
   tab.click("Rake")
   expect tab.is_visible("Drag to rake up a pile. Tap to stamp. Scroll or pinch to zoom.")
   expect tab.texts(css("button[aria-pressed=true]")) == ["Rake"]
+  tab.click("Pull")
+  expect tab.is_visible("Drag a leaf to pull it. Tap to stamp. Scroll or pinch to zoom.")
+  expect tab.texts(css("button"))[1..3] == ["Rake", "Pull"]
 }
 
 test "the page says when the lawn is full" {
@@ -690,6 +693,10 @@ test "every panel fits the window, and holds its words, at any width from 320 pi
     tab.resize(width, 568)
     for panel in tab.bounding_boxes(css(".glass")) {
       expect panel.x >= 0.0 and panel.x + panel.width <= F64(width)
+    }
+
+    for button in tab.bounding_boxes(css("button")) {
+      expect button.x >= 0.0 and button.x + button.width <= F64(width) and button.width >= 32.0
     }
 
     expect not tab.overflows_horizontally(css(".glass, dl, button"))

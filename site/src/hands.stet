@@ -13,7 +13,17 @@ type Gesture { pointers: gestures.Pointers = gestures.Pointers(), is_gardening: 
 
 var gesture = Gesture {}
 
-pub fn pick_up(chosen: Tool?) { @tool = chosen }
+pub fn pick_up(chosen: Tool?) {
+  if chosen != @tool { stop_pulling() }
+  @tool = chosen
+}
+
+// What's left of the drag moves the view, so that another tool doesn't sweep the leaf on.
+pub fn stop_pulling() {
+  if @tool != :pull { return }
+  @gesture.is_gardening = false
+  stage.send(:let_go)
+}
 
 fn pixel(x: F64, y: F64) -> Vec2 { vec2(F32(x), F32(y)) }
 
@@ -23,10 +33,11 @@ fn move_view(motion: Motion) -> Order {
 
 fn turn_wheel(event: PointerEvent) -> Order { move_view(gestures.wheel(event, always_zooms: true)) }
 
-fn Gesture.press(edit self, event: PointerEvent) -> List<Order> {
+fn Gesture.press(edit self, event: PointerEvent, in_hand: Tool?) -> List<Order> {
   @is_gardening = event.button == 0 and @pointers.count() == 0
   @pointers.press(event)
-  [:point(pixel(event.x, event.y)), :grab(pixel(event.x, event.y))]
+  at = pixel(event.x, event.y)
+  [if @is_gardening and in_hand == :pull { :take_leaf(at) } else { :let_go }, :point(at), :grab(at)]
 }
 
 fn Gesture.move(edit self, event: PointerEvent, in_hand: Tool?) -> List<Order> {
@@ -40,7 +51,13 @@ fn Gesture.move(edit self, event: PointerEvent, in_hand: Tool?) -> List<Order> {
 }
 
 fn Gesture.lift(edit self, event: PointerEvent) -> List<Order> {
-  if @pointers.lift(event) and @is_gardening { [:stamp(pixel(event.x, event.y))] } else { [] }
+  is_tap = @pointers.lift(event) and @is_gardening
+  if is_tap { [:let_go, :stamp(pixel(event.x, event.y))] } else { [:let_go] }
+}
+
+fn Gesture.cancel(edit self, event: PointerEvent) -> List<Order> {
+  @pointers.cancel(event)
+  [:let_go]
 }
 
 fn send_all(orders: [Order]) {
@@ -56,7 +73,9 @@ fn orders_for_key(event: KeyEvent, width: F64, height: F64, in_hand: Tool?) -> L
   motion = gestures.key(as_if_on_lawn, width, height) else return []
   if event.shift and event.key.starts_with("Arrow") and in_hand is some(held) {
     // An arrow slides the lawn the other way, by a tenth of the window.
-    return [:grab(middle), :drag(held, middle - pixel(motion.dx, motion.dy) * 4)]
+    drag = Order.drag(held, middle - pixel(motion.dx, motion.dy) * 4)
+    if held == :pull { return [:grab(middle), :take_leaf(middle), drag, :let_go] }
+    return [:grab(middle), drag]
   }
 
   [move_view(motion)]
@@ -74,10 +93,12 @@ pub view LawnCanvas() {
     tabindex="0"
     autofocus
     on.mount={await stage.play(element)}
-    on.pointerdown={send_all(@gesture.press(event))}
+    on.pointerdown={send_all(@gesture.press(event, @tool))}
     on.pointermove={send_all(@gesture.move(event, @tool))}
     on.pointerup={send_all(@gesture.lift(event))}
-    on.pointercancel={@gesture.pointers.cancel(event)}
+    on.pointercancel={send_all(@gesture.cancel(event))}
+    // A mouse only sends pointerup for the last of its buttons.
+    on.mouseup={if event.button == 0 { stop_pulling() }}
     on.wheel.prevent={stage.send(turn_wheel(event))}
     on.contextmenu={event.prevent_default()}
   ></canvas>

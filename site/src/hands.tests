@@ -1,4 +1,6 @@
 // A test's tab can't drag with the right button, or aim the wheel, so these make their own events.
+import ./looking { is_clear_of_leaves, pixel_of }
+import ./rules/ledger { LeafId }
 import ./world { World }
 
 const main_button = 0
@@ -6,20 +8,37 @@ const right_button = 2
 
 // The orders from pressing a button at (300, 300), moving to `(x, y)` and letting go.
 fn Gesture.stroke(edit self, button: Int, x: F64, y: F64, in_hand: Tool?) -> List<Order> {
-  @press(PointerEvent { x: 300.0, y: 300.0, button })
+  @stroke_from(300.0, 300.0, button, x, y, in_hand)
+}
+
+fn Gesture.stroke_from(
+  edit self,
+  from_x: F64,
+  from_y: F64,
+  button: Int,
+  x: F64,
+  y: F64,
+  in_hand: Tool?,
+) -> List<Order> {
+  @press(PointerEvent { x: from_x, y: from_y, button }, in_hand)
     + @move(PointerEvent { x, y, button: -1 }, in_hand)
     + @lift(PointerEvent { x, y, button })
 }
 
 fn world_after(orders: [Order]) -> World {
   var world = World()
-  for order in orders { world.obey(order) }
+  obey_all(edit world, orders)
   world
+}
+
+fn obey_all(edit world: World, orders: [Order]) {
+  for order in orders { world.obey(order) }
 }
 
 test "a drag with the right button slides the lawn, and leaves it alone whatever is in hand" {
   var mouse = Gesture {}
-  world = world_after(mouse.stroke(right_button, 700.0, 400.0, each(:scatter, :rake, :walk, none)))
+  world =
+    world_after(mouse.stroke(right_button, 700.0, 400.0, each(:scatter, :rake, :pull, :walk, none)))
   pressed = World().camera.place_under(vec2(300, 300))
   expect (world.camera.place_under(vec2(700, 400)) - pressed).length() < 0.01
   expect world.lawn == World().lawn
@@ -57,7 +76,8 @@ test "Shift and an arrow do what a drag from the middle does, with every tool" {
   )
 
   by_key = world_after(orders_for_key(KeyEvent { key, shift: true }, 960.0, 600.0, held))
-  by_mouse = world_after([:grab(vec2(480, 300)), :drag(held, pixel(x, y))])
+  var mouse = Gesture {}
+  by_mouse = world_after(mouse.stroke_from(480.0, 300.0, main_button, x, y, held))
   expect by_key.camera == World().camera
   expect by_key.lawn == by_mouse.lawn and by_key.lawn != World().lawn
 }
@@ -70,4 +90,115 @@ test "the other keys of the view move it, and leave the lawn alone" {
   )
   world = world_after(orders_for_key(KeyEvent { key, shift }, 960.0, 600.0, in_hand))
   expect world.camera != World().camera and world.lawn == World().lawn
+}
+
+// The leaves that cover a place, from the lowest up.
+fn leaves_at(world: World, place: Vec2) -> List<LeafId> {
+  world.lawn.litter.loose.filter(id => world.lawn.litter.leaves[id].covers(place))
+}
+
+fn moved_leaves(world: World) -> List<LeafId> {
+  were = World().lawn.litter.leaves
+  world.lawn.litter.loose.filter(id => world.lawn.litter.leaves[id] != were[id])
+}
+
+// A place near the middle where just so many leaves lie.
+fn place_under_leaves(world: World, count: Int) -> Vec2 {
+  row = List.filled_by(100, step => world.camera.center + vec2(F32(step) * 3, 20))
+  row.first_where(place => leaves_at(world, place).size == count)
+    else panic("there's no such place")
+}
+
+fn finger_at(world: World, place: Vec2, id: Int = 1) -> PointerEvent {
+  at = pixel_of(world, place)
+  PointerEvent { x: F64(at.x), y: F64(at.y), touch: true, id }
+}
+
+// Presses with Pull, drags so far, and keeps holding.
+fn Gesture.pull(edit self, edit world: World, from: Vec2, way: Vec2) {
+  obey_all(edit world, @press(finger_at(world, from), :pull))
+  for step in 1..=10 {
+    obey_all(edit world, @move(finger_at(world, from + way * (F32(step) / 10)), :pull))
+    world.step(1.0 / 60.0, 0.0)
+  }
+}
+
+test "during a pause, Pull moves the upper of two leaves 200 mm, and nothing else" {
+  before = World()
+  from = place_under_leaves(before, 2)
+  upper = leaves_at(before, from)[1]
+  var world = World(), finger = Gesture {}
+  finger.pull(edit world, from, vec2(200, 0))
+  obey_all(edit world, finger.lift(finger_at(world, from + vec2(200, 0))))
+
+  (was, now) = (before.lawn.litter.leaves[upper], world.lawn.litter.leaves[upper])
+  expect (now.at - was.at - vec2(200, 0)).length() < 0.01 and now.angle == was.angle
+  expect moved_leaves(world) == [upper] and world.lawn.litter.loose.last() == upper
+  expect world.lawn.litter.ledger == before.lawn.litter.ledger and world.camera == before.camera
+  expect world.lawn.litter.grasp is none and world.lawn.footsteps.is_empty()
+}
+
+test "a pull from bare grass moves none of the leaves that it crosses" {
+  var world = World(), finger = Gesture {}
+  from = place_under_leaves(world, 0)
+  expect 10.any_below(step => not is_clear_of_leaves(world, from + vec2(F32(step) * 40, 0)))
+  finger.pull(edit world, from, vec2(400, 0))
+  expect world.lawn == World().lawn
+}
+
+test "a tap on a leaf with Pull only stamps, even if the finger slips a little" {
+  var world = World(), finger = Gesture {}
+  at = place_under_leaves(world, 2)
+  finger.pull(edit world, at, vec2(2, 0))
+  obey_all(edit world, finger.lift(finger_at(world, at + vec2(2, 0))))
+  expect world.lawn.litter == World().lawn.litter and world.lawn.footsteps.size == 1
+}
+
+test "a second finger lets go and moves the view, and neither picks the leaf up again" {
+  var world = World(), fingers = Gesture {}
+  from = place_under_leaves(world, 1)
+  fingers.pull(edit world, from, vec2(100, 0))
+  expect moved_leaves(world).size == 1
+  var dropped = copy world.lawn
+  dropped.let_go()
+
+  // Both fingers are on the leaf.
+  obey_all(edit world, fingers.press(finger_at(world, from + vec2(100, 0), id: 2), :pull))
+  obey_all(edit world, fingers.move(finger_at(world, from + vec2(140, 0), id: 2), :pull))
+  expect world.lawn == dropped and world.camera != World().camera
+
+  (lifted, kept) = each((1, 2), (2, 1))
+  obey_all(edit world, fingers.lift(finger_at(world, from, id: lifted)))
+  obey_all(edit world, fingers.move(finger_at(world, from + vec2(0, 90), id: kept), :pull))
+  expect world.lawn == dropped
+  obey_all(edit world, fingers.lift(finger_at(world, from, id: kept)))
+  expect world.lawn == dropped
+}
+
+test "a touch that's interrupted lets go" {
+  var world = World(), finger = Gesture {}
+  from = place_under_leaves(world, 1)
+  finger.pull(edit world, from, vec2(100, 0))
+  expect world.lawn.litter.grasp is not none
+  obey_all(edit world, finger.cancel(finger_at(world, from)))
+  expect world.lawn.litter.grasp is none
+}
+
+test "Shift and the right arrow pull the leaf in the middle to the right, and leave nothing held" {
+  var world = World(), finger = Gesture {}
+  in_middle = leaves_at(world, world.camera.center).last() else panic("no leaf is in the middle")
+  was = world.lawn.litter.leaves[in_middle].at
+
+  // The pointer may have another leaf at the time.
+  if each(false, true) {
+    finger.pull(edit world, place_under_leaves(world, 2), vec2(0, 200))
+  }
+
+  obey_all(
+    edit world,
+    orders_for_key(KeyEvent { key: "ArrowRight", shift: true }, 960.0, 600.0, :pull),
+  )
+  way = vec2(384, 0) * world.camera.millimeters_per_pixel()
+  expect (world.lawn.litter.leaves[in_middle].at - was - way).length() < 0.01
+  expect world.lawn.litter.grasp is none
 }

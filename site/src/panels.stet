@@ -45,6 +45,7 @@ pub view Population(census: Census) {
 table hint_for(tool: Tool?) -> Str {
   some(:scatter) => "Drag to scatter leaves."
   some(:rake)    => "Drag to rake up a pile."
+  some(:pull)    => "Drag a leaf to pull it."
   some(:walk)    => "Drag to walk over the lawn."
   none           => "Drag to look around."
 }
@@ -60,9 +61,11 @@ pub view Hint() {
 }
 
 pub view Controls() {
-  <div class="controls glass">
+  // A second finger lets go of a leaf, even if it lands here and not on the lawn.
+  <div class="controls glass" on.pointerdown={hands.stop_pulling()}>
     <ToolButton tool={:scatter} icon={icons.leaf} label="Scatter"/>
     <ToolButton tool={:rake} icon={icons.brush_cleaning} label="Rake"/>
+    <ToolButton tool={:pull} icon={icons.hand} label="Pull"/>
     <ToolButton tool={:walk} icon={icons.footprints} label="Walk"/>
     <ToolButton tool={none} icon={icons.move} label="Look"/>
     <hr/>

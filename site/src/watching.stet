@@ -58,8 +58,13 @@ fn describe_activity(worm: Worm, lawn: Lawn) -> Text {
 fn describe_tug(edge: Edge, lawn: Lawn) -> Text {
   holders =
     lawn.worms.count((_, worm) => worm.activity is :tugging(hold) and hold.edge.leaf == edge.leaf)
-  if holders == 1 { return "Hauling {name_of(edge, lawn.litter)} home." }
-  "A tug of war with {(holders - 1).with_noun("neighbor")}, over {name_of(edge, lawn.litter)}!"
+  (leaf, neighbors) = (name_of(edge, lawn.litter), (holders - 1).with_noun("neighbor"))
+  match (lawn.litter.is_held(edge.leaf), holders) {
+    (false, 1) => "Hauling {leaf} home."
+    (false, _) => "A tug of war with {neighbors}, over {leaf}!"
+    (true, 1) => "A tug of war with you, over {leaf}!"
+    (true, _) => "A tug of war with you and {neighbors}, over {leaf}!"
+  }
 }
 
 fn name_of(edge: Edge, litter: Litter) -> Text {

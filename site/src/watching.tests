@@ -52,6 +52,30 @@ test "every tugging worm's caption counts the others that have hold of its leaf"
   }
 }
 
+test "a worm that has hold of the gardener's leaf is in a tug of war with them, until they let go" {
+  var lawn = Lawn(1), seen = 0
+  for _ in 0..200 { lawn.step(0.1) }
+  (rivals, opening) =
+    each((0, "A tug of war with you, over a"), (1, "A tug of war with you and 1 neighbor, over a"))
+  tugging = lawn.worms.values().filter(worm => leaf_held_by(worm) is not none)
+  for worm in tugging.filter(other => rivals_of(other, lawn) == rivals) {
+    :tugging(hold) = worm.activity else continue
+    before = describe(worm, lawn)
+    lawn.take_leaf(lawn.litter.leaves[hold.edge.leaf].at)
+    expect if lawn.litter.is_held(hold.edge.leaf) {
+      describe(worm, lawn).starts_with(opening)
+    } else {
+      describe(worm, lawn) == before
+    }
+
+    if lawn.litter.is_held(hold.edge.leaf) { seen += 1 }
+    lawn.let_go()
+    expect describe(worm, lawn) == before
+  }
+
+  expect seen > 10
+}
+
 test "a worm that's underground can't be pointed at" {
   lawn = Lawn(1)
   expect worm_at(lawn, lawn.worms[9].burrow()) is none

@@ -6,10 +6,12 @@ import ./garden/lawn { Lawn, is_same_lawn }
 import ./rules/ledger { BurrowId }
 import ./watching
 
-// A tool that's dragged over the lawn acts once for each `stride`, in millimeters.
+// A tool that's dragged over the lawn acts once for each `stride`, in millimeters. Pull has no
+// stride, since its leaf keeps right up with the pointer.
 pub table Tool | stride: F32 {
   scatter      | 20
   rake         | 8
+  pull         | 0
   walk         | 270
 }
 
@@ -19,7 +21,9 @@ pub type Order =
   | move_view(at: Vec2, slide: Vec2, scale: F32)
   | stamp(at: Vec2)
   | grab(at: Vec2)
+  | take_leaf(at: Vec2)
   | drag(tool: Tool, to: Vec2)
+  | let_go
   | shake_tree
   | follow_a_worm
 
@@ -51,7 +55,9 @@ pub fn World.obey(edit self, order: Order) {
     :follow_a_worm => @follow_a_worm()
     :stamp(at) => @tread(@camera.place_under(at), vec2(0, -1))
     :grab(at) => (@tool_at, @is_following) = (@camera.place_under(at), false)
+    :take_leaf(at) => @lawn.take_leaf(@camera.place_under(at))
     :drag(tool, to) => @drag(tool, @camera.place_under(to))
+    :let_go => @lawn.let_go()
     :shake_tree => @lawn.shake_tree(@camera.center, @camera.span * 0.65)
     :move_view(at, slide, scale) => {
       @is_following = false
@@ -63,6 +69,9 @@ pub fn World.obey(edit self, order: Order) {
 
 fn World.point(edit self, at: Vec2) {
   @pointer = at / @camera.window
+
+  // A hand that's pulling against the watched worm passes over others without meaning them.
+  if @watched is some(id) and @lawn.worms[id].is_tugging_with_gardener(@lawn.litter) { return }
   if not @is_following and watching.worm_at(@lawn, @camera.place_under(at)) is some(id) {
     @watched = id
   }
@@ -93,12 +102,18 @@ fn World.stop_watching(edit self) {
 }
 
 fn World.drag(edit self, tool: Tool, to: Vec2) {
+  if tool == :pull {
+    @lawn.drag_leaf(to)
+    return
+  }
+
   while (to - @tool_at).length() >= tool.stride {
     heading = (to - @tool_at).normalize_or_zero()
     @tool_at += heading * tool.stride
     match tool {
       :scatter => @lawn.scatter(@tool_at)
       :rake => @lawn.rake(@tool_at, heading * tool.stride)
+      :pull => panic("Pull takes no strides")
       :walk => @tread(
         @tool_at + heading.perpendicular() * (if @is_left_foot_next { -70 } else { 70 }),
         heading,

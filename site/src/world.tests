@@ -1,3 +1,5 @@
+import ./looking { pixel_of }
+
 test "a walk leaves evenly spaced prints, left and right in turn" {
   var world = World()
   world.obey(:grab(vec2(100, 300)))
@@ -34,7 +36,16 @@ test "shaking the tree brings a shower of leaves down in view" {
 }
 
 // What a person can do, at places that run a little past the window's edges.
-type Deed = point | stamp | stroke(Tool) | zoom(u8) | shake_tree | follow | wait(is_hurried: Bool)
+type Deed =
+  | point
+  | stamp
+  | take_leaf
+  | let_go
+  | stroke(Tool)
+  | zoom(u8)
+  | shake_tree
+  | follow
+  | wait(is_hurried: Bool)
 
 // A panic in a frame would stop the world for good.
 test "no run of orders stops the world, or loses any leaf matter" (deeds: [(Deed, u8, u8); 12]) {
@@ -45,8 +56,11 @@ test "no run of orders stops the world, or loses any leaf matter" (deeds: [(Deed
     match deed {
       :point => world.obey(:point(at))
       :stamp => world.obey(:stamp(at))
+      :take_leaf => world.obey(:take_leaf(at))
+      :let_go => world.obey(:let_go)
       :stroke(tool) => {
         world.obey(:grab(vec2(480, 300)))
+        if tool == :pull { world.obey(:take_leaf(vec2(480, 300))) }
         world.obey(:drag(tool, at))
       }
       :zoom(tenths) => world.obey(:move_view(at, at - vec2(480, 300), F32(tenths) / 10))
@@ -75,6 +89,26 @@ test "a worm whose leaf is raked far away lets go, even while the night is pause
   world.obey(:grab(vec2(400, 300)))
   world.obey(:drag(:rake, vec2(1400, 300)))
   expect world.caption()?.starts_with("Snapping back! This worm is ") == true
+}
+
+test "a worm that's pulling against the gardener stays watched as the pointer passes others" {
+  var world = World()
+  for _ in 0..150 { world.step(0.1) }
+  world.obey(:follow_a_worm)
+  rival = world.lawn.worms[world.watched else panic("no worm is watched")]
+  :tugging(hold) = rival.activity else panic("it isn't tugging")
+  world.obey(:take_leaf(pixel_of(world, world.lawn.litter.leaves[hold.edge.leaf].at)))
+  world.obey(:grab(vec2(480, 300)))
+
+  other = watching.best_near(world.lawn, rival.head(), rival.id) else panic("there's no other")
+  passing = Order.point(pixel_of(world, world.lawn.worms[other].head()))
+  world.obey(passing)
+  expect world.watched == rival.id
+  expect world.caption()?.starts_with("A tug of war with you") == true
+
+  world.obey(:let_go)
+  world.obey(passing)
+  expect world.watched == other
 }
 
 // A fresh world, a few steps before a hatchling that's out on the grass comes home and leaves.

@@ -2,8 +2,8 @@
 import gpu
 import graphics { Fragment, RenderPass }
 import shading {
-  Quad, Rgb, Rgba, Vec2, abs, black, direction, fract, noise, rgb, saturate, sign,
-  smoothstep, vec2, white,
+  Quad, Rgb, Rgba, Vec2, abs, black, direction, fract, noise, rgb, saturate, sign, smoothstep, vec2,
+  white,
 }
 import ../garden/leaf { Leaf, seconds_to_appear }
 import ../garden/species { LobePlace, Species }
