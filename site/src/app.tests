@@ -488,6 +488,37 @@ test "a drag with the rake leaves bare grass behind it, and a pile at its end" {
   expect_mostly(tab, world, are.filter(place => is_bare(unraked, place)), is_autumnal)
 }
 
+// A few places well inside the blade of the leaf that the gardener holds.
+fn places_on_held_leaf(world: World) -> List<Vec2> {
+  grasp = world.lawn.litter.grasp else panic("no leaf is held")
+  leaf = world.lawn.litter.leaves[grasp.leaf]
+  List.filled_by(6, step => leaf.at + direction(leaf.angle) * (leaf.radius * F32(step) / 10))
+}
+
+test "a pulled leaf is drawn under the pointer during a pause, and the figures don't change" {
+  set_time_limit(20m)
+  tab = open_lawn()
+  tab.click("Pause")
+  tab.click("Pull")
+  wait(300ms)
+  (before, unpulled) = (figures(tab), twin_after(50ms))
+  var world = copy unpulled
+  world.obey(:take_leaf(vec2(480, 300)))
+  to = open_grass(unpulled)
+      .map(place => pixel_of(world, place).map(pixels => pixels.round()))
+      .first_where(pixel => {
+        world.obey(:drag(:pull, pixel))
+        places_on_held_leaf(world).all(place => is_bare(unpulled, place))
+      })
+    else panic("there's no room for the leaf")
+
+  drag(tab, vec2(480, 300), to)
+  let_pass(tab, 300ms)
+  expect figures(tab) == before
+  expect_mostly(tab, world, places_on_held_leaf(world), is_autumnal)
+  expect_mostly(tab, world, open_grass(world), is_green)
+}
+
 test "a walk leaves a line of bootprints, and the worms along it vanish" {
   set_time_limit(20m)
   tab = open_lawn()
@@ -563,6 +594,98 @@ test "Space presses the button that has the focus, and otherwise stamps" {
   expect caption_soon(tab)[0].starts_with("A tug of war with ")
   tab.press_in(css("canvas"), "space")
   expect caption_soon(tab) == ["Resting in its burrow."]
+}
+
+// Pauses on a followed worm that's in a tug of war, and chooses Pull. Returns a pixel on its leaf,
+// and another that's 20 pixels nearer to its hole.
+fn prepare_to_pull(tab: BrowserTab) -> (Vec2, Vec2) {
+  wait(14s)
+  tab.click("Pause")
+  tab.click("Follow")
+  wait(6s)
+  tab.click("Pull")
+
+  var world = twin_after(14_050ms)
+  world.obey(:follow_a_worm)
+  for _ in 0..360 { world.step(1.0 / 60.0, 0.0) }
+  worm = world.lawn.worms[world.watched else panic("no worm is watched")]
+  :tugging(hold) = worm.activity else panic("it isn't tugging")
+  from = pixel_of(world, world.lawn.litter.leaves[hold.edge.leaf].at)
+  (from, from + (worm.burrow() - worm.head()).normalize_or_zero() * 20)
+}
+
+fn is_pulling_back(tab: BrowserTab) -> Bool {
+  wait(300ms)
+  tab.has_text(css(".caption"), "A tug of war with you")
+}
+
+test "a worm pulls against the mouse for a minute, and Space startles it but doesn't let go" {
+  set_time_limit(20m)
+  tab = open_lawn()
+  (from, to) = prepare_to_pull(tab)
+  tab.click("Hurry")
+  tab.point_at(css("canvas"), from.x, from.y)
+  tab.pointer_down()
+  tab.point_at(css("canvas"), to.x, to.y)
+  let_pass(tab, 10s)
+  tab.set_gpu_drawing(false)
+  expect is_pulling_back(tab)
+
+  tab.press("space")  // The press has taken the focus from Hurry.
+  wait(150ms)
+  tab.press_in("Pause", "enter")
+  let_pass(tab, 300ms)
+  expect tab.has_text(css(".caption"), "Resting in its burrow.")
+
+  // The leaf still comes with the pointer, and covers the grass there.
+  x = [100.0, 200.0, 300.0, 700.0, 800.0].first_where(
+    across => is_green(tab.color_at(css("canvas"), across, 400.0))
+  ) else panic("there's no grass")
+  tab.point_at(css("canvas"), x, 400.0)
+  let_pass(tab, 200ms)
+  color = tab.color_at(css("canvas"), x, 400.0)
+  expect is_autumnal(color) and not is_green(color)
+}
+
+type Release = lift | second_finger | finger_on_buttons | another_tool | interruption
+
+test "the leaf is let go by a lift, a second finger, another tool or an interruption" {
+  set_time_limit(20m)
+  tab = open_lawn()
+  (from, to) = prepare_to_pull(tab)
+  for release in Release.all {
+    tab.click("Pull")
+    tab.finger_down(css("canvas"), from.x, from.y)
+    tab.finger_move(css("canvas"), to.x, to.y)
+    tab.finger_move(css("canvas"), from.x, from.y)
+    tab.press_in("Pull", "enter")
+    expect is_pulling_back(tab)
+
+    match release {
+      :lift => tab.finger_up()
+      :second_finger => tab.finger_down(css("canvas"), to.x, to.y, finger: 2)
+      :finger_on_buttons => tab.finger_down(css(".controls"), 20.0, 20.0, finger: 2)
+      :another_tool => tab.press_in("Rake", "enter")
+      :interruption => tab.cancel_touch()
+    }
+
+    expect not is_pulling_back(tab) and tab.has_text(css(".caption"), "A tug of war with ")
+    if release is not :lift | :interruption { tab.cancel_touch() }
+  }
+}
+
+test "a rake that's chosen in the middle of a pull doesn't sweep the leaf on" {
+  set_time_limit(20m)
+  tab = open_lawn()
+  (from, to) = prepare_to_pull(tab)
+  tab.point_at(css("canvas"), from.x, from.y)
+  tab.pointer_down()
+  tab.point_at(css("canvas"), to.x, to.y)
+  expect is_pulling_back(tab)
+
+  tab.press_in("Rake", "enter")
+  tab.point_at(css("canvas"), 950.0, 10.0)
+  expect not is_pulling_back(tab) and tab.has_text(css(".caption"), "A tug of war with ")
 }
 
 test "the hint says what the chosen tool does" {

@@ -82,7 +82,8 @@ pub fn Leaf.magnification(self) -> Vec2 {
   vec2(1, rock) * (1 + @height / 700)
 }
 
-// The part of it that's seen at a place, if any, as the way there from its middle once it has landed.
+// The part of it that's seen at a place, if any, as the way there from its middle once it has
+// landed.
 pub fn Leaf.part_seen_at(self, place: Vec2) -> Vec2? {
   part = ((place - @at).rotate(direction(-@angle)) / @magnification()).rotate(direction(@angle))
   if @covers(@at + part) { part } else { none }
