@@ -35,7 +35,7 @@ All times are the lawn's, so Hurry and Pause apply. Growing and breeding use no 
 - **Hatching.** After 30 seconds a cocoon becomes a pale worm, 100 mm long, with a new burrow there. It darkens as it grows, until it's 160 mm long, and inherits nothing from any earlier worm.
 - **Leaving.** The first 2,160 worms always stay. A hatched worm that has taken no leaf home for five minutes leaves for the deep, as soon as it's at home with nothing left to eat. Its burrow closes, watching it ends, and Follow goes on to another worm.
 - **Grass.** Heaps and bare earth show the castings of about the last six minutes, even beside a burrow that has closed. Over older ones the grass grows back, lusher than before. They all still count as castings. Clover and toadstools go by all of a burrow's castings, and wither with the last of a closed burrow's heap.
-- **Coming out.** A worm whose hole is covered stays under the leaves until it reaches open ground, so one in the middle of a pile can't be seen. Only the watched worm shows through whatever covers it, dimly, from hole to head. Cocoons and a watched worm's marks are drawn over the leaves.
+- **Coming out.** A worm whose hole is covered stays under the leaves until it reaches open ground, so one in the middle of a pile can't be seen. Only the watched worm shows through the leaves that cover it, from hole to head: as a dusky shape with a broken outline under those that lie on the ground, and faintly behind tufts and falling ones. Cocoons and a watched worm's marks are drawn over the leaves.
 
 ## The rules
 

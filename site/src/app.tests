@@ -742,6 +742,49 @@ test "following a worm closes in on it, says what it's doing, and marks its reac
   expect_mostly(tab, world, apart, color => not is_violet(color))
 }
 
+// Darker than a worm in the open, and bluer than a leaf, though the leaf's red still shows in it.
+fn is_dusky(color: TestColor) -> Bool {
+  color.b > 55 and color.g < min(color.b + 20, 140) and color.b + 30 < color.r < 225
+}
+
+// Presses Follow during a pause, on the page and on its twin, and waits for the view to get there.
+fn follow(tab: BrowserTab, edit world: World) -> Worm {
+  tab.set_gpu_drawing(false)
+  tab.click("Follow")
+  let_pass(tab, 6s)
+  world.obey(:follow_a_worm)
+  for _ in 0..360 { world.step(1.0 / 60.0, 0.0) }
+  world.lawn.worms[world.watched else panic("no worm is watched")]
+}
+
+// Places along a worm from its hole to its head, apart from those that its marks would cover.
+fn places_along(worm: Worm) -> List<Vec2> {
+  List
+    .filled_by(12, step => worms.pose_of(worm).spine(F32(step + 1) / 13))
+    .filter(
+      at => ((at - worm.burrow()).length() - 10).abs() > 1.5 and (at - worm.head()).length() > 11
+    )
+}
+
+test "a watched worm shows through the leaves that cover it, until another is watched" {
+  set_time_limit(20m)
+  tab = open_lawn()
+  wait(10s)
+  tab.click("Pause")
+  var world = twin_after(10_050ms)
+  first = follow(tab, edit world)
+  expect is_under_leaves(world, first, 1) and places_along(first).size >= 4
+  for place in places_along(first) { expect is_dusky(color_of(tab, world, place)) }
+
+  second = follow(tab, edit world)
+  expect second.id != first.id and is_under_leaves(world, second, 1)
+  for place in places_along(second) { expect is_dusky(color_of(tab, world, place)) }
+  for place in places_along(first) {
+    color = color_of(tab, world, place)
+    expect is_autumnal(color) and not is_dusky(color)
+  }
+}
+
 test "the world carries on while the GPU is lost, and is drawn again when it's back" {
   set_time_limit(20m)
   (tab, world) = (open_lawn(), twin_after(5050ms))

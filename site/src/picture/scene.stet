@@ -41,6 +41,7 @@ pub fn draw(world: World, canvas: HTMLCanvasElement) {
   })
 
   poses = worms.slip_under(worms_in_view(world.lawn, night), cover, night)
+  watched = worms.slip_under(watched_worm(world), cover, night)
   paint = frame.render_to_texture(frame.width, frame.height, transparent, (edit pass) => {
     pass.camera = night.view
     turf.draw(edit pass, richness, night)
@@ -48,6 +49,7 @@ pub fn draw(world: World, canvas: HTMLCanvasElement) {
     draw_layers(edit pass, world, sprouts.around(holes), lying, poses, night)
     leaves.draw(edit pass, falling, night)
     if world.watched is some(id) {
+      worms.draw_through(edit pass, watched, night)
       marks.draw_watched(edit pass, world.lawn.worms[id], world.lawn.litter, night)
     }
   })
@@ -116,6 +118,12 @@ fn worms_in_view(lawn: Lawn, night: Night) -> List<worms.Pose> {
   }
 
   poses
+}
+
+// This is empty unless a worm is watched, and is out.
+fn watched_worm(world: World) -> List<worms.Pose> {
+  worm = world.lawn.worms[world.watched else return []]
+  if worm.is_out() { [worms.pose_of(worm)] } else { [] }
 }
 
 fn tufts_in_view(litter: Litter, night: Night) -> List<tufts.Cone> {

@@ -158,3 +158,29 @@ pub fn draw(edit pass: RenderPass, poses: gpu.Buffer<Pose>, layer: Layer, night:
     },
   )
 }
+
+// Under the leaves it's a dusky shape with no gleam, on which their veins still show, and a broken
+// line tells it from a dark leaf. The rest is painted again in its own colors, which only shows
+// where a tuft or a falling leaf has covered it.
+fn Pose.color_through_leaves(self, skin: Skin, night: Night) -> Rgba {
+  outside = skin.offset.length() - @radius_at(skin.from_head)
+  dusk = rgb(0.07, 0.018, 0.09).mix(rgb(0.2, 0.17, 0.25), @paleness) * (1 + @saddle(skin.from_head))
+  dashes = night.coverage(abs(outside) - max(0.3, night.pixel * 0.5))
+    * smoothstep(-0.5, 0.1, cos(skin.from_head * 1.3))
+  under =
+    (dusk.opaque() * (night.coverage(outside) * 0.78)).mix(rgb(1, 0.75, 0.8).opaque(), dashes * 0.8)
+  open = @color_at(skin, night)
+  under.mix(open.rgb().opaque() * (open.a * 0.65), @openness(skin))
+}
+
+// Shows worms through all that has been drawn over them.
+pub fn draw_through(edit pass: RenderPass, poses: gpu.Buffer<Pose>, night: Night) {
+  pass.draw(
+    :triangle_strip,
+    2 * segments + 2,
+    poses.size,
+    :premultiplied,
+    (number, worm) => poses.items()[worm].corner(number, Vec2.zero(), true, night),
+    (_, skin, worm) => poses.items()[worm].color_through_leaves(skin, night),
+  )
+}
