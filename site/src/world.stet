@@ -50,6 +50,8 @@ pub fn World.new() -> World {
 }
 
 pub fn World.obey(edit self, order: Order) {
+  claim if order is :let_go { @lawn.litter.grasp is none }
+
   match order {
     :point(at) => @point(at)
     :follow_a_worm => @follow_a_worm()

@@ -5,7 +5,7 @@ import shading { Vec2, direction, sin, smoothstep }
 import ../rules/ledger { carries_on }
 import ../rules/memory { Memory }
 import ./dice { Dice }
-import ./litter { Edge, Litter, keeps_leaves, keeps_places, keeps_shapes }
+import ./litter { Edge, Litter, keeps_held_leaf, keeps_leaves, keeps_places, keeps_shapes }
 import ./worm { Activity, Hold, Survey, Worm, is_same_size, is_same_worm }
 
 const searching_speed: F32 = 38
@@ -40,6 +40,15 @@ pub fn step(edit worm: Worm, edit litter: Litter, seconds: F32, edit dice: Dice)
   claim keeps_shapes(old litter, litter) and keeps_leaves(old litter, litter)
   claim remembers_all(old worm, worm, old litter)
   claim worm.is_at_its_handhold(litter) and keeps_places(old litter, litter)
+
+  // A worm can't move a leaf that the gardener holds, but hangs on to it, and doesn't tire.
+  claim keeps_held_leaf(old litter, litter)
+  claim if old worm.activity is :tugging(hold)
+      and old litter.is_held(hold.edge.leaf)
+      and old litter.is_lying(hold.edge.leaf)
+      and old worm.is_at_its_handhold(old litter) {
+    identical(worm.activity, old worm.activity) and identical(worm.patience, old worm.patience)
+  }
 
   // A leaf only goes down the burrow of a worm that has hold of it, and never moves on to another.
   claim every id, before in old litter.ledger.leaves {
@@ -96,6 +105,13 @@ pub fn startle(edit worm: Worm, edit dice: Dice) {
 
 // A worm whose leaf has been moved is dragged along, or lets go if that's beyond its reach.
 pub fn follow_leaf(edit worm: Worm, litter: Litter) {
+  claim if old worm.activity is :tugging(hold)
+      and not old worm.can_reach(litter.place_of(hold.edge)) {
+    worm.activity is :snapping_back
+  } else {
+    identical(worm.activity, old worm.activity)
+  }
+
   if worm.activity is :tugging(hold) and not worm.stretch_to(litter.place_of(hold.edge)) {
     worm.activity = :snapping_back
   }

@@ -8,7 +8,9 @@ import ./cocoon { Cocoon, are_30_mm_apart, are_apart, seconds_to_hatch }
 import ./dice { Dice }
 import ./footstep { Footstep, seconds_to_fade }
 import ./leaf { seconds_to_appear }
-import ./litter { Litter, only_gains_leaves }
+import ./litter {
+  Litter, changes_only_grasp, keeps_held_leaf, moves_only_held_leaf, only_gains_leaves,
+}
 import ./plot
 import ./soil { Soil }
 import ./worm { Worm, hatchling, is_same_size, is_same_worm }
@@ -53,6 +55,10 @@ pub type Lawn {
     every j, other in @cocoons { i == j or are_30_mm_apart(laid.at, other.at) }
   }
   claim every method { is_same_lawn(old self, self) }
+  // No worm or footstep moves the leaf that the gardener holds, or takes it away.
+  claim every method except [take_leaf, let_go, drag_leaf, rake] {
+    keeps_held_leaf(old @litter, @litter)
+  }
   // A worm only goes by leaving for the deep.
   claim every method except [step, close_burrows] { @left == old @left }
   // Only time brings or takes a worm or a cocoon, so rakes and boots leave them alone.
@@ -241,9 +247,15 @@ pub fn Lawn.rake(edit self, at: Vec2, stroke: Vec2) {
   }
 }
 
-pub fn Lawn.take_leaf(edit self, at: Vec2) { @litter.take_leaf(at) }
+pub fn Lawn.take_leaf(edit self, at: Vec2) {
+  claim changes_only_grasp(old @litter, @litter) and identical(@worms, old @worms)
+
+  @litter.take_leaf(at)
+}
 
 pub fn Lawn.drag_leaf(edit self, to: Vec2) {
+  claim moves_only_held_leaf(old @litter, @litter)
+
   @litter.drag_leaf(to)
   for _, edit worm in @worms {
     invariant every id, other in @worms { _rest.has(id) or other.is_at_its_handhold(@litter) }
@@ -252,7 +264,12 @@ pub fn Lawn.drag_leaf(edit self, to: Vec2) {
   }
 }
 
-pub fn Lawn.let_go(edit self) { @litter.let_go() }
+pub fn Lawn.let_go(edit self) {
+  claim @litter.grasp is none
+  claim changes_only_grasp(old @litter, @litter) and identical(@worms, old @worms)
+
+  @litter.let_go()
+}
 
 pub fn Lawn.tread(edit self, footstep: Footstep) { @footsteps.push(footstep) }
 

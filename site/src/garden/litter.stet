@@ -59,6 +59,34 @@ pub type Litter {
   claim every method except [step, eat_tufts] { keeps_leaves(old self, self) }
   // Only time, the rake and the gardener's hand move a leaf.
   claim every method except [step, eat_tufts, rake, drag_leaf] { keeps_places(old self, self) }
+  // The leaf that the gardener holds is loose, so no worm has taken it in.
+  claim if @grasp is some(grasp) {
+    @has(grasp.leaf) and @ledger.leaves[grasp.leaf].burrow is none
+  }
+  // Only the gardener takes hold of a leaf, moves it while it's held, or lets it go.
+  claim every method except [take_leaf, let_go, drag_leaf, rake] { keeps_held_leaf(old self, self) }
+
+// The gardener holds the same leaf, if any, and it lies just as it did.
+pub spec fn keeps_held_leaf(before: Litter, after: Litter) -> Bool {
+  identical(after.grasp, before.grasp)
+    and (if before.grasp is some(grasp) {
+      after.leaves[grasp.leaf].lies_like(before.leaves[grasp.leaf])
+    })
+}
+
+// Nothing has changed but what the gardener holds, so no leaf bears any mark of having been held.
+pub spec fn changes_only_grasp(before: Litter, after: Litter) -> Bool {
+  identical(after, Litter { ..before, grasp: after.grasp })
+}
+
+// Every leaf but the held one is as it was, and so is the ledger.
+pub spec fn moves_only_held_leaf(before: Litter, after: Litter) -> Bool {
+  identical(after.grasp, before.grasp)
+    and identical(after.ledger, before.ledger)
+    and (every id, leaf in before.leaves {
+      before.is_held(id) or identical(after.leaves[id], leaf)
+    })
+}
 
 // Every id stands for the leaf that it stood for before, even if that has been eaten.
 pub spec fn keeps_shapes(before: Litter, after: Litter) -> Bool {
@@ -247,6 +275,7 @@ pub fn Litter.pull(edit self, edge: Edge, force: Vec2) {
 
 // Starts a lying leaf down the burrow that's at `at`.
 pub fn Litter.plant(edit self, edge: Edge, burrow: BurrowId, at: Vec2) {
+  proved require not @is_held(edge.leaf)
   claim if not old @is_lying(edge.leaf) { identical(self, old self) }
   claim if old @is_lying(edge.leaf) { @ledger.leaves[edge.leaf].burrow == burrow }
   claim if old @is_lying(edge.leaf) { @stands_by(edge, at) }
@@ -274,6 +303,12 @@ pub fn Litter.is_held(self, id: LeafId) -> Bool { @grasp is some(grasp) and gras
 
 // Takes hold of the topmost loose leaf at a place, or of nothing, in place of any that was held.
 pub fn Litter.take_leaf(edit self, at: Vec2) {
+  claim changes_only_grasp(old self, self)
+  claim (@grasp is none) == (every id in @loose { @leaves[id].part_seen_at(at) is none })
+  claim if @grasp is some(grasp) {
+    identical(@leaves[grasp.leaf].part_seen_at(at), some(grasp.part))
+  }
+
   var topmost: Grasp? = none, is_in_air = false
   for id in @loose {
     leaf = @leaves[id]
@@ -289,6 +324,9 @@ pub fn Litter.take_leaf(edit self, at: Vec2) {
 
 // Slides the held leaf over the ground and the other leaves, to bring the held part to a place.
 pub fn Litter.drag_leaf(edit self, to: Vec2) {
+  claim moves_only_held_leaf(old self, self)
+  claim if @grasp is some(grasp) { @loose.last() == grasp.leaf } else { identical(self, old self) }
+
   grasp = @grasp else return
   edit leaf = @leaves[grasp.leaf]
   (leaf.at, leaf.height) = (plot.keep_inside(to - grasp.part), 0)
@@ -296,4 +334,8 @@ pub fn Litter.drag_leaf(edit self, to: Vec2) {
   @loose.push(grasp.leaf)
 }
 
-pub fn Litter.let_go(edit self) { @grasp = none }
+pub fn Litter.let_go(edit self) {
+  claim @grasp is none and changes_only_grasp(old self, self)
+
+  @grasp = none
+}
