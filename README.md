@@ -43,7 +43,7 @@ The modules in site/src/rules keep the four rules in whole numbers, and no other
 
 ### A worm grips the narrowest point that it has felt
 
-- **Proved.** When a worm's head comes to the point that it's feeling for, that point goes into its memory. No step of the worm adds anything else, or loses anything until it turns for home. Every worm that's going for a grip or tugging has felt that point, has felt none narrower, and can fit it in its hole, and the point is one that the outline marks as an end. All that it remembers is of the leaf that it's at, even though ids are used again. A tugging worm's mouth is on that point, after every step and every stroke of the rake. A memory gives a handhold whenever any point in it fits.
+- **Proved.** When a worm's head comes to the point that it's feeling for, that point goes into its memory. No step of the worm adds anything else, or loses anything until it turns for home. Every worm that's going for a grip or tugging has felt that point, has felt none narrower, and can fit it in its hole, and the point is one that the outline marks as an end. All that it remembers is of the leaf that it's at, even though ids are used again. A tugging worm's mouth is on that point, after every step, every stroke of the rake and every pull. A memory gives a handhold whenever any point in it fits.
 - **Only tested.** That a felt width is right for the leaf at its real size, to within a quarter of a millimeter. Where an outline's points lie, that its ends are the stalk and the tips of the lobes, and that the head comes to none but the one that it's feeling for. That a worm does take an end that fits, since one that never gripped would satisfy the claims.
 
 A point's width is how much leaf crosses a small circle around it, whose radius is about a fifteenth of the leaf's length. So it's less than the leaf's breadth on a broad side, and twice the stalk's thickness partway along the stalk. Of two equally narrow points, a worm takes the later.
@@ -75,13 +75,18 @@ A point's width is how much leaf crosses a small circle around it, whose radius 
 - **Proved.** Every cocoon is on the lawn, and at least 30 mm from every burrow and every other cocoon. Worms and cocoons never exceed 4,000. A cocoon is laid within its worm's reach. A worm counts just the leaves that it takes home, and is picked to lay exactly when it takes a third, a sixth and so on. Nothing that a person does moves or removes a cocoon.
 - **Only tested.** That a worm that's picked does lay one cocoon if there's room, since one that never laid would satisfy the claims, and that it favors the side with more leaves.
 
+### Your hand moves one leaf, and leaves no trace
+
+- **Proved.** You hold one leaf at most, and it hasn't entered a burrow. A press takes a leaf exactly when a loose one is seen there, and holds it by that place. A drag puts the held leaf on top, and changes no other leaf and nothing in the ledger. No step of the lawn, footstep or shower moves the held leaf or takes it from you. Taking and letting go change no leaf and no worm, and after the order to let go you hold nothing. A worm's step keeps its hold on a held leaf that's on the ground, and uses none of its patience. A worm that's asked to follow its leaf lets go exactly when its handhold is out of reach.
+- **Only tested.** What's seen at a place, and that the leaf taken is the topmost. That it comes to the pointer and stays on the lawn. That worms find and grip it, and haul on afterward. That each way of letting go gives that order, so that the rake never meets a held leaf. The caption, and that the worm stays watched.
+
 ### Where the proofs stop
 
-They say nothing of a step that panics or never ends, and either would stop the world. Some indexes and sums are only checked as the page runs. So are two things that the code panics on: a new leaf whose id is in use, and a tuft in the wrong burrow. The proof that there's only one world relies on Stet's model of a page, which is experimental.
+They say nothing of a step that panics or never ends, and either would stop the world. Some indexes and sums are only checked as the page runs. So are three things that the code panics on: a new leaf whose id is in use, a tuft in the wrong burrow, and a stride taken with Pull. The proof that there's only one world relies on Stet's model of a page, which is experimental.
 
 A worm that's startled is proved to let go of its leaf and start snapping back, unless it's at home already. Which worms a footstep startles, and that they get home, are only tested, as are all other motion, the camera, the controls and the shaders.
 
-Tests run the lawn for six minutes, and garden it at random for eight, through a full lawn and ids that are used again, checking the rules as they go. They also leave it alone for half an hour, watch a raked pile for as long, and feed it until worms and cocoons number 4,000. The page's tests scatter, rake, walk, stamp, pan, pinch, turn the wheel and press keys, and fit the panels to windows from 320 pixels wide, and the lower ones to a fifth of a phone. They look in the picture for grass, leaves, worms over and under leaves, cocoons, pale hatchlings, holes, tufts, castings, earth, regrown grass, sprouts, bootprints, ripples, a watched worm's marks and the lantern. A test's browser can click the right button, but can't drag with it or aim the wheel, so those two are tested with made-up events, and have been tried once in Chromium itself. Dew, shadows and the moon's dappling have only been looked at. It has only been run on a software GPU, so its frame rate on a real one isn't known.
+Tests run the lawn for six minutes, and garden it at random for eight, through a full lawn and ids that are used again, checking the rules as they go. They also leave it alone for half an hour, watch a raked pile for as long, and feed it until worms and cocoons number 4,000. The page's tests scatter, rake, pull, walk, stamp, pan, pinch, turn the wheel and press keys, and fit the panels to windows from 320 pixels wide, and the lower ones to a fifth of a phone. They look in the picture for grass, leaves, worms over and under leaves, cocoons, pale hatchlings, holes, tufts, castings, earth, regrown grass, sprouts, bootprints, ripples, a pulled leaf, a watched worm's marks, its shape under leaves, and the lantern. A test's browser can click the right button, but can't drag with it or aim the wheel, so those two are tested with made-up events, and have been tried once in Chromium itself. Lifting the main button while another stays down is meant to let go of a leaf, but hasn't been tried. Dew, shadows, the moon's dappling and a watched worm behind falling leaves have only been looked at. It has only been run on a software GPU, so its frame rate on a real one isn't known.
 
 ## The code
 
