@@ -39,60 +39,64 @@ All times are the lawn's, so Hurry and Pause apply. Growing and breeding use no 
 
 ## The rules
 
-The modules in site/src/rules keep the four rules in whole numbers, and no other module can write their fields. The claims in garden/ carry the rules on to every worm and leaf on the lawn, at the size that each worm has at that moment, and through every hatching and leaving.
+Each rule says what's proved about the simulation, and what's only tested. The gaps that they all share are under "Where the proofs stop".
 
 ### A worm grips the narrowest point that it has felt
 
-- **Proved.** When a worm's head comes to the point that it's feeling for, that point goes into its memory. No step of the worm adds anything else, or loses anything until it turns for home. Every worm that's going for a grip or tugging has felt that point, has felt none narrower, and can fit it in its hole, and the point is one that the outline marks as an end. All that it remembers is of the leaf that it's at, even though ids are used again. A tugging worm's mouth is on that point, after every step, every stroke of the rake and every pull. A memory gives a handhold whenever any point in it fits.
-- **Only tested.** That a felt width is right for the leaf at its real size, to within a quarter of a millimeter. Where an outline's points lie, that its ends are the stalk and the tips of the lobes, and that the head comes to none but the one that it's feeling for. That a worm does take an end that fits, since one that never gripped would satisfy the claims.
+- **Proved.** A worm remembers each point that it feels on its leaf, and nothing else, until it turns for home. The point that it grips is one of those, and none of them is narrower. That point is an end of the leaf, and fits the worm's hole. While it tugs, its mouth stays on that point, however the leaf is moved.
+- **Only tested.** That a worm does grip an end that fits, since one that never gripped would satisfy the proofs. That a felt width is the leaf's real width, to within a quarter of a millimeter. That the points lie on the leaf's edge, that its ends are the stalk and the tips of the lobes, and that a worm feels every point that its head comes to.
 
 A point's width is how much leaf crosses a small circle around it, whose radius is about a fifteenth of the leaf's length. So it's less than the leaf's breadth on a broad side, and twice the stalk's thickness partway along the stalk. Of two equally narrow points, a worm takes the later.
 
 ### A worm never reaches beyond its own length
 
-- **Proved.** Its head is never farther from its tail than its length. Each move is checked, and is made exactly when it's within reach. No step of the world, and nothing that a person does, moves a worm's tail, or shrinks it or its hole. Its length is always what it began with, plus 1 mm for each 50 mg of its own burrow's castings, up to 200 mm, and its hole is the one for that length.
-- **Only tested.** Its girth, turning those whole numbers into places on the lawn, and that the curved body on the screen is no longer than the worm.
+- **Proved.** Its head is never farther from its tail than its length, and a move is refused exactly when it would go beyond that. Nothing moves a worm's tail, or shrinks the worm or its hole. Its length is always what it began with, plus 1 mm for each 50 mg of its own castings, up to 200 mm, and its hole is the one for that length.
+- **Only tested.** Its girth, that it's drawn where it is, and that the curved body on the screen is no longer than the worm.
 
 ### A leaf enters only one burrow
 
-- **Proved.** A worm's step only takes a leaf down its own burrow, and only if it's tugging that leaf. The tuft then starts at that worm's hole, with the point that the worm chose going in first. No two worms have the same burrow in the ledger. Once a leaf has entered a burrow, the ledger refuses it to every other, and its castings go to that burrow alone. Each leaf in the ledger is in the lawn's lists just once, either loose or as one tuft of that burrow, and nothing else is in them. Its id can't be used again until all of it is eaten.
+- **Proved.** A worm only takes a leaf down its own burrow, and only if it's tugging that leaf. The tuft starts at that worm's hole, with the gripped point going in first. No two worms share a burrow. Once a leaf has entered a burrow, no other can have any of it, or any of its castings. Until it's all eaten, each leaf is on the lawn just once, either loose or as a tuft.
 - **Only tested.** That a leaf is hauled all the way to the hole before it goes in, that its tuft stays and is drawn there, and that the first of two worms wins when both get a leaf home at once.
 
 ### Leaf matter adds up exactly
 
-- **Proved.** The milligrams on the surface, underground and in castings always equal all that has fallen, and each figure of the tally is the one that its name says. A new leaf adds just its own mass, unless the lawn is full, when it changes nothing. A loose leaf is all on the surface. What has fallen, and each burrow's castings, never go down, even once it has closed, so the ledger can't be started afresh. The page's loop makes only one world.
+- **Proved.** The milligrams on the surface, underground and in castings always add up to all that has fallen, and each of the four figures counts what its name says. A new leaf adds just its own mass, or nothing if the lawn is full. A loose leaf is all on the surface. What has fallen never goes down, and nor do a burrow's castings, even once it has closed. The page never starts the world afresh during a visit.
 - **Only tested.** That tufts do sink and get eaten, and that the page prints those figures and draws their shares.
 
 "On the surface" includes leaves that are still in the air, and the part of a tuft that sticks out. Clover and toadstools only show how rich the earth is, and use no matter.
 
 ### The worms are all accounted for
 
-- **Proved.** They always number 2,160, plus those that have hatched, less those that have left, and the first 2,160 are always there. Each has its own burrow in the ledger, whose number is never used again. No burrow closes while any of a leaf is in it. A worm leaves exactly when it's a hatched one, its clock has reached five minutes, it's at home and its burrow is empty. A cocoon hatches where it lies, as a worm of 100 mm with no leaves and no castings.
-- **Only tested.** The clocks: that a cocoon takes 30 seconds, and that a worm's five minutes run from its hatching or its last leaf. That watching a worm ends when it leaves, and that the page prints those numbers.
+- **Proved.** They always number 2,160, plus those that have hatched, less those that have left, and the first 2,160 are always there. A hatchling has a new burrow where its cocoon lay, and starts at 100 mm with no leaves and no castings. A worm leaves exactly when it's a hatched one, has gone unfed for five minutes, is at home and has nothing left in its burrow. No burrow closes while any of a leaf is in it.
+- **Only tested.** That every cocoon stays where it was laid, and hatches after 30 seconds. That a worm's five minutes are counted rightly, from its hatching or its last leaf. That watching a worm ends when it leaves, and that the page prints those numbers.
 
 ### A cocoon always has room
 
-- **Proved.** Every cocoon is on the lawn, and at least 30 mm from every burrow and every other cocoon. Worms and cocoons never exceed 4,000. A cocoon is laid within its worm's reach. A worm counts just the leaves that it takes home, and is picked to lay exactly when it takes a third, a sixth and so on. Nothing that a person does moves or removes a cocoon.
-- **Only tested.** That a worm that's picked does lay one cocoon if there's room, since one that never laid would satisfy the claims, and that it favors the side with more leaves.
+- **Proved.** Every cocoon is on the lawn, and at least 30 mm from every open burrow and every other cocoon. Worms and cocoons never exceed 4,000. A worm earns a cocoon with exactly every third leaf that it takes home, and can only lay it within its reach. Nothing that you do moves or removes a cocoon.
+- **Only tested.** That a worm lays just the cocoons that it earns, and does lay them if there's room, since one that never laid would satisfy the proofs. That it favors the side with more leaves.
 
 ### Your hand moves one leaf, and leaves no trace
 
-- **Proved.** You hold one leaf at most, and it hasn't entered a burrow. A press takes a leaf exactly when a loose one is seen there, and holds it by that place. A drag puts the held leaf on top, and changes no other leaf and nothing in the ledger. No step of the lawn, footstep or shower moves the held leaf or takes it from you. Taking and letting go change no leaf and no worm, and after the order to let go you hold nothing. A worm's step keeps its hold on a held leaf that's on the ground, and uses none of its patience. A worm that's asked to follow its leaf lets go exactly when its handhold is out of reach.
-- **Only tested.** What's seen at a place, and that the leaf taken is the topmost. That it comes to the pointer and stays on the lawn. That worms find and grip it, and haul on afterward. That each way of letting go gives that order, so that the rake never meets a held leaf. The caption, and that the worm stays watched.
+- **Proved.** You hold one leaf at most, and it's a loose one. Taking hold gets a leaf exactly when one is seen at that place. Dragging puts it on top, and changes no other leaf and none of the figures. No worm, footstep or shower moves it or takes it from you. A worm that's tugging it hangs on without tiring, unless it's startled or you draw its handhold out of reach. Taking hold and letting go, in themselves, change no leaf and no worm.
+- **Only tested.** Which leaves are seen at a place, and that you get the topmost. That it follows the pointer and stays on the lawn. That worms find and grip it, and haul on afterward. That each way of letting go works, so that the rake never meets a held leaf. The caption, and that the worm stays watched.
+
+A worm doesn't always haul on when you let go, as REVIEWS.md shows. If the pointer never moved, lifting it stamps, however long you held the leaf. And a worm that was already tired gets no strength back, so it may soon give up.
 
 ### Where the proofs stop
 
-They say nothing of a step that panics or never ends, and either would stop the world. Some indexes and sums are only checked as the page runs. So are three things that the code panics on: a new leaf whose id is in use, a tuft in the wrong burrow, and a stride taken with Pull. The proof that there's only one world relies on Stet's model of a page, which is experimental.
+Many of the proofs are about one action, such as a worm making a move, a burrow closing, or your hand taking a leaf. That the lawn and the controls use each action at the right time, and do nothing else besides, is only tested.
+
+The proofs say nothing of a step that crashes or never ends, and either would stop the world. Some indexes and sums are only checked as the page runs. So are three mistakes that the code stops on: a new leaf with the number of one that's still there, a tuft in the wrong burrow, and Pull being used as if it were a sweeping tool. The proof that the world is never started afresh relies on Stet's model of a page, which is experimental.
 
 A worm that's startled is proved to let go of its leaf and start snapping back, unless it's at home already. Which worms a footstep startles, and that they get home, are only tested, as are all other motion, the camera, the controls and the shaders.
 
-Tests run the lawn for six minutes, and garden it at random for eight, through a full lawn and ids that are used again, checking the rules as they go. They also leave it alone for half an hour, watch a raked pile for as long, and feed it until worms and cocoons number 4,000. The page's tests scatter, rake, pull, walk, stamp, pan, pinch, turn the wheel and press keys, and fit the panels to windows from 320 pixels wide, and the lower ones to a fifth of a phone. They look in the picture for grass, leaves, worms over and under leaves, cocoons, pale hatchlings, holes, tufts, castings, earth, regrown grass, sprouts, bootprints, ripples, a pulled leaf, a watched worm's marks, its shape under leaves, and the lantern. A test's browser can click the right button, but can't drag with it or aim the wheel, so those two are tested with made-up events, and have been tried once in Chromium itself. Lifting the main button while another stays down is meant to let go of a leaf, but hasn't been tried. Dew, shadows, the moon's dappling and a watched worm behind falling leaves have only been looked at. It has only been run on a software GPU, so its frame rate on a real one isn't known.
+Tests run the lawn for six minutes, and garden it at random for eight, through a full lawn and new leaves that replace eaten ones, checking the rules as they go. They also leave it alone for half an hour, watch a raked pile for as long, and feed it until worms and cocoons number 4,000. The page's tests scatter, rake, pull, walk, stamp, pan, pinch, turn the wheel and press keys, and fit the panels to windows from 320 pixels wide, and the lower ones to a fifth of a phone. They look in the picture for grass, leaves, worms over and under leaves, cocoons, pale hatchlings, holes, tufts, castings, earth, regrown grass, sprouts, bootprints, ripples, a pulled leaf, a watched worm's marks, its shape under leaves, and the lantern. A test's browser can click the right button, but can't drag with it or aim the wheel, so those two are tested with made-up events, and have been tried once in Chromium itself. Lifting the main button while another stays down lets go of a leaf, which has no test, and has been tried there once too. Dew, shadows, the moon's dappling and a watched worm behind falling leaves have only been looked at. It has only been run on a software GPU, so its frame rate on a real one isn't known.
 
 ## The code
 
 It's all in site/src.
 
-- rules/ has the three modules that the proofs start from.
+- rules/ has the three modules that the proofs start from. They work in whole numbers, and no other module can write their fields. The claims in garden/ carry their rules on to every worm and leaf.
 - garden/ is the simulation, which runs on the CPU. Start with behavior.stet, which is a worm's night, and then lawn.stet, where worms lay, hatch and leave. The worms feel the same leaf formulas, in species.stet, that the shaders draw.
 - picture/ has the shaders, and scene.stet puts them in order. There are no images.
 - world.stet joins the lawn to the camera and the tools, stage.stet runs it, and hands.stet and panels.stet are the controls.
