@@ -647,6 +647,50 @@ test "a worm pulls against the mouse for a minute, and Space startles it but doe
   expect is_autumnal(color) and not is_green(color)
 }
 
+test "the worms haul on when a leaf that was held still is let go, by a mouse or by a finger" {
+  set_time_limit(20m)
+  for is_finger in [false, true] {
+    tab = open_lawn()
+    _ = prepare_to_pull(tab)
+    tab.click("Pause")
+    if is_finger {
+      tab.finger_down(css("canvas"), 557.0, 270.0)
+    } else {
+      tab.point_at(css("canvas"), 557.0, 270.0)
+      tab.pointer_down()
+    }
+
+    wait(10s)
+    expect tab.has_text(css(".caption"), "A tug of war with you and 1 neighbor")
+    if is_finger { tab.finger_up() } else { tab.pointer_up() }
+    wait(500ms)
+    expect tab.has_text(css(".caption"), "A tug of war with 1 neighbor")
+    tab.close()
+  }
+}
+
+test "a press on a leaf is timed by the gardener's clock, during a pause and during Hurry" {
+  set_time_limit(20m)
+  tab = open_lawn()
+  _ = prepare_to_pull(tab)
+  tab.point_at(css("canvas"), 557.0, 270.0)
+  tab.pointer_down()
+  wait(700ms)
+  tab.pointer_up()
+  expect caption_soon(tab) == ["A tug of war with 1 neighbor, over a birch leaf!"]
+
+  tab.click("Hurry")
+  tab.point_at(css("canvas"), 557.0, 270.0)
+  tab.pointer_down()
+  wait(300ms)
+  expect tab.has_text(css(".caption"), "A tug of war with you")
+  tab.pointer_up()
+  wait(150ms)
+  tab.click("Pause")
+  wait(300ms)
+  expect tab.has_text(css(".caption"), "Resting in its burrow.")
+}
+
 type Release = lift | second_finger | finger_on_buttons | another_tool | interruption
 
 test "the leaf is let go by a lift, a second finger, another tool or an interruption" {
