@@ -154,6 +154,63 @@ test "a tap on a leaf with Pull only stamps, even if the finger slips a little" 
   expect world.lawn.litter == World().lawn.litter and world.lawn.footsteps.size == 1
 }
 
+// The event at a place, so many milliseconds after the page was opened.
+fn pointer_at(world: World, place: Vec2, touch: Bool, time: Int) -> PointerEvent {
+  PointerEvent { ..finger_at(world, place), touch, time_stamp: F64(time) }
+}
+
+type Milliseconds = Int where 0 <= it <= 1200
+
+// With `key_after`, Shift and an arrow are pressed that far into it, which lets go of any leaf.
+data StillPress {
+  in_hand: Tool?,
+  is_on_leaf: Bool,
+  touch: Bool,
+  length: Milliseconds,
+  key_after: Milliseconds? = none,
+}
+
+// The lawn's speed, which must make no difference, is 0, 1 or 6.
+fn expect_stamps_unless_held(presses: [StillPress], speed: F64) {
+  var world = World(), hand = Gesture {}
+  for index, press in presses {
+    place = place_under_leaves(world, if press.is_on_leaf { 1 } else { 0 })
+    (start, stamps) = (5000 * index, world.lawn.footsteps.size)
+    obey_all(edit world, hand.press(pointer_at(world, place, press.touch, start), press.in_hand))
+    var held_for = if press.in_hand == :pull and press.is_on_leaf { press.length } else { 0 }
+    if press.in_hand == :pull and press.key_after is some(time) and time < press.length {
+      key = KeyEvent { key: "ArrowUp", shift: true, time_stamp: F64(start + time) }
+      obey_all(edit world, orders_for_key(key, 960.0, 600.0, press.in_hand))
+      held_for = min(held_for, time)
+    }
+
+    world.step(1.0 / 60.0, speed)
+    obey_all(edit world, hand.lift(pointer_at(world, place, press.touch, start + press.length)))
+    expect world.lawn.footsteps.size == stamps + (if held_for >= 500 { 0 } else { 1 })
+    expect world.lawn.litter.grasp is none
+  }
+}
+
+test "a press that goes nowhere stamps, unless it has held a leaf for half a second" (
+  presses: [StillPress; 6],
+) {
+  expect_stamps_unless_held(presses, each(0.0, 1.0, 6.0))
+}
+
+test "the half second is exact, and only counts while the press has a leaf" {
+  held = StillPress { in_hand: :pull, is_on_leaf: true, touch: each(false, true), length: 1200 }
+  presses = [
+    StillPress { ..held, length: 499 },
+    StillPress { ..held, length: 500 },
+    StillPress { ..held, in_hand: :scatter },
+    StillPress { ..held, key_after: 499 },
+    StillPress { ..held, key_after: 500 },
+    StillPress { ..held, is_on_leaf: false },
+    StillPress { ..held, is_on_leaf: false, key_after: 600 },
+  ]
+  expect_stamps_unless_held(presses, 0.0)
+}
+
 test "a second finger lets go and moves the view, and neither picks the leaf up again" {
   var world = World(), fingers = Gesture {}
   from = place_under_leaves(world, 1)
