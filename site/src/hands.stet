@@ -8,8 +8,15 @@ import ./world { Order, Tool }
 // With no tool in hand, a drag moves the view.
 pub var tool: Tool? = :scatter
 
+// The finger or main button that's working the tool. Its times are the events' own, in
+// milliseconds.
+data Press {
+  began: F64,
+  let_go: F64? = none,  // When a key took its leaf away, if one has.
+}
+
 // A second finger, or a mouse button other than the main one, moves the view until all are lifted.
-type Gesture { pointers: gestures.Pointers = gestures.Pointers(), is_gardening: Bool = true }
+type Gesture { pointers: gestures.Pointers = gestures.Pointers(), working: Press? = none }
 
 var gesture = Gesture {}
 
@@ -21,7 +28,7 @@ pub fn pick_up(chosen: Tool?) {
 // What's left of the drag moves the view, so that another tool doesn't sweep the leaf on.
 pub fn stop_pulling() {
   if @tool != :pull { return }
-  @gesture.is_gardening = false
+  @gesture.working = none
   stage.send(:let_go)
 }
 
@@ -34,16 +41,17 @@ fn move_view(motion: Motion) -> Order {
 fn turn_wheel(event: PointerEvent) -> Order { move_view(gestures.wheel(event, always_zooms: true)) }
 
 fn Gesture.press(edit self, event: PointerEvent, in_hand: Tool?) -> List<Order> {
-  @is_gardening = event.button == 0 and @pointers.count() == 0
+  is_gardening = event.button == 0 and @pointers.count() == 0
+  @working = if is_gardening { Press { began: event.time_stamp } } else { none }
   @pointers.press(event)
   at = pixel(event.x, event.y)
-  [if @is_gardening and in_hand == :pull { :take_leaf(at) } else { :let_go }, :point(at), :grab(at)]
+  [if is_gardening and in_hand == :pull { :take_leaf(at) } else { :let_go }, :point(at), :grab(at)]
 }
 
 fn Gesture.move(edit self, event: PointerEvent, in_hand: Tool?) -> List<Order> {
   point = Order.point(pixel(event.x, event.y))
   motion = @pointers.move(event) else return [point]
-  if @is_gardening and in_hand is some(held) {
+  if @working is not none and in_hand is some(held) {
     [point, :drag(held, pixel(motion.x, motion.y))]
   } else {
     [point, move_view(motion)]
@@ -51,8 +59,13 @@ fn Gesture.move(edit self, event: PointerEvent, in_hand: Tool?) -> List<Order> {
 }
 
 fn Gesture.lift(edit self, event: PointerEvent) -> List<Order> {
-  is_tap = @pointers.lift(event) and @is_gardening
-  if is_tap { [:let_go, :stamp(pixel(event.x, event.y))] } else { [:let_go] }
+  is_tap = @pointers.lift(event)
+  if is_tap and @working is some(press) {
+    held_until = press.let_go else event.time_stamp
+    return [:tap(pixel(event.x, event.y), (held_until - press.began) / 1000.0), :let_go]
+  }
+
+  [:let_go]
 }
 
 fn Gesture.cancel(edit self, event: PointerEvent) -> List<Order> {
@@ -64,7 +77,13 @@ fn send_all(orders: [Order]) {
   for order in orders { stage.send(order) }
 }
 
-fn orders_for_key(event: KeyEvent, width: F64, height: F64, in_hand: Tool?) -> List<Order> {
+fn Gesture.press_key(
+  edit self,
+  event: KeyEvent,
+  width: F64,
+  height: F64,
+  in_hand: Tool?,
+) -> List<Order> {
   middle = pixel(width, height) / 2
   if event.key == " " { return [:stamp(middle)] }
 
@@ -73,9 +92,10 @@ fn orders_for_key(event: KeyEvent, width: F64, height: F64, in_hand: Tool?) -> L
   motion = gestures.key(as_if_on_lawn, width, height) else return []
   if event.shift and event.key.starts_with("Arrow") and in_hand is some(held) {
     // An arrow slides the lawn the other way, by a tenth of the window.
-    drag = Order.drag(held, middle - pixel(motion.dx, motion.dy) * 4)
-    if held == :pull { return [:grab(middle), :take_leaf(middle), drag, :let_go] }
-    return [:grab(middle), drag]
+    to = middle - pixel(motion.dx, motion.dy) * 4
+    if held != :pull { return [:grab(middle), :drag(held, to)] }
+    if edit @working is some(press) and press.let_go is none { press.let_go = event.time_stamp }
+    return [:grab(middle), :pull_leaf(middle, to)]
   }
 
   [move_view(motion)]
@@ -83,7 +103,7 @@ fn orders_for_key(event: KeyEvent, width: F64, height: F64, in_hand: Tool?) -> L
 
 pub fn press_key(event: KeyEvent) {
   (width, height) = Window.size()
-  send_all(orders_for_key(event, F64(width), F64(height), @tool))
+  send_all(@gesture.press_key(event, F64(width), F64(height), @tool))
 }
 
 pub view LawnCanvas() {

@@ -75,8 +75,8 @@ test "Shift and an arrow do what a drag from the middle does, with every tool" {
     ("ArrowDown", 480.0, 540.0),
   )
 
-  by_key = world_after(orders_for_key(KeyEvent { key, shift: true }, 960.0, 600.0, held))
-  var mouse = Gesture {}
+  var keys = Gesture {}, mouse = Gesture {}
+  by_key = world_after(keys.press_key(KeyEvent { key, shift: true }, 960.0, 600.0, held))
   by_mouse = world_after(mouse.stroke_from(480.0, 300.0, main_button, x, y, held))
   expect by_key.camera == World().camera
   expect by_key.lawn == by_mouse.lawn and by_key.lawn != World().lawn
@@ -88,7 +88,8 @@ test "the other keys of the view move it, and leave the lawn alone" {
     ("ArrowLeft", true, none),
     ("+", true, :rake),
   )
-  world = world_after(orders_for_key(KeyEvent { key, shift }, 960.0, 600.0, in_hand))
+  var keys = Gesture {}
+  world = world_after(keys.press_key(KeyEvent { key, shift }, 960.0, 600.0, in_hand))
   expect world.camera != World().camera and world.lawn == World().lawn
 }
 
@@ -180,7 +181,7 @@ fn expect_stamps_unless_held(presses: [StillPress], speed: F64) {
     var held_for = if press.in_hand == :pull and press.is_on_leaf { press.length } else { 0 }
     if press.in_hand == :pull and press.key_after is some(time) and time < press.length {
       key = KeyEvent { key: "ArrowUp", shift: true, time_stamp: F64(start + time) }
-      obey_all(edit world, orders_for_key(key, 960.0, 600.0, press.in_hand))
+      obey_all(edit world, hand.press_key(key, 960.0, 600.0, press.in_hand))
       held_for = min(held_for, time)
     }
 
@@ -253,7 +254,7 @@ test "Shift and the right arrow pull the leaf in the middle to the right, and le
 
   obey_all(
     edit world,
-    orders_for_key(KeyEvent { key: "ArrowRight", shift: true }, 960.0, 600.0, :pull),
+    finger.press_key(KeyEvent { key: "ArrowRight", shift: true }, 960.0, 600.0, :pull),
   )
   way = vec2(384, 0) * world.camera.millimeters_per_pixel()
   expect (world.lawn.litter.leaves[in_middle].at - was - way).length() < 0.01

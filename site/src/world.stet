@@ -15,15 +15,21 @@ pub table Tool | stride: F32 {
   walk         | 270
 }
 
-// Something that the person has done. Places are in the window's pixels.
+// A press that has held a leaf for this long isn't a tap.
+const seconds_to_hold = 0.5
+
+// Something that the person has done. Places are in the window's pixels, and times are by the
+// person's own clock.
 pub type Order =
   | point(at: Vec2)
   | move_view(at: Vec2, slide: Vec2, scale: F32)
   | stamp(at: Vec2)
+  | tap(at: Vec2, seconds: F64)  // Any leaf that the press took was held for `seconds`.
   | grab(at: Vec2)
   | take_leaf(at: Vec2)
   | drag(tool: Tool, to: Vec2)
   | let_go
+  | pull_leaf(from: Vec2, to: Vec2)  // Takes a leaf, drags it and lets go, apart from any press.
   | shake_tree
   | follow_a_worm
 
@@ -38,6 +44,7 @@ pub type World {
   pointer: Vec2 = vec2(0.5, 0.5),
   lantern: Vec2 = vec2(0.5, 0.5),
   tool_at: Vec2 = Vec2.zero(),  // Where on the lawn the tool last acted.
+  has_press_taken_leaf: Bool = false,
   is_left_foot_next: Bool = false,
 }
   claim every method { is_same_lawn(old @lawn, @lawn) }
@@ -50,16 +57,28 @@ pub fn World.new() -> World {
 }
 
 pub fn World.obey(edit self, order: Order) {
-  claim if order is :let_go { @lawn.litter.grasp is none }
+  claim if order is :let_go | :pull_leaf(_, _) { @lawn.litter.grasp is none }
 
   match order {
     :point(at) => @point(at)
     :follow_a_worm => @follow_a_worm()
-    :stamp(at) => @tread(@camera.place_under(at), vec2(0, -1))
+    :stamp(at) => @stamp(at)
+    :tap(at, seconds) => if not @has_press_taken_leaf or seconds < seconds_to_hold { @stamp(at) }
     :grab(at) => (@tool_at, @is_following) = (@camera.place_under(at), false)
-    :take_leaf(at) => @lawn.take_leaf(@camera.place_under(at))
+    :take_leaf(at) => {
+      @lawn.take_leaf(@camera.place_under(at))
+      @has_press_taken_leaf = @lawn.litter.grasp is not none
+    }
     :drag(tool, to) => @drag(tool, @camera.place_under(to))
-    :let_go => @lawn.let_go()
+    :let_go => {
+      @lawn.let_go()
+      @has_press_taken_leaf = false
+    }
+    :pull_leaf(from, to) => {
+      @lawn.take_leaf(@camera.place_under(from))
+      @lawn.drag_leaf(@camera.place_under(to))
+      @lawn.let_go()
+    }
     :shake_tree => @lawn.shake_tree(@camera.center, @camera.span * 0.65)
     :move_view(at, slide, scale) => {
       @is_following = false
@@ -123,6 +142,8 @@ fn World.drag(edit self, tool: Tool, to: Vec2) {
     }
   }
 }
+
+fn World.stamp(edit self, at: Vec2) { @tread(@camera.place_under(at), vec2(0, -1)) }
 
 fn World.tread(edit self, at: Vec2, heading: Vec2) {
   @lawn.tread(Footstep { at, heading, is_left: @is_left_foot_next })

@@ -39,8 +39,10 @@ test "shaking the tree brings a shower of leaves down in view" {
 type Deed =
   | point
   | stamp
+  | tap(tenths: u8)
   | take_leaf
   | let_go
+  | pull_leaf
   | stroke(Tool)
   | zoom(u8)
   | shake_tree
@@ -56,8 +58,10 @@ test "no run of orders stops the world, or loses any leaf matter" (deeds: [(Deed
     match deed {
       :point => world.obey(:point(at))
       :stamp => world.obey(:stamp(at))
+      :tap(tenths) => world.obey(:tap(at, F64(tenths) / 10.0))
       :take_leaf => world.obey(:take_leaf(at))
       :let_go => world.obey(:let_go)
+      :pull_leaf => world.obey(:pull_leaf(vec2(480, 300), at))
       :stroke(tool) => {
         world.obey(:grab(vec2(480, 300)))
         if tool == :pull { world.obey(:take_leaf(vec2(480, 300))) }
