@@ -562,6 +562,24 @@ test "a worm stretches after a leaf that's drawn away, hangs on for a minute, an
   check_leaves(lawn)
 }
 
+test "a worm that's about to give up hauls its leaf home once the gardener has held it" {
+  var lawn = lawn_with_tug(0)
+  lawn.worms[middle_worm].patience = 1
+  var untouched = copy lawn
+  untouched.let_go()
+  for _ in 0..9 { untouched.step(0.1) }
+  expect untouched.worms[middle_worm].activity is :tugging(_)
+  for _ in 0..2 { untouched.step(0.1) }
+  expect untouched.worms[middle_worm].activity is :snapping_back
+
+  lawn.drag_leaf(lawn.litter.leaves[0].at + vec2(40, 0))
+  run_for(edit lawn, 2)
+  expect has_stalk_at(lawn, 100)
+  lawn.let_go()
+  run_for(edit lawn, 20)
+  expect lawn.litter.ledger.leaves[0].burrow == middle_worm
+}
+
 test "a worm hangs on to its full length, and snaps back when the leaf is drawn beyond that" {
   expect has_stalk_at(lawn_with_tug(89.9), 149.9)
   lawn = lawn_with_tug(90.1)
