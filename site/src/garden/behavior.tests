@@ -219,6 +219,61 @@ test "rivals don't tire of a leaf that the gardener holds, and fight on when it'
   expect patch.litter.ledger.leaves[0].burrow == 2
 }
 
+// How many steps the first worm goes on tugging for, if no time passes for the leaf, so that it
+// never comes home.
+fn Patch.endurance(self, rivals: u16, seconds: F32) -> Int {
+  var stuck = copy self, steps = 0
+  while stuck.worms[0].activity is :tugging(_) {
+    for _ in 0..rivals { stuck.litter.pull(Edge { leaf: 0, point: 0 }, Vec2.zero()) }
+    stuck.litter.step(0)
+    step(edit stuck.worms[0], edit stuck.litter, seconds, edit stuck.dice)
+    steps += 1
+  }
+
+  steps
+}
+
+// The gardener holds the leaf for so many steps, and lets go.
+fn Patch.hold(edit self, steps: Int, seconds: F32) {
+  @litter.take_leaf(vec2(500, 500))
+  for _ in 0..steps { step(edit @worms[0], edit @litter, seconds, edit @dice) }
+  @litter.let_go()
+}
+
+fn patch_just_gripped(seed: u32) -> Patch {
+  var patch = patch_with([worm_at(0, 500, 590, vec2(500, 530))], seed)
+  expect patch.run_until(now => now.worms[0].activity is :tugging(_))
+  patch
+}
+
+test "a worm that has hung on for a second outlasts any that has just gripped, however tired it was" (
+  seed: u32,
+  other_seed: u32,
+  tenths_left: u8,
+  extra_steps: u8,
+) {
+  (steps_a_second, rivals) = (each(60, 10), each<u16>(0, 1))
+  seconds = 1 / F32(steps_a_second)
+  var tired = patch_just_gripped(seed)
+  tired.worms[0].patience = F32(tenths_left) / 10 - 0.2
+  tired.hold(steps_a_second + extra_steps, seconds)
+  expect tired.endurance(rivals, seconds)
+    >= patch_just_gripped(other_seed).endurance(rivals, seconds)
+}
+
+test "a worm gains nothing from holds of under a second, even if they add up to more" {
+  var patch = patch_just_gripped(1)
+  patch.worms[0].patience = 5
+  var unheld = copy patch
+  for _ in 0..3 {
+    patch.hold(59, 1.0 / 60.0)
+    step(edit patch.worms[0], edit patch.litter, 1.0 / 60.0, edit patch.dice)
+    step(edit unheld.worms[0], edit unheld.litter, 1.0 / 60.0, edit unheld.dice)
+  }
+
+  expect patch.worms[0].patience == unheld.worms[0].patience
+}
+
 test "a worm can't take in a leaf that the gardener holds over its hole" {
   var patch = patch_with([], 1)
   patch.litter.step(0)

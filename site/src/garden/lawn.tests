@@ -580,6 +580,41 @@ test "a worm that's about to give up hauls its leaf home once the gardener has h
   expect lawn.litter.ledger.leaves[0].burrow == middle_worm
 }
 
+test "no worm that's let win gives up without a rival" {
+  set_time_limit(3m)
+  var lawn = Lawn(1), won = 0
+  run_for(edit lawn, 30)  // By now, the first tugs of war have left many winners tired.
+  haulers = lawn.worms.values().filter(worm => {
+    :tugging(hold) = worm.activity else return false
+    lawn.litter.leaves[hold.edge.leaf].holders == 1
+      and (worm.head() - worm.burrow()).length() + 40 < worm.length()
+  })
+
+  // These are the 24 that have least strength left.
+  for worm in haulers.sorted_by(worm => (worm.patience * 100).to_int_clamped())[..24] {
+    :tugging(hold) = worm.activity else panic("it's hauling")
+    var trial = copy lawn
+    at = trial.litter.leaves[hold.edge.leaf].at
+    trial.take_leaf(at)
+    if not trial.litter.is_held(hold.edge.leaf) { continue }
+    trial.drag_leaf(at + (worm.head() - worm.burrow()).normalize_or_zero() * 40)
+    run_for(edit trial, 2)
+    trial.let_go()
+
+    var has_rival = false
+    while trial.worms[worm.id].activity is :tugging(_) and not has_rival {
+      trial.step(0.1)
+      has_rival = trial.litter.leaves[hold.edge.leaf].holders > 1
+    }
+
+    if has_rival { continue }
+    expect trial.litter.ledger.leaves[hold.edge.leaf].burrow == worm.id
+    won += 1
+  }
+
+  expect won >= 8
+}
+
 test "a worm hangs on to its full length, and snaps back when the leaf is drawn beyond that" {
   expect has_stalk_at(lawn_with_tug(89.9), 149.9)
   lawn = lawn_with_tug(90.1)
