@@ -22,7 +22,7 @@ The figures say where the leaf matter is, how many worms and cocoons there are, 
 
 - **Taking it.** A press with Pull holds the topmost loose leaf there, by the place that you pressed. A tuft isn't loose, and a press on bare ground takes nothing. The leaf only comes to the top once you drag it, so a tap leaves it as it was, and stamps. But a press that has held a leaf for half a second or more isn't a tap. That's by your own clock, whether the lawn is paused or hurried. A leaf that's in the air is above those on the ground, and comes down when you drag it.
 - **Dragging it.** It slides after the pointer without turning, stays on the lawn, and moves no other leaf. If the view moves while you hold it, it catches up when the pointer next moves.
-- **The worms** find, feel and grip it like any other, but can't haul it or take it in, even over their own holes. One that has hold of it stretches after it and doesn't tire. It snaps back if a footstep startles it, or if you draw its handhold beyond its length. If it's watched, its caption says that it's in a tug of war with you, and it stays watched whichever worms the pointer passes.
+- **The worms** find, feel and grip it like any other, but can't haul it or take it in, even over their own holes. One that has hold of it stretches after it and doesn't tire. Once it has hung on for a second of the lawn's time, without a break, it has its strength back, and will last at least as long as any worm that has just gripped. Each lasts a little longer by its own amount, so that a tug of war still has a winner. A shorter hold, or one during a pause, leaves it as strong as it was. It snaps back if a footstep startles it, or if you draw its handhold beyond its length. If it's watched, its caption says that it's in a tug of war with you, and it stays watched whichever worms the pointer passes.
 - **Letting go.** You let go when you lift your finger or the button, put down a second finger or choose another tool, and when the browser interrupts the touch. What's left of that drag moves the view. The leaf stays where it is and is an ordinary one again, and a worm that has hold of it hauls on. You hold one leaf at most, so Shift and an arrow let go of any that the pointer has, as well as their own.
 
 ## A worm's life
@@ -79,8 +79,6 @@ A point's width is how much leaf crosses a small circle around it, whose radius 
 
 - **Proved.** You hold one leaf at most, and it's a loose one. Taking hold gets a leaf exactly when one is seen at that place. Dragging puts it on top, and changes no other leaf and none of the figures. No worm, footstep or shower moves it or takes it from you. A worm that's tugging it hangs on without tiring, unless it's startled or you draw its handhold out of reach. Taking hold and letting go, in themselves, change no leaf and no worm.
 - **Only tested.** Which leaves are seen at a place, and that you get the topmost. That it follows the pointer and stays on the lawn. That worms find and grip it, and haul on afterward. That each way of letting go works, so that the rake never meets a held leaf. The caption, and that the worm stays watched.
-
-A worm doesn't always haul on when you let go, as REVIEWS.md shows. A worm that was already tired gets no strength back, so it may soon give up.
 
 ### Where the proofs stop
 

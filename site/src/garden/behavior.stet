@@ -1,7 +1,7 @@
 // What a worm does with its night. Each activity has a function, which takes one step of it and
 // returns what the worm does next. Speeds are in millimeters a second.
 import math { tau }
-import shading { Vec2, direction, sin, smoothstep }
+import shading { Vec2, direction, random, sin, smoothstep }
 import ../rules/ledger { carries_on }
 import ../rules/memory { Memory }
 import ./dice { Dice }
@@ -15,6 +15,12 @@ const snapping_speed: F32 = 650
 
 // A worm makes this many touches before it chooses, unless it runs out of reach or has a rival.
 const thoroughness = 8
+
+// A worm that has just gripped a leaf will haul it for up to this many seconds.
+const longest_haul: F32 = 48
+
+// A worm that has hung on to the gardener's leaf for this long has its strength back.
+const seconds_to_recover = 1.0
 
 // A worm's memory of a leaf gains a point when its head comes to one, gains nothing else, and loses
 // nothing until the worm turns for home.
@@ -41,13 +47,31 @@ pub fn step(edit worm: Worm, edit litter: Litter, seconds: F32, edit dice: Dice)
   claim remembers_all(old worm, worm, old litter)
   claim worm.is_at_its_handhold(litter) and keeps_places(old litter, litter)
 
-  // A worm can't move a leaf that the gardener holds, but hangs on to it, and doesn't tire.
+  // A worm can't move a leaf that the gardener holds, but hangs on to it, and doesn't tire. After a
+  // second of that, it has strength for 48 or more.
   claim keeps_held_leaf(old litter, litter)
   claim if old worm.activity is :tugging(hold)
       and old litter.is_held(hold.edge.leaf)
       and old litter.is_lying(hold.edge.leaf)
       and old worm.is_at_its_handhold(old litter) {
-    identical(worm.activity, old worm.activity) and identical(worm.patience, old worm.patience)
+    identical(worm.activity, old worm.activity)
+      and identical(worm.seconds_hanging_on, old worm.seconds_hanging_on + F64(seconds))
+      and (if worm.seconds_hanging_on >= 1.0 {
+        worm.patience >= 48 and not (worm.patience < old worm.patience)
+      } else {
+        identical(worm.patience, old worm.patience)
+      })
+  }
+
+  // A worm whose leaf the gardener doesn't hold has to start that second again.
+  claim old worm.is_tugging_with_gardener(old litter) or worm.seconds_hanging_on == 0.0
+
+  // A worm that has strength left never drops a leaf that's there to be hauled.
+  claim if old worm.activity is :tugging(hold)
+      and old litter.is_lying(hold.edge.leaf)
+      and old worm.is_at_its_handhold(old litter)
+      and old worm.patience - seconds > 0 {
+    identical(worm.activity, old worm.activity) or worm.activity is :feeding
   }
 
   // A leaf only goes down the burrow of a worm that has hold of it, and never moves on to another.
@@ -71,7 +95,13 @@ pub fn step(edit worm: Worm, edit litter: Litter, seconds: F32, edit dice: Dice)
       or litter.stands_by(hold.edge, worm.burrow())
   }
 
-  if not worm.is_tugging_with_gardener(litter) { worm.patience -= seconds }
+  if worm.is_tugging_with_gardener(litter) {
+    hang_on(edit worm, seconds)
+  } else {
+    worm.seconds_hanging_on = 0.0
+    worm.patience -= seconds
+  }
+
   worm.seconds_unfed += F64(seconds)
   worm.flex(seconds)
   worm.activity = match replace(edit worm.activity, :resting) {
@@ -84,6 +114,16 @@ pub fn step(edit worm: Worm, edit litter: Litter, seconds: F32, edit dice: Dice)
     :feeding => feed(edit worm)
     :retreating => retreat(edit worm, retreating_speed * seconds, edit dice) else :retreating
     :snapping_back => retreat(edit worm, snapping_speed * seconds, edit dice) else :snapping_back
+  }
+}
+
+// Worms recover by different amounts, or two rivals would tire together and neither would win.
+fn hang_on(edit worm: Worm, seconds: F32) {
+  claim if worm.seconds_hanging_on >= 1.0 { worm.patience >= 48 }
+
+  worm.seconds_hanging_on += F64(seconds)
+  if worm.seconds_hanging_on >= seconds_to_recover {
+    worm.patience = worm.patience.max_ignoring_nan(longest_haul + 24 * random(worm.id))
   }
 }
 
@@ -209,7 +249,7 @@ fn grip(
   if has_lost(worm, goal) { return :retreating }
   if not worm.creep_toward(goal, searching_speed * seconds) { return :gripping(hold) }
 
-  worm.patience = dice.between(24, 48)
+  worm.patience = dice.between(24, longest_haul)
   :tugging(hold)
 }
 

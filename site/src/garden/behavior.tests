@@ -209,10 +209,9 @@ test "rivals don't tire of a leaf that the gardener holds, and fight on when it'
     holding(worm_at(2, 650, 500, Vec2.zero()), patch.litter, vec2(550, 500)),
   ]
   patch.worms[0].patience = each<F32>(2, 0)
-  before = patch.worms.map(worm => worm.patience)
   patch.litter.take_leaf(vec2(500, 500))
   expect not patch.run_until(now => now.worms.any(worm => worm.activity is not :tugging(_)))
-  expect patch.worms.map(worm => worm.patience) == before
+  expect patch.worms[0].patience >= 48 and patch.worms[1].patience == 99
 
   patch.litter.let_go()
   expect patch.run_until(now => not now.litter.tufts.is_empty())
@@ -236,7 +235,11 @@ fn Patch.endurance(self, rivals: u16, seconds: F32) -> Int {
 // The gardener holds the leaf for so many steps, and lets go.
 fn Patch.hold(edit self, steps: Int, seconds: F32) {
   @litter.take_leaf(vec2(500, 500))
-  for _ in 0..steps { step(edit @worms[0], edit @litter, seconds, edit @dice) }
+  for _ in 0..steps {
+    @litter.step(seconds)
+    for edit worm in @worms { step(edit worm, edit @litter, seconds, edit @dice) }
+  }
+
   @litter.let_go()
 }
 
@@ -259,6 +262,19 @@ test "a worm that has hung on for a second outlasts any that has just gripped, h
   tired.hold(steps_a_second + extra_steps, seconds)
   expect tired.endurance(rivals, seconds)
     >= patch_just_gripped(other_seed).endurance(rivals, seconds)
+}
+
+test "a tug of war between equals still has a winner after the gardener has held the leaf" {
+  var patch = patch_with([], 1)
+  patch.litter.step(0)
+  patch.worms = [
+    holding(worm_at(1, 400, 500, Vec2.zero()), patch.litter, vec2(450, 500)),
+    holding(worm_at(2, 600, 500, Vec2.zero()), patch.litter, vec2(550, 500)),
+  ]
+  for edit worm in patch.worms { worm.patience = 5 }
+  patch.hold(20, 0.1)
+  expect patch.run_until(now => now.worms.any(worm => worm.activity is not :tugging(_)))
+  expect patch.worms.any(worm => worm.activity is :tugging(_))
 }
 
 test "a worm gains nothing from holds of under a second, even if they add up to more" {

@@ -60,7 +60,8 @@ pub data Worm {
   phase: F32,          // How far its muscles are through their cycle, as an angle.
   slackness: F32 = 1,  // From 0 when it's taut to 1 when it lies in loose curves.
   activity: Activity = :resting,
-  patience: F32,  // How many more seconds it will spend on this activity.
+  patience: F32,                  // How many more seconds it will spend on this activity.
+  seconds_hanging_on: F64 = 0.0,  // To the gardener's leaf, without a break.
   leaves_taken: Size = 0,
   last_leaf: LeafId? = none,
   seconds_unfed: F64 = 0.0,  // Since it hatched, or last took a leaf home.
