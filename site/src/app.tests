@@ -718,6 +718,90 @@ test "the leaf is let go by a lift, a second finger, another tool or an interrup
   }
 }
 
+fn point_to(tab: BrowserTab, pixel: Vec2) { tab.point_at(css("canvas"), pixel.x, pixel.y) }
+
+fn visit_another_tab(tab: BrowserTab) {
+  tab.hide()
+  wait(1s)
+  tab.show()
+}
+
+// The pixels of the head and the leaf of a worm that's hauling alone, on top and clear of the
+// panels.
+fn lone_hauler(world: World) -> (Vec2, Vec2) {
+  var litter = copy world.lawn.litter
+  for _, worm in world.lawn.worms {
+    :tugging(hold) = worm.activity else continue
+    leaf = litter.leaves[hold.edge.leaf]
+    (head, middle) = (pixel_of(world, worm.head()), pixel_of(world, leaf.at))
+    if leaf.holders > 1 or not [head, middle].all(at => 0 < at.x < 600 and 320 < at.y < 440) {
+      continue
+    }
+
+    litter.take_leaf(leaf.at)
+    is_alone = watching.worm_at(world.lawn, leaf.at) is none
+    if litter.is_held(hold.edge.leaf) and is_alone { return (head, middle) }
+  }
+
+  panic("no worm is hauling alone")
+}
+
+test "going to another tab lets go of a leaf, and the next press takes it again" {
+  set_time_limit(20m)
+  tab = open_without_gpu()
+  wait(14s)
+  tab.click("Pause")
+  tab.click("Pull")
+  (head, leaf) = lone_hauler(twin_after(14_050ms))
+  for _ in 0..2 {
+    point_to(tab, head)
+    point_to(tab, leaf)
+    tab.pointer_down()
+    point_to(tab, leaf.mix(head, -0.3))
+    point_to(tab, leaf)
+    expect is_pulling_back(tab)
+
+    visit_another_tab(tab)
+    expect not is_pulling_back(tab) and tab.has_text(css(".caption"), "Hauling ")
+
+    // This would tear the leaf from the worm, if it came too.
+    point_to(tab, leaf + vec2(300, 0))
+    tab.pointer_up()
+  }
+
+  point_to(tab, head)
+  expect caption_soon(tab)[0].starts_with("Hauling ")
+}
+
+// Some colors along a row of the window, once the lantern has come to rest at its left end.
+fn colors_along_row(tab: BrowserTab) -> List<TestColor> {
+  point_to(tab, vec2(340, 400))
+  let_pass(tab, 3s)
+  colors = List.filled_by(8, step => tab.color_at(css("canvas"), 400.0 + F64(step) * 30.0, 380.0))
+  tab.set_gpu_drawing(false)
+  colors
+}
+
+test "going to another tab ends a drag with any tool" {
+  set_time_limit(20m)
+  tab = open_lawn()
+  tab.click("Pause")
+  for tool in ["Scatter", "Rake", "Walk", "Look"] {
+    tab.click(tool)
+    point_to(tab, vec2(300, 400))
+    tab.pointer_down()
+    (colors, before) = (colors_along_row(tab), figures(tab))
+
+    visit_another_tab(tab)
+    point_to(tab, vec2(640, 400))
+    tab.pointer_up()
+    expect colors_along_row(tab) == colors and figures(tab) == before
+
+    drag(tab, vec2(340, 400), vec2(640, 400))
+    expect colors_along_row(tab) != colors
+  }
+}
+
 test "a rake that's chosen in the middle of a pull doesn't sweep the leaf on" {
   set_time_limit(20m)
   tab = open_lawn()
