@@ -260,3 +260,113 @@ test "Shift and the right arrow pull the leaf in the middle to the right, and le
   expect (world.lawn.litter.leaves[in_middle].at - was - way).length() < 0.01
   expect world.lawn.litter.grasp is none
 }
+
+const mouse_id = 1
+const main_bit = 1
+const right_bit = 2
+
+type Deed =
+  | click(is_main: Bool)   // Presses that button if it's up, and otherwise lifts it.
+  | touch(is_first: Bool)  // The same for one of two fingers.
+  | move_mouse
+  | move_finger(is_first: Bool)
+  | leave_page
+  | lift_unheard(then_presses: Bool)  // The page only hears the mouse's next move or press.
+
+// What a person is really doing, and the events that a browser would send for it.
+data Person {
+  in_hand: Tool?,
+  gesture: Gesture = Gesture {},
+  x: F64 = 0.0,
+  buttons: Int = 0,
+  fingers: List<Int> = [],
+  on_lawn: List<Int> = [],  // The pointers that are down, and were pressed since the page was left.
+  gardener: Int? = none,    // The one that may use the tool.
+  has_moved: Bool = false,
+  is_holding: Bool = false,
+}
+
+fn Person.event(self, id: Int, button: Int) -> PointerEvent {
+  PointerEvent { id, button, touch: id != mouse_id, x: @x, y: 300.0 }
+}
+
+fn Person.check(edit self, orders: [Order], drags: Bool = false, taps: Bool = false) {
+  expect orders.any(order => order is :drag(_, _)) == drags
+  expect orders.any(order => order is :tap(_, _) | :stamp(_)) == taps
+  for order in orders {
+    if order is :take_leaf(_) | :let_go { @is_holding = order is :take_leaf(_) }
+  }
+
+  expect @is_holding == (@gardener is not none and @in_hand == :pull)
+}
+
+fn Person.press(edit self, id: Int, button: Int) {
+  @gardener = if button == main_button and @on_lawn.is_empty() { id } else { none }
+  @on_lawn.push(id)
+  @has_moved = false
+  @check(@gesture.press(@event(id, button), @in_hand))
+}
+
+fn Person.forget(edit self, id: Int) {
+  @on_lawn.retain(other => other != id)
+  if @gardener == id { @gardener = none }
+}
+
+fn Person.lift(edit self, id: Int, button: Int) {
+  taps = @gardener == id and not @has_moved
+  @forget(id)
+  @check(@gesture.lift(@event(id, button)), taps: taps)
+}
+
+fn Person.move(edit self, id: Int, button: Int = -1) {
+  @x += 40.0
+  if @gardener == id { @has_moved = true }
+  orders = @gesture.move(@event(id, button), @in_hand)
+  drags = @gardener == id and @in_hand is not none
+  @check(orders, drags: drags)
+  expect orders.any(order => order is :move_view(_, _, _)) == (@on_lawn.has(id) and not drags)
+}
+
+// Only the first button down is a press, and the last one up a lift. The others come as moves.
+fn Person.click(edit self, is_main: Bool) {
+  (button, bit) = if is_main { (main_button, main_bit) } else { (right_button, right_bit) }
+  @buttons = @buttons ^ bit
+  if @buttons == bit { return @press(mouse_id, button) }
+  if @buttons == 0 { return @lift(mouse_id, button) }
+  if @gardener == mouse_id and is_main { @gardener = none }
+  @move(mouse_id, button: button)
+}
+
+fn finger_id(is_first: Bool) -> Int {
+  if is_first { 2 } else { 3 }
+}
+
+fn Person.act(edit self, deed: Deed) {
+  match deed {
+    :click(is_main) => @click(is_main)
+    :move_mouse => @move(mouse_id)
+    :move_finger(is_first) => if @fingers.has(finger_id(is_first)) { @move(finger_id(is_first)) }
+    :touch(is_first) => if @fingers.find(finger_id(is_first)) is some(index) {
+      @lift(@fingers.remove(index), main_button)
+    } else {
+      @fingers.push(finger_id(is_first))
+      @press(finger_id(is_first), main_button)
+    }
+    :leave_page => {
+      (@on_lawn, @gardener) = ([], none)
+      @check([])
+    }
+    :lift_unheard(then_presses) => {
+      @buttons = 0
+      @forget(mouse_id)
+      if then_presses { @click(true) } else { @move(mouse_id) }
+    }
+  }
+}
+
+test "a tool acts exactly while the finger or main button that began its drag is down on the page" (
+  deeds: [Deed; 30],
+) {
+  var person = Person { in_hand: each(:scatter, :rake, :pull, :walk, none) }
+  for deed in deeds { person.act(deed) }
+}
