@@ -11,7 +11,7 @@ It's written in Stet, and needs a browser that has WebGPU.
 ## What you can do
 
 - **Tap** to stamp, or press Space when no button has the focus. A tremor runs out, and the worms snap back.
-- **Drag** to scatter leaves, to rake them, to pull one, to walk, or to look around, as the buttons choose. Shift and an arrow key make one such drag from the middle of the window.
+- **Drag** to scatter leaves, to rake them, to pull one, to walk, or to look around, as the buttons choose. Shift and an arrow key make one such drag from the middle of the window. A drag ends, without a stamp, when you leave the page or the main button is no longer down, and the next press starts afresh. If the right button is still down, it goes on to move the view.
 - **Scroll or pinch** to zoom, from one worm out to as much of the lawn as will fill the window. Two fingers, the right button, the arrow keys, + and - also move the view. Your lantern follows the pointer.
 - **Point at a worm's head** to see its reach, its length and the leaves that it has taken home. The points that it has felt are violet, and the narrowest has a ring. **Follow** takes you to a worm that's worth watching, and then to the next.
 - **Shake** the tree for a shower of leaves, **Hurry** the night to six times its speed, or **Pause** it. During a pause, scattered leaves hang in the air, Rake and Pull still work, and tremors and showers wait.
@@ -23,7 +23,7 @@ The figures say where the leaf matter is, how many worms and cocoons there are, 
 - **Taking it.** A press with Pull holds the topmost loose leaf there, by the place that you pressed. A tuft isn't loose, and a press on bare ground takes nothing. The leaf only comes to the top once you drag it, so a tap leaves it as it was, and stamps. But a press that has held a leaf for half a second or more isn't a tap. That's by your own clock, whether the lawn is paused or hurried. A leaf that's in the air is above those on the ground, and comes down when you drag it.
 - **Dragging it.** It slides after the pointer without turning, stays on the lawn, and moves no other leaf. If the view moves while you hold it, it catches up when the pointer next moves.
 - **The worms** find, feel and grip it like any other, but can't haul it or take it in, even over their own holes. One that has hold of it stretches after it and doesn't tire. Once it has hung on for a second of the lawn's time, without a break, it has its strength back, and will last at least as long as any worm that has just gripped. Each lasts a little longer by its own amount, so that a tug of war still has a winner. A shorter hold, or one during a pause, leaves it as strong as it was. It snaps back if a footstep startles it, or if you draw its handhold beyond its length. If it's watched, its caption says that it's in a tug of war with you, and it stays watched whichever worms the pointer passes.
-- **Letting go.** You let go when you lift your finger or the button, put down a second finger or choose another tool, and when the browser interrupts the touch. What's left of that drag moves the view. The leaf stays where it is and is an ordinary one again, and a worm that has hold of it hauls on. You hold one leaf at most, so Shift and an arrow let go of any that the pointer has, as well as their own.
+- **Letting go.** You let go when you lift your finger or the button, put down a second finger, choose another tool or leave the page, and when the browser interrupts the touch. After a second finger or another tool, what's left of that drag moves the view. The leaf stays where it is and is an ordinary one again, and a worm that has hold of it hauls on. You hold one leaf at most, so Shift and an arrow let go of any that the pointer has, as well as their own.
 
 ## A worm's life
 

@@ -17,6 +17,11 @@ def in_another_tab(tab):
     tab.mouse("mouseMoved", 700, 400)
 
 
+def in_another_window(tab):
+    tab.evaluate("dispatchEvent(new Event('blur'))")
+    tab.mouse("mouseMoved", 700, 400, "left", 1)  # The drag is over even if the button is down again.
+
+
 def with_no_event_at_all(tab):
     tab.mouse("mouseMoved", 700, 400)
 
@@ -43,8 +48,16 @@ with open_tab() as tab:
     tab.resize(960, 600)
     tab.visit()
     assert tab.click("Pause") and scatter(tab)
-    for lift in [in_another_tab, with_no_event_at_all, while_the_right_one_is_down, just_before_the_next_press]:
+    for lift in [in_another_tab, in_another_window, with_no_event_at_all, while_the_right_one_is_down,
+                 just_before_the_next_press]:
         before = fallen(tab)
         lift(tab)
         assert fallen(tab) == before, f"leaves fell after the button was lifted {lift.__name__}"
         assert scatter(tab), f"a press did nothing after the button was lifted {lift.__name__}"
+
+    # The drag goes on if it's only the right button that comes up.
+    before = fallen(tab)
+    tab.mouse("mousePressed", 400, 400, "right", 3)
+    tab.mouse("mouseReleased", 400, 400, "right", 1)
+    tab.mouse("mouseMoved", 500, 400, "left", 1)
+    assert fallen(tab) != before, "a right click ended the drag"

@@ -11,6 +11,7 @@ pub var tool: Tool? = :scatter
 // The finger or main button that's working the tool. Its times are the events' own, in
 // milliseconds.
 data Press {
+  pointer: Int,
   began: F64,
   let_go: F64? = none,  // When a key took its leaf away, if one has.
 }
@@ -41,36 +42,65 @@ fn move_view(motion: Motion) -> Order {
 fn turn_wheel(event: PointerEvent) -> Order { move_view(gestures.wheel(event, always_zooms: true)) }
 
 fn Gesture.press(edit self, event: PointerEvent, in_hand: Tool?) -> List<Order> {
+  @pointers.cancel(event)  // Its last lift may not have been heard.
   is_gardening = event.button == 0 and @pointers.count() == 0
-  @working = if is_gardening { Press { began: event.time_stamp } } else { none }
+  @working = if is_gardening { Press { pointer: event.id, began: event.time_stamp } } else { none }
   @pointers.press(event)
   at = pixel(event.x, event.y)
   [if is_gardening and in_hand == :pull { :take_leaf(at) } else { :let_go }, :point(at), :grab(at)]
 }
 
-fn Gesture.move(edit self, event: PointerEvent, in_hand: Tool?) -> List<Order> {
-  point = Order.point(pixel(event.x, event.y))
-  motion = @pointers.move(event) else return [point]
+// The browser has a bit for each button that's down. The lowest is the main button, or a finger.
+fn buttons_of(event: PointerEvent) -> Int {
+  browser.event_of(event.handle)?.as<MouseEvent>()?.buttons else panic("it's a pointer's event")
+}
+
+// There's no pointerup for a button that's lifted elsewhere, or while another stays down. So this
+// goes by the buttons that are down now.
+fn Gesture.move(edit self, event: PointerEvent, buttons: Int, in_hand: Tool?) -> List<Order> {
+  if buttons == 0 { @pointers.cancel(event) }
+  var orders: List<Order> = if buttons & 1 == 0 { @end_press(event) } else { [] }
+  orders.push(:point(pixel(event.x, event.y)))
+  motion = @pointers.move(event) else return orders
   if @working is not none and in_hand is some(held) {
-    [point, :drag(held, pixel(motion.x, motion.y))]
+    orders + [:drag(held, pixel(motion.x, motion.y))]
   } else {
-    [point, move_view(motion)]
+    orders + [move_view(motion)]
   }
 }
 
 fn Gesture.lift(edit self, event: PointerEvent) -> List<Order> {
   is_tap = @pointers.lift(event)
   if is_tap and @working is some(press) {
-    held_until = press.let_go else event.time_stamp
-    return [:tap(pixel(event.x, event.y), (held_until - press.began) / 1000.0), :let_go]
+    seconds = ((press.let_go else event.time_stamp) - press.began) / 1000.0
+    return [Order.tap(pixel(event.x, event.y), seconds)] + @end_press(event)
   }
 
-  [:let_go]
+  @end_press(event)
 }
 
 fn Gesture.cancel(edit self, event: PointerEvent) -> List<Order> {
   @pointers.cancel(event)
+  @end_press(event)
+}
+
+// Stops the tool, if it's this pointer that's working it.
+fn Gesture.end_press(edit self, event: PointerEvent) -> List<Order> {
+  if @working?.pointer != event.id { return [] }
+  @working = none
   [:let_go]
+}
+
+fn Gesture.leave_page(edit self) -> List<Order> {
+  self = Gesture {}
+  [:let_go]
+}
+
+task end_drag_on_leaving {
+  loop {
+    await Window.wait_for(["blur", "visibilitychange"])
+    send_all(@gesture.leave_page())
+  }
 }
 
 fn send_all(orders: [Order]) {
@@ -114,11 +144,10 @@ pub view LawnCanvas() {
     autofocus
     on.mount={await stage.play(element)}
     on.pointerdown={send_all(@gesture.press(event, @tool))}
-    on.pointermove={send_all(@gesture.move(event, @tool))}
+    on.pointermove={send_all(@gesture.move(event, buttons_of(event), @tool))}
     on.pointerup={send_all(@gesture.lift(event))}
     on.pointercancel={send_all(@gesture.cancel(event))}
-    // A mouse only sends pointerup for the last of its buttons.
-    on.mouseup={if event.button == 0 { stop_pulling() }}
+    on.lostpointercapture={send_all(@gesture.cancel(event))}
     on.wheel.prevent={stage.send(turn_wheel(event))}
     on.contextmenu={event.prevent_default()}
   ></canvas>

@@ -6,6 +6,10 @@ import ./world { World }
 const main_button = 0
 const right_button = 2
 
+// These stand for the same two among the buttons that are down. A finger counts as the main one.
+const main_bit = 1
+const right_bit = 2
+
 // The orders from pressing a button at (300, 300), moving to `(x, y)` and letting go.
 fn Gesture.stroke(edit self, button: Int, x: F64, y: F64, in_hand: Tool?) -> List<Order> {
   @stroke_from(300.0, 300.0, button, x, y, in_hand)
@@ -20,8 +24,9 @@ fn Gesture.stroke_from(
   y: F64,
   in_hand: Tool?,
 ) -> List<Order> {
+  buttons = if button == main_button { main_bit } else { right_bit }
   @press(PointerEvent { x: from_x, y: from_y, button }, in_hand)
-    + @move(PointerEvent { x, y, button: -1 }, in_hand)
+    + @move(PointerEvent { x, y, button: -1 }, buttons, in_hand)
     + @lift(PointerEvent { x, y, button })
 }
 
@@ -119,7 +124,7 @@ fn finger_at(world: World, place: Vec2, id: Int = 1) -> PointerEvent {
 fn Gesture.pull(edit self, edit world: World, from: Vec2, way: Vec2) {
   obey_all(edit world, @press(finger_at(world, from), :pull))
   for step in 1..=10 {
-    obey_all(edit world, @move(finger_at(world, from + way * (F32(step) / 10)), :pull))
+    obey_all(edit world, @move(finger_at(world, from + way * (F32(step) / 10)), main_bit, :pull))
     world.step(1.0 / 60.0, 0.0)
   }
 }
@@ -222,12 +227,15 @@ test "a second finger lets go and moves the view, and neither picks the leaf up 
 
   // Both fingers are on the leaf.
   obey_all(edit world, fingers.press(finger_at(world, from + vec2(100, 0), id: 2), :pull))
-  obey_all(edit world, fingers.move(finger_at(world, from + vec2(140, 0), id: 2), :pull))
+  obey_all(edit world, fingers.move(finger_at(world, from + vec2(140, 0), id: 2), main_bit, :pull))
   expect world.lawn == dropped and world.camera != World().camera
 
   (lifted, kept) = each((1, 2), (2, 1))
   obey_all(edit world, fingers.lift(finger_at(world, from, id: lifted)))
-  obey_all(edit world, fingers.move(finger_at(world, from + vec2(0, 90), id: kept), :pull))
+  obey_all(
+    edit world,
+    fingers.move(finger_at(world, from + vec2(0, 90), id: kept), main_bit, :pull),
+  )
   expect world.lawn == dropped
   obey_all(edit world, fingers.lift(finger_at(world, from, id: kept)))
   expect world.lawn == dropped
@@ -262,8 +270,6 @@ test "Shift and the right arrow pull the leaf in the middle to the right, and le
 }
 
 const mouse_id = 1
-const main_bit = 1
-const right_bit = 2
 
 type Deed =
   | click(is_main: Bool)   // Presses that button if it's up, and otherwise lifts it.
@@ -321,7 +327,8 @@ fn Person.lift(edit self, id: Int, button: Int) {
 fn Person.move(edit self, id: Int, button: Int = -1) {
   @x += 40.0
   if @gardener == id { @has_moved = true }
-  orders = @gesture.move(@event(id, button), @in_hand)
+  buttons = if id == mouse_id { @buttons } else { main_bit }
+  orders = @gesture.move(@event(id, button), buttons, @in_hand)
   drags = @gardener == id and @in_hand is not none
   @check(orders, drags: drags)
   expect orders.any(order => order is :move_view(_, _, _)) == (@on_lawn.has(id) and not drags)
@@ -354,7 +361,7 @@ fn Person.act(edit self, deed: Deed) {
     }
     :leave_page => {
       (@on_lawn, @gardener) = ([], none)
-      @check([])
+      @check(@gesture.leave_page())
     }
     :lift_unheard(then_presses) => {
       @buttons = 0
