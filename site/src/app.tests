@@ -1,5 +1,5 @@
 import shading { Vec2, direction, vec2 }
-import test_tabs { BrowserTab, TestColor, css, open_blank_tab, open_tab, wait }
+import test_tabs { BoundingBox, BrowserTab, TestColor, css, open_blank_tab, open_tab, wait }
 import ./garden/worm { Worm, place_of }
 import ./looking {
   color_of, drag, open_grass, expect_mostly, is_autumnal, is_bare, is_black, is_clear_of_leaves,
@@ -968,6 +968,68 @@ test "on a phone the longest caption, the longest hint and the buttons keep to a
   }
 
   expect has_seen_longest and tab.bounding_box("Pause").height >= 40.0
+}
+
+fn open_phone(width: Int, height: Int) -> BrowserTab {
+  tab = open_blank_tab()
+  tab.add_touch_screen()
+  tab.resize(width, height)
+  tab.visit("/")
+  expect tab.bounding_box(css("canvas")).width == F64(width)
+  wait(50ms)
+  tab
+}
+
+fn box_around(pixel: Vec2, radius: F32) -> BoundingBox {
+  size = F64(radius * 2)
+  BoundingBox { x: F64(pixel.x - radius), y: F64(pixel.y - radius), width: size, height: size }
+}
+
+fn is_inside(inner: BoundingBox, outer: BoundingBox) -> Bool {
+  outer.x <= inner.x
+    and outer.y <= inner.y
+    and inner.x + inner.width <= outer.x + outer.width
+    and inner.y + inner.height <= outer.y + outer.height
+}
+
+fn expect_panels_apart(tab: BrowserTab) {
+  (window, panels) = (tab.bounding_box(css("canvas")), tab.bounding_boxes(css(".glass")))
+  expect panels.size == 4 and not tab.overflows_horizontally(css(".glass, dl, button"))
+  for index, panel in panels {
+    expect is_inside(panel, window) and panels[..index].all(other => not other.overlaps(panel))
+  }
+
+  words = tab.bounding_boxes(css("dt, dd, button"))
+  expect words.size == 8 + 8 + 9 and words.all(box => panels.any(panel => is_inside(box, panel)))
+}
+
+// `window` and `panels` are the page's, and `world` is its twin.
+fn expect_worm_in_view(world: World, window: BoundingBox, panels: [BoundingBox]) {
+  worm = world.lawn.worms[world.watched else panic("no worm is watched")]
+  for step in 0..=10 {
+    pixel = pixel_of(world, worms.pose_of(worm).spine(F32(step) / 10))
+    part = box_around(pixel, worm.girth / 2 / world.camera.millimeters_per_pixel())
+    expect is_inside(part, window) and panels.all(panel => not panel.overlaps(part))
+  }
+}
+
+test "on a sideways phone, Follow shows the whole worm, and no panel covers another" {
+  set_time_limit(20m)
+  for (width, height) in [(740, 300), (568, 300), (640, 360)] {
+    tab = open_phone(width, height)
+    wait(10s)
+    tab.tap("Follow")
+    wait(3s)
+
+    var world = twin_after(10_050ms)
+    world.camera.resize(vec2(F32(width), F32(height)))
+    world.obey(:follow_a_worm)
+    for _ in 0..180 { world.step(1.0 / 60.0) }
+    expect tab.texts(css(".caption")).first() == world.caption()
+    expect_worm_in_view(world, tab.bounding_box(css("canvas")), tab.bounding_boxes(css(".glass")))
+    expect_panels_apart(tab)
+    tab.close()
+  }
 }
 
 test "Pause is on the screen of a phone that's 320 pixels wide" {
