@@ -1032,6 +1032,58 @@ test "on a sideways phone, Follow shows the whole worm, and no panel covers anot
   }
 }
 
+// Fills the lawn, and pauses on a worm that's feeling a leaf, for the longest hint and caption.
+fn open_wordiest_phone() -> BrowserTab {
+  tab = open_phone(360, 740)
+  for _ in 0..25 { tab.tap("Shake") }
+  wait(3s)
+  for _ in 0..20 {
+    tab.tap("Follow")
+    wait(300ms)
+    tab.tap("Pause")
+    wait(300ms)
+    if tab.has_text(css(".caption"), "The narrowest point so far") { return tab }
+    tab.tap("Pause")
+  }
+
+  panic("no worm was feeling a leaf")
+}
+
+test "no panel covers another or leaves the window, whatever its shape" {
+  set_time_limit(20m)
+  tab = open_wordiest_phone()
+  expect tab.has_text(css(".hint"), "The lawn can't hold more leaves")
+  for width in [320, 360, 479, 480, 568, 620, 621, 740, 932, 1280] {
+    for height in [300, 360, 430, 500, 501, 568, 740] {
+      tab.resize(width, height)
+      expect_panels_apart(tab)
+    }
+  }
+}
+
+test "on any sideways phone, each worm that Follow has closed in on stays in view, even in a hurry" {
+  set_time_limit(20m)
+  tab = open_wordiest_phone()
+  for (width, height) in [(568, 300), (568, 320), (640, 360), (740, 300), (932, 300), (932, 430)] {
+    tab.resize(width, height)
+    (window, panels) = (tab.bounding_box(css("canvas")), tab.bounding_boxes(css(".glass")))
+    var world = World(), checks = 0
+    world.camera.resize(vec2(F32(width), F32(height)))
+    for round in 0..8 {
+      world.obey(:follow_a_worm)
+      followed = world.watched
+      for frame in 0..240 {
+        world.step(1.0 / 60.0, if round % 2 == 0 { 1.0 } else { 6.0 })
+        if frame < 180 or world.watched != followed { continue }
+        expect_worm_in_view(world, window, panels)
+        checks += 1
+      }
+    }
+
+    expect checks > 100
+  }
+}
+
 test "Pause is on the screen of a phone that's 320 pixels wide" {
   tab = open_tab("/")
   tab.resize(320, 568)
