@@ -18,6 +18,13 @@ It's written in Stet, and needs a browser that has WebGPU.
 
 The figures say where the leaf matter is, how many worms and cocoons there are, and how many worms have hatched and left. The lawn holds 9,000 leaves at a time, and says when it's full. Every visit starts from the same carpet, and nothing is saved.
 
+## The panels
+
+No panel covers another, and every figure and button stays in the window, from 320 by 300 pixels up. The panels shrink a little where the window is too low for them.
+
+- **On a sideways phone,** which is a window that's at least 480 pixels wide, at most 500 high and wider than it's high, the figures and the hint are on the left, and the caption and the buttons on the right. There Follow centers on the worm's hole, and keeps its whole reach between the panels, so you see it from hole to head at any pace. Near the lawn's edges it can't, since the view stops there.
+- **On an upright phone** of 360 by 740, the caption, the hint and the buttons keep to the lowest fifth.
+
 ## Pulling a leaf
 
 - **Taking it.** A press with Pull holds the topmost loose leaf there, by the place that you pressed. A tuft isn't loose, and a press on bare ground takes nothing. The leaf only comes to the top once you drag it, so a tap leaves it as it was, and stamps. But a press that has held a leaf for half a second or more isn't a tap. That's by your own clock, whether the lawn is paused or hurried. A leaf that's in the air is above those on the ground, and comes down when you drag it.

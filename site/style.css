@@ -2,6 +2,8 @@
 @palette { color: #e9a23b; gray: warm }
 
 :root { --radius: 12px; --font-heading: "Iowan Old Style", Palatino, Georgia, serif; }
+/* The panels shrink in a window that's too low to hold them one above another. */
+html { font-size: min(1rem, 7px + 2.3vh); }
 html, body { margin: 0; height: 100%; overflow: hidden; background: #060b0d; }
 main { color: #fbeed6; user-select: none; }
 canvas { position: fixed; inset: 0; width: 100%; height: 100%; touch-action: none; outline: none; }
@@ -53,4 +55,24 @@ footer { position: fixed; inset: auto 0.5rem 0.75rem; display: grid; justify-ite
 @media (max-width: 359px) {
   .balance dl { display: grid; grid-template-columns: 1fr 1fr; gap: 0.2rem 0; }
   .controls button { min-width: 2rem; padding-inline: 1px; }
+}
+
+/* On a sideways phone the panels keep to the outer 28% at each side, which camera.stet relies on. */
+@media (orientation: landscape) and (min-width: 480px) and (max-height: 500px) {
+  html { font-size: min(1rem, 2.82vw, 5.34vh); }
+  header, footer, .hint { position: fixed; width: min(28vw - 4px, 14rem); }
+  header { inset: 4px auto auto 4px; padding: 0.4rem; }
+  h1 { font-size: 0.85rem; }
+  header dl { font-size: 0.66rem; line-height: 1.25; }
+  .balance dl { display: block; }
+  .balance dl div { display: flex; flex-wrap: wrap; gap: 0 0.15rem; }
+  .balance dd { margin-left: auto; }
+  .population dl { flex-wrap: wrap; gap: 0 0.5rem; }
+  .population dl div { display: flex; flex: 1 0 40%; justify-content: space-between; gap: 0.25em; }
+  footer { inset: 4px 4px 4px auto; align-content: end; justify-items: stretch; gap: 4px; }
+  .caption { padding: 0.25rem 0.4rem; font-size: 0.8rem; line-height: 1.2; }
+  .hint { inset: auto auto 4px 4px; padding: 0.25rem 0.4rem; font-size: 0.66rem; line-height: 1.2; }
+  .controls { display: grid; grid-template-columns: repeat(3, 1fr); gap: 0; padding: 2px; }
+  .controls button { min-width: 0; padding: 0.3rem 0 0.2rem; font-size: 0.66rem; }
+  .controls hr { display: none; }
 }

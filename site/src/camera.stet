@@ -5,6 +5,12 @@ import ./garden/plot
 const close_span: F32 = 480
 const closest_span: F32 = 300
 
+// On a sideways phone, style.css leaves this share of the width clear, between the panels.
+const clear_share: F32 = 0.44
+
+// This many millimeters are kept clear beyond a worm's reach, for its girth and the camera's lag.
+const reach_margin: F32 = 15
+
 // `window` is in pixels. `span` is the side of a square with the same area as what shows, in
 // millimeters, so that a tall window and a wide one show as much as each other.
 pub type Camera {
@@ -45,8 +51,21 @@ pub fn Camera.zoom(edit self, scale: F32, pixel: Vec2) {
   @pan((@place_under(pixel) - held) / @millimeters_per_pixel())
 }
 
-// Goes a fraction of the way toward a close view of a place.
-pub fn Camera.close_in(edit self, place: Vec2, fraction: F32) {
-  @zoom((@span / close_span).pow(fraction), @window / 2)
+// style.css puts the panels at the sides of such a window.
+fn Camera.is_sideways(self) -> Bool {
+  @window.x >= 480 and @window.x > @window.y and @window.y <= 500
+}
+
+// Goes a fraction of the way toward a close view of a worm. A sideways phone has no room to trail
+// its head, so there the view holds all that it can reach.
+pub fn Camera.close_in(edit self, hole: Vec2, head: Vec2, reach: F32, fraction: F32) {
+  var place = hole.mix(head, 0.7), span = close_span
+  if @is_sideways() {
+    clear_pixels = min(@window.x * clear_share, @window.y)
+    place = hole
+    span = max(span, 2 * (reach + reach_margin) / clear_pixels * sqrt(@window.x * @window.y))
+  }
+
+  @zoom((@span / span).pow(fraction), @window / 2)
   @pan((@center - place) * (fraction / @millimeters_per_pixel()))
 }

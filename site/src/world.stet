@@ -109,7 +109,7 @@ fn World.keep_watch(edit self, seconds: F32) {
   id = @watched else return
   worm = @lawn.worms[id]
   if @is_following {
-    @camera.close_in(worm.burrow().mix(worm.head(), 0.7), seconds * 1.6)
+    @camera.close_in(worm.burrow(), worm.head(), worm.length(), seconds * 1.6)
   }
 
   @seconds_unseen = if worm.is_out() { 0 } else { @seconds_unseen + seconds }
