@@ -20,10 +20,10 @@ The figures say where the leaf matter is, how many worms and cocoons there are, 
 
 ## The panels
 
-No panel covers another, and every figure and button stays in the window, from 320 by 300 pixels up. The panels shrink a little where the window is too low for them.
+No panel covers another, and every figure and button stays in the window, from 320 by 300 pixels up, with the browser's font at up to 24 pixels. The panels grow with that font as far as the window has room for them.
 
 - **On a sideways phone,** which is a window that's at least 480 pixels wide, at most 500 high and wider than it's high, the figures and the hint are on the left, and the caption and the buttons on the right. There Follow centers on the worm's hole, and keeps its whole reach between the panels, so you see it from hole to head at any pace. Near the lawn's edges it can't, since the view stops there.
-- **On an upright phone** of 360 by 740, the caption, the hint and the buttons keep to the lowest fifth.
+- **On an upright phone** the buttons take a second row if the font is too large for one. At 360 by 740 and the usual font, the caption, the hint and the buttons keep to the lowest fifth.
 
 ## Pulling a leaf
 

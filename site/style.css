@@ -36,7 +36,10 @@ footer { position: fixed; inset: auto 0.5rem 0.75rem; display: grid; justify-ite
 .controls svg { width: 1.2rem; height: 1.2rem; }
 .controls button[aria-pressed="true"] { background: #f2b04e; color: #241505; }
 
-@media (max-width: 620px) {
+/* The panels are sized by the font, so the layouts change at widths that go by it too. */
+body { container-type: inline-size; }
+
+@container (width <= 38.75rem) {
   header { right: 0.75rem; }
   h1 { font-size: 1.1rem; }
   header dl { font-size: 0.66rem; }
@@ -52,9 +55,17 @@ footer { position: fixed; inset: auto 0.5rem 0.75rem; display: grid; justify-ite
   .controls button { min-width: 2.3rem; padding: 0.3rem 0 0.2rem; font-size: 0.6rem; }
 }
 
-@media (max-width: 359px) {
+@container (width < 22.5rem) {
   .balance dl { display: grid; grid-template-columns: 1fr 1fr; gap: 0.2rem 0; }
   .controls button { min-width: 2rem; padding-inline: 1px; }
+}
+
+/* The tools take one row, and the other buttons a second. */
+@container (width < 20rem) {
+  header { padding-inline: 0.5rem; }
+  .controls { flex-wrap: wrap; justify-content: center; }
+  .controls button { flex: 0 0 20%; }
+  .controls hr { flex-basis: 100%; margin: 0; border: 0; }
 }
 
 /* On a sideways phone the panels keep to the outer 28% at each side, which camera.stet relies on. */
