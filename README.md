@@ -8,6 +8,8 @@ It's written in Stet, and needs a browser that has WebGPU.
     stet prove   # proves the rules
     stet test    # takes a quarter of an hour or so, since the page's tests draw in software
 
+`stet test --scripts` also runs the scripts in test/, which need Python 3 and Chromium.
+
 ## What you can do
 
 - **Tap** to stamp, or press Space when no button has the focus. A tremor runs out, and the worms snap back.
@@ -82,10 +84,10 @@ A point's width is how much leaf crosses a small circle around it, whose radius 
 - **Proved.** Every cocoon is on the lawn, and at least 30 mm from every open burrow and every other cocoon. Worms and cocoons never exceed 4,000. A worm earns a cocoon with exactly every third leaf that it takes home, and can only lay it within its reach. Nothing that you do moves or removes a cocoon.
 - **Only tested.** That a worm lays just the cocoons that it earns, and does lay them if there's room, since one that never laid would satisfy the proofs. That it favors the side with more leaves.
 
-### Your hand moves one leaf, and leaves no trace
+### Your hand moves one leaf, and a worm hauls on when you let go
 
-- **Proved.** You hold one leaf at most, and it's a loose one. Taking hold gets a leaf exactly when one is seen at that place. Dragging puts it on top, and changes no other leaf and none of the figures. No worm, footstep or shower moves it or takes it from you. A worm that's tugging it hangs on without tiring, unless it's startled or you draw its handhold out of reach. Taking hold and letting go, in themselves, change no leaf and no worm.
-- **Only tested.** Which leaves are seen at a place, and that you get the topmost. That it follows the pointer and stays on the lawn. That worms find and grip it, and haul on afterward. That each way of letting go works, so that the rake never meets a held leaf. The caption, and that the worm stays watched.
+- **Proved.** You hold one leaf at most, and it's a loose one. Taking hold gets a leaf exactly when one is seen at that place. Dragging puts it on top, and changes no other leaf and none of the figures. No worm, footstep or shower moves it or takes it from you. A worm that's tugging it hangs on without tiring, unless it's startled or you draw its handhold out of reach. After a second of that, without a break, it has at least 48 seconds' strength, and a shorter hold leaves its strength as it was. A worm that has strength left keeps hold of a leaf that's still lying there, until it takes it in, is startled or has it moved out of reach. Taking hold and letting go, in themselves, change no leaf and no worm.
+- **Only tested.** Which leaves are seen at a place, and that you get the topmost. That it follows the pointer and stays on the lawn. That worms find and grip it, and get it home afterward. How fast a worm spends its strength, and that a fresh grip has no more than 48 seconds' worth. That each way of letting go works, so that the rake never meets a held leaf, and that none of them stamps after half a second's hold. The caption, and that the worm stays watched.
 
 ### Where the proofs stop
 
@@ -95,7 +97,7 @@ The proofs say nothing of a step that crashes or never ends, and either would st
 
 A worm that's startled is proved to let go of its leaf and start snapping back, unless it's at home already. Which worms a footstep startles, and that they get home, are only tested, as are all other motion, the camera, the controls and the shaders.
 
-Tests run the lawn for six minutes, and garden it at random for eight, through a full lawn and new leaves that replace eaten ones, checking the rules as they go. They also leave it alone for half an hour, watch a raked pile for as long, and feed it until worms and cocoons number 4,000. The page's tests scatter, rake, pull, walk, stamp, pan, pinch, turn the wheel and press keys, and fit the panels to windows from 320 pixels wide, and the lower ones to a fifth of a phone. They look in the picture for grass, leaves, worms over and under leaves, cocoons, pale hatchlings, holes, tufts, castings, earth, regrown grass, sprouts, bootprints, ripples, a pulled leaf, a watched worm's marks, its shape under leaves, and the lantern. A test's browser can click the right button, but can't drag with it or aim the wheel, so those two are tested with made-up events, and have been tried once in Chromium itself. Lifting the main button while another stays down lets go of a leaf, which has no test, and has been tried there once too. Dew, shadows, the moon's dappling and a watched worm behind falling leaves have only been looked at. It has only been run on a software GPU, so its frame rate on a real one isn't known.
+Tests run the lawn for six minutes, and garden it at random for eight, through a full lawn and new leaves that replace eaten ones, checking the rules as they go. They also leave it alone for half an hour, watch a raked pile for as long, and feed it until worms and cocoons number 4,000. The page's tests scatter, rake, pull, walk, stamp, pan, pinch, turn the wheel, press keys and change tabs in the middle of a drag. They keep the panels apart in windows from 320 by 300 pixels, the lower ones to a fifth of a phone, and a followed worm clear of them on a sideways one. Random runs of presses, lifts and lost events check that a tool acts only while its finger or button is down, and which presses stamp. They look in the picture for grass, leaves, worms over and under leaves, cocoons, pale hatchlings, holes, tufts, castings, earth, regrown grass, sprouts, bootprints, ripples, a pulled leaf, a watched worm's marks, its shape under leaves, and the lantern. A test's browser can click the right button, but can't drag with it or aim the wheel, so those two are tested with made-up events, and have been tried once in Chromium itself. Nor can it lose a lift, hold two buttons or change its font, so the scripts in test/ do those to the built page. Dew, shadows, the moon's dappling and a watched worm behind falling leaves have only been looked at. It hasn't been run on a real phone, and only on a software GPU, so its frame rate on a real one isn't known.
 
 ## The code
 
