@@ -93,7 +93,7 @@ class QuietFiles(http.server.SimpleHTTPRequestHandler):
 def open_tab():
     """Serves the site and starts a browser that has no GPU, and stops both afterward."""
     files = functools.partial(QuietFiles, directory=os.environ["SITE"])
-    server = http.server.ThreadingHTTPServer(("127.0.0.1", int(os.environ["PORT"])), files)
+    server = http.server.ThreadingHTTPServer(("127.0.0.1", 0), files)
     threading.Thread(target=server.serve_forever, daemon=True).start()
     (its_commands, commands), (replies, its_replies) = os.pipe(), os.pipe()
     with tempfile.TemporaryDirectory(ignore_cleanup_errors=True) as profile:
