@@ -1,11 +1,16 @@
 import shading { Vec2, direction, vec2 }
-import test_tabs { BoundingBox, BrowserTab, TestColor, css, open_blank_tab, open_tab, wait }
+import test_tabs { BoundingBox, BrowserTab, TestColor, css, open_tab, wait }
 import ./garden/worm { Worm, place_of }
-import ./looking {
-  color_of, drag, open_grass, expect_mostly, is_autumnal, is_bare, is_black, is_clear_of_leaves,
-  is_dark_brown, is_green, is_pale, is_pink, is_under_leaves, let_pass, open_lawn, pixel_of,
-  twin_after,
+import ./page/driving {
+  caption_soon, drag, figures, let_pass, open_lawn, open_phone, open_without_gpu,
+  pause_on_tug_of_war, point_to,
 }
+import ./page/looking {
+  color_of, expect_mostly, is_autumnal, is_bare, is_black, is_clear_of_leaves, is_dark_brown,
+  is_green, is_pale, is_pink, is_under_leaves, open_grass, places_of_leaves, stretched_worms,
+  worm_middles,
+}
+import ./page/twin { follow_on_twin, pixel_of, run_twin, twin_after, watched_worm }
 import ./picture/burrows
 import ./picture/sprouts
 import ./picture/tufts
@@ -14,8 +19,6 @@ import ./watching
 import ./world { World }
 
 with test_tabs
-
-fn places_of_leaves(world: World) -> List<Vec2> { world.lawn.litter.leaves.map(leaf => leaf.at) }
 
 test "leaves are drawn where they lie, with green grass between them" {
   set_time_limit(20m)
@@ -45,16 +48,6 @@ test "a browser with no GPU is told so" {
   tab = open_tab("/")
   wait(50ms)
   expect tab.is_visible("This page needs WebGPU.")
-}
-
-fn stretched_worms(world: World) -> List<Worm> {
-  world.lawn.worms.values().filter(worm => (worm.head() - worm.burrow()).length() > 50)
-}
-
-fn worm_middles(world: World) -> List<Vec2> {
-  stretched_worms(world)
-    .filter(worm => not is_under_leaves(world, worm, 0.5))
-    .map(worm => worms.pose_of(worm).spine(0.5))
 }
 
 test "worms are drawn where they've stretched to, and empty burrows are dark" {
@@ -233,12 +226,6 @@ fn roughness(tab: BrowserTab, world: World, places: [Vec2]) -> Int {
   contrasts.sorted()[places.size / 2]
 }
 
-// The four figures of the balance, in milligrams.
-fn figures(tab: BrowserTab) -> List<Int> {
-  tab.texts(css(".balance dd"))
-    .filter_map(text => text.replace(",", "").replace(".", "").replace(" g", "").to_int())
-}
-
 test "the figures start with everything on the surface, and add up as the worms work" {
   set_time_limit(20m)
   tab = open_lawn(is_hurried: true)
@@ -331,7 +318,7 @@ test "the lantern follows the pointer" {
   tab.click("Pause")
   let_pass(tab, 200ms)
   before = tab.color_at(css("canvas"), 880.0, 480.0)
-  tab.point_at(css("canvas"), 880.0, 480.0)
+  point_to(tab, vec2(880, 480))
   let_pass(tab, 1s)
   expect tab.color_at(css("canvas"), 880.0, 480.0).r > before.r * 5 / 4
 }
@@ -361,17 +348,6 @@ fn weigh_a_drag(tab: BrowserTab) -> Int {
   drag(tab, vec2(250, 400), vec2(700, 400))
   wait(300ms)
   figures(tab)[3] - before
-}
-
-fn open_without_gpu() -> BrowserTab {
-  tab = open_blank_tab()
-  tab.resize(960, 600)
-  tab.visit("/")
-
-  // Asking this moves the test to Chromium. The simulated browser gives the canvas no size.
-  expect tab.bounding_box(css("canvas")).width == 960.0
-  wait(50ms)
-  tab
 }
 
 test "a key zooms out after a click on Hurry" {
@@ -414,7 +390,7 @@ test "a tap leaves a bootprint, and the worms around it vanish" {
   toe = world.camera.center - vec2(0, 42)  // This is under a cleat, and not a groove.
   untrodden = color_of(tab, world, toe)
 
-  tab.point_at(css("canvas"), 480.0, 300.0)
+  point_to(tab, vec2(480, 300))
   tab.pointer_down()
   tab.pointer_up()
   let_pass(tab, 1200ms)
@@ -446,7 +422,7 @@ test "a drag scatters leaves, which are drawn as they fall" {
   var world = twin_after(50ms)
   world.obey(:grab(vec2(250, 400)))
   world.obey(:drag(:scatter, vec2(700, 400)))
-  for _ in 0..36 { world.step(1.0 / 60.0) }
+  run_twin(edit world, 600ms)
   falling = world.lawn.litter.leaves.filter(leaf => leaf.is_airborne()).map(leaf => leaf.at)
   bare = World()
   expect_mostly(tab, world, falling.filter(place => is_clear_of_leaves(bare, place)), is_autumnal)
@@ -533,7 +509,7 @@ test "a walk leaves a line of bootprints, and the worms along it vanish" {
 
   tab.set_gpu_drawing(false)
   drag(tab, vec2(120, 300), vec2(760, 300))
-  tab.point_at(css("canvas"), 480.0, 300.0)  // This puts the lantern back where it was.
+  point_to(tab, vec2(480, 300))  // This puts the lantern back where it was.
   let_pass(tab, 1200ms)
   for index, toe in toes {
     expect color_of(tab, world, toe).r < untrodden[index].r * 4 / 5
@@ -557,23 +533,11 @@ test "the wheel zooms in and out" {
   expect_mostly(tab, world, open_grass(world), is_green)
 }
 
-// Runs a paused lawn for half a second, and reads what the watched worm is doing then.
-fn caption_soon(tab: BrowserTab) -> List<Text> {
-  tab.click("Pause")
-  wait(500ms)
-  tab.click("Pause")
-  wait(300ms)
-  tab.texts(css(".caption")).map(caption => caption.cut_text(" This worm is ").0)
-}
-
 test "a right click doesn't startle a worm, though a left one sends it home" {
   set_time_limit(20m)
   tab = open_tab("/")
   tab.resize(960, 600)
-  wait(14s)
-  tab.click("Pause")
-  tab.click("Follow")
-  wait(6s)
+  pause_on_tug_of_war(tab)
 
   tab.right_click(css("canvas"))
   expect caption_soon(tab)[0].starts_with("A tug of war with ")
@@ -584,10 +548,7 @@ test "a right click doesn't startle a worm, though a left one sends it home" {
 test "Space presses the button that has the focus, and otherwise stamps" {
   set_time_limit(20m)
   tab = open_without_gpu()
-  wait(14s)
-  tab.click("Pause")
-  tab.click("Follow")
-  wait(6s)
+  pause_on_tug_of_war(tab)
 
   tab.press_in("Rake", "space")
   expect tab.attribute("Rake", "aria-pressed") == "true"
@@ -596,19 +557,14 @@ test "Space presses the button that has the focus, and otherwise stamps" {
   expect caption_soon(tab) == ["Resting in its burrow."]
 }
 
-// Pauses on a followed worm that's in a tug of war, and chooses Pull. Returns a pixel on its leaf,
-// and another that's 20 pixels nearer to its hole.
+// Pauses on a followed worm that's in a tug of war, and chooses Pull. Returns the pixel at the
+// middle of its leaf, and another that's 20 pixels nearer to its hole.
 fn prepare_to_pull(tab: BrowserTab) -> (Vec2, Vec2) {
-  wait(14s)
-  tab.click("Pause")
-  tab.click("Follow")
-  wait(6s)
+  pause_on_tug_of_war(tab)
   tab.click("Pull")
 
   var world = twin_after(14_050ms)
-  world.obey(:follow_a_worm)
-  for _ in 0..360 { world.step(1.0 / 60.0, 0.0) }
-  worm = world.lawn.worms[world.watched else panic("no worm is watched")]
+  worm = follow_on_twin(edit world)
   :tugging(hold) = worm.activity else panic("it isn't tugging")
   from = pixel_of(world, world.lawn.litter.leaves[hold.edge.leaf].at)
   (from, from + (worm.burrow() - worm.head()).normalize_or_zero() * 20)
@@ -624,9 +580,9 @@ test "a worm pulls against the mouse for a minute, and Space startles it but doe
   tab = open_lawn()
   (from, to) = prepare_to_pull(tab)
   tab.click("Hurry")
-  tab.point_at(css("canvas"), from.x, from.y)
+  point_to(tab, from)
   tab.pointer_down()
-  tab.point_at(css("canvas"), to.x, to.y)
+  point_to(tab, to)
   let_pass(tab, 10s)
   tab.set_gpu_drawing(false)
   expect is_pulling_back(tab)
@@ -641,7 +597,7 @@ test "a worm pulls against the mouse for a minute, and Space startles it but doe
   x = [100.0, 200.0, 300.0, 700.0, 800.0].first_where(
     across => is_green(tab.color_at(css("canvas"), across, 400.0))
   ) else panic("there's no grass")
-  tab.point_at(css("canvas"), x, 400.0)
+  point_to(tab, vec2(F32(x), 400))
   let_pass(tab, 200ms)
   color = tab.color_at(css("canvas"), x, 400.0)
   expect is_autumnal(color) and not is_green(color)
@@ -651,12 +607,12 @@ test "the worms haul on when a leaf that was held still is let go, by a mouse or
   set_time_limit(20m)
   for is_finger in [false, true] {
     tab = open_lawn()
-    _ = prepare_to_pull(tab)
+    (on_leaf, _) = prepare_to_pull(tab)
     tab.click("Pause")
     if is_finger {
-      tab.finger_down(css("canvas"), 557.0, 270.0)
+      tab.finger_down(css("canvas"), on_leaf.x, on_leaf.y)
     } else {
-      tab.point_at(css("canvas"), 557.0, 270.0)
+      point_to(tab, on_leaf)
       tab.pointer_down()
     }
 
@@ -672,15 +628,15 @@ test "the worms haul on when a leaf that was held still is let go, by a mouse or
 test "a press on a leaf is timed by the gardener's clock, during a pause and during Hurry" {
   set_time_limit(20m)
   tab = open_lawn()
-  _ = prepare_to_pull(tab)
-  tab.point_at(css("canvas"), 557.0, 270.0)
+  (on_leaf, _) = prepare_to_pull(tab)
+  point_to(tab, on_leaf)
   tab.pointer_down()
   wait(700ms)
   tab.pointer_up()
   expect caption_soon(tab) == ["A tug of war with 1 neighbor, over a birch leaf!"]
 
   tab.click("Hurry")
-  tab.point_at(css("canvas"), 557.0, 270.0)
+  point_to(tab, on_leaf)
   tab.pointer_down()
   wait(300ms)
   expect tab.has_text(css(".caption"), "A tug of war with you")
@@ -717,8 +673,6 @@ test "the leaf is let go by a lift, a second finger, another tool or an interrup
     if release is not :lift | :interruption { tab.cancel_touch() }
   }
 }
-
-fn point_to(tab: BrowserTab, pixel: Vec2) { tab.point_at(css("canvas"), pixel.x, pixel.y) }
 
 fn visit_another_tab(tab: BrowserTab) {
   tab.hide()
@@ -806,13 +760,13 @@ test "a rake that's chosen in the middle of a pull doesn't sweep the leaf on" {
   set_time_limit(20m)
   tab = open_lawn()
   (from, to) = prepare_to_pull(tab)
-  tab.point_at(css("canvas"), from.x, from.y)
+  point_to(tab, from)
   tab.pointer_down()
-  tab.point_at(css("canvas"), to.x, to.y)
+  point_to(tab, to)
   expect is_pulling_back(tab)
 
   tab.press_in("Rake", "enter")
-  tab.point_at(css("canvas"), 950.0, 10.0)
+  point_to(tab, vec2(950, 10))
   expect not is_pulling_back(tab) and tab.has_text(css(".caption"), "A tug of war with ")
 }
 
@@ -835,6 +789,14 @@ test "the page says when the lawn is full" {
   expect tab.is_visible("The lawn can't hold more leaves until the worms have eaten some.")
 }
 
+// Presses Follow during a pause, on the page and on its twin, and waits for the view to get there.
+fn follow(tab: BrowserTab, edit world: World) -> Worm {
+  tab.set_gpu_drawing(false)
+  tab.click("Follow")
+  let_pass(tab, 6s)
+  follow_on_twin(edit world)
+}
+
 fn is_violet(color: TestColor) -> Bool { color.b > 200 and color.r > 150 and color.g < 100 }
 
 fn slime_of(worm: Worm, world: World) -> List<Vec2> {
@@ -847,13 +809,8 @@ test "following a worm closes in on it, says what it's doing, and marks its reac
   tab = open_lawn()
   wait(22s)  // By now, the worm that's picked has felt enough points for a fair sample.
   tab.click("Pause")
-  tab.click("Follow")
-  let_pass(tab, 6s)
-
   var world = twin_after(22_050ms)
-  world.obey(:follow_a_worm)
-  for _ in 0..360 { world.step(1.0 / 60.0, 0.0) }
-  worm = world.lawn.worms[world.watched else panic("no worm is watched")]
+  worm = follow(tab, edit world)
   expect world.camera.span < 500 and (world.camera.center - worm.head()).length() < 70
   expect tab.texts(css(".caption")) == [watching.describe(worm, world.lawn)]
 
@@ -873,16 +830,6 @@ test "following a worm closes in on it, says what it's doing, and marks its reac
 // Darker than a worm in the open, and bluer than a leaf, though the leaf's red still shows in it.
 fn is_dusky(color: TestColor) -> Bool {
   color.b > 55 and color.g < min(color.b + 20, 140) and color.b + 30 < color.r < 225
-}
-
-// Presses Follow during a pause, on the page and on its twin, and waits for the view to get there.
-fn follow(tab: BrowserTab, edit world: World) -> Worm {
-  tab.set_gpu_drawing(false)
-  tab.click("Follow")
-  let_pass(tab, 6s)
-  world.obey(:follow_a_worm)
-  for _ in 0..360 { world.step(1.0 / 60.0, 0.0) }
-  world.lawn.worms[world.watched else panic("no worm is watched")]
 }
 
 // Places along a worm from its hole to its head, apart from those that its marks would cover.
@@ -923,10 +870,7 @@ test "the world carries on while the GPU is lost, and is drawn again when it's b
 
 test "on a phone the buttons fit, and a pinch scatters nothing" {
   set_time_limit(20m)
-  tab = open_blank_tab()
-  tab.add_touch_screen()
-  tab.resize(360, 740)
-  tab.visit("/")
+  tab = open_phone(360, 740)
   controls = tab.bounding_box(css(".controls"))
   expect controls.x >= 0.0 and controls.x + controls.width <= 360.0
 
@@ -951,10 +895,7 @@ test "on a phone the buttons fit, and a pinch scatters nothing" {
 
 test "on a phone the longest caption, the longest hint and the buttons keep to a fifth of it" {
   set_time_limit(20m)
-  tab = open_blank_tab()
-  tab.add_touch_screen()
-  tab.resize(360, 740)
-  tab.visit("/")
+  tab = open_phone(360, 740)
   for _ in 0..25 { tab.tap("Shake") }
   wait(3s)
   expect tab.has_text(css(".hint"), "The lawn can't hold more leaves")
@@ -968,16 +909,6 @@ test "on a phone the longest caption, the longest hint and the buttons keep to a
   }
 
   expect has_seen_longest and tab.bounding_box("Pause").height >= 40.0
-}
-
-fn open_phone(width: Int, height: Int) -> BrowserTab {
-  tab = open_blank_tab()
-  tab.add_touch_screen()
-  tab.resize(width, height)
-  tab.visit("/")
-  expect tab.bounding_box(css("canvas")).width == F64(width)
-  wait(50ms)
-  tab
 }
 
 fn box_around(pixel: Vec2, radius: F32) -> BoundingBox {
@@ -1005,7 +936,7 @@ fn expect_panels_apart(tab: BrowserTab) {
 
 // `window` and `panels` are the page's, and `world` is its twin.
 fn expect_worm_in_view(world: World, window: BoundingBox, panels: [BoundingBox]) {
-  worm = world.lawn.worms[world.watched else panic("no worm is watched")]
+  worm = watched_worm(world)
   for step in 0..=10 {
     pixel = pixel_of(world, worms.pose_of(worm).spine(F32(step) / 10))
     part = box_around(pixel, worm.girth / 2 / world.camera.millimeters_per_pixel())
@@ -1024,7 +955,7 @@ test "on a sideways phone, Follow shows the whole worm, and no panel covers anot
     var world = twin_after(10_050ms)
     world.camera.resize(vec2(F32(width), F32(height)))
     world.obey(:follow_a_worm)
-    for _ in 0..180 { world.step(1.0 / 60.0) }
+    run_twin(edit world, 3s)
     expect tab.texts(css(".caption")).first() == world.caption()
     expect_worm_in_view(world, tab.bounding_box(css("canvas")), tab.bounding_boxes(css(".glass")))
     expect_panels_apart(tab)

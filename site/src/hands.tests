@@ -1,5 +1,6 @@
 // A test's tab can't drag with the right button, or aim the wheel, so these make their own events.
-import ./looking { is_clear_of_leaves, pixel_of }
+import ./page/looking { is_clear_of_leaves }
+import ./page/twin { pixel_of }
 import ./rules/ledger { LeafId }
 import ./world { World }
 

@@ -1,4 +1,4 @@
-import ./looking { pixel_of }
+import ./page/twin { pixel_of, watched_worm }
 
 test "a walk leaves evenly spaced prints, left and right in turn" {
   var world = World()
@@ -99,7 +99,7 @@ test "a worm that's pulling against the gardener stays watched as the pointer pa
   var world = World()
   for _ in 0..150 { world.step(0.1) }
   world.obey(:follow_a_worm)
-  rival = world.lawn.worms[world.watched else panic("no worm is watched")]
+  rival = watched_worm(world)
   :tugging(hold) = rival.activity else panic("it isn't tugging")
   world.obey(:take_leaf(pixel_of(world, world.lawn.litter.leaves[hold.edge.leaf].at)))
   world.obey(:grab(vec2(480, 300)))
@@ -150,8 +150,7 @@ test "Follow goes on to another worm when its own leaves" {
 test "the caption of a worm that's pointed at goes when it leaves, and passes to no hatchling" {
   set_time_limit(3m)
   var (world, leaver) = world_with_leaver()
-  head = world.lawn.worms[leaver].head()
-  world.obey(:point((head - world.camera.view().top_left) / world.camera.millimeters_per_pixel()))
+  world.obey(:point(pixel_of(world, world.lawn.worms[leaver].head())))
   while world.lawn.worms.has(leaver) {
     expect world.watched == leaver
     world.step(0.1)

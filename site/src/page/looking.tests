@@ -1,45 +1,10 @@
-// Helpers for the tests that open the page and look at its picture.
+// Helpers that find things on the twin, and look for them in the page's picture.
 import shading { Vec2, direction, vec2 }
-import test_tabs { BrowserTab, TestColor, css, open_blank_tab, wait }
-import ./garden/worm { Worm }
-import ./picture/worms
-import ./world { World }
-
-pub fn open_lawn(is_hurried: Bool = false) -> BrowserTab {
-  tab = open_blank_tab()
-  tab.add_gpu()
-  tab.resize(960, 600)
-  tab.visit("/")
-  tab.set_gpu_drawing(false)
-  if is_hurried { tab.click("Hurry") }
-  wait(50ms)
-  tab
-}
-
-// A software GPU is slow, so only the last frames are drawn.
-pub fn let_pass(tab: BrowserTab, time: Duration) {
-  tab.set_gpu_drawing(false)
-  tab.set_frame_rate(20)
-  wait(time - 150ms)
-  tab.set_frame_rate(60)
-  wait(115ms)
-  tab.set_gpu_drawing(true)
-  wait(35ms)
-}
-
-// The page's world always starts from the same seed, so a twin of it says where things should be.
-pub fn twin_after(time: Duration, is_hurried: Bool = false) -> World {
-  var world = World()
-  for _ in 0..time.ms() * 60 / 1000 {
-    world.step(1.0 / 60.0, if is_hurried { 6.0 } else { 1.0 })
-  }
-
-  world
-}
-
-pub fn pixel_of(world: World, place: Vec2) -> Vec2 {
-  (place - world.camera.view().top_left) / world.camera.millimeters_per_pixel()
-}
+import test_tabs { BrowserTab, TestColor, css }
+import ../garden/worm { Worm }
+import ../picture/worms
+import ../world { World }
+import ./twin { pixel_of }
 
 pub fn color_of(tab: BrowserTab, world: World, place: Vec2) -> TestColor {
   pixel = pixel_of(world, place)
@@ -54,6 +19,20 @@ pub fn is_clear_of_leaves(world: World, place: Vec2) -> Bool {
 pub fn is_under_leaves(world: World, worm: Worm, progress: F32) -> Bool {
   pose = worms.pose_of(worm)
   21.all_below(step => not is_clear_of_leaves(world, pose.spine(progress * F32(step) / 20)))
+}
+
+pub fn places_of_leaves(world: World) -> List<Vec2> {
+  world.lawn.litter.leaves.map(leaf => leaf.at)
+}
+
+pub fn stretched_worms(world: World) -> List<Worm> {
+  world.lawn.worms.values().filter(worm => (worm.head() - worm.burrow()).length() > 50)
+}
+
+pub fn worm_middles(world: World) -> List<Vec2> {
+  stretched_worms(world)
+    .filter(worm => not is_under_leaves(world, worm, 0.5))
+    .map(worm => worms.pose_of(worm).spine(0.5))
 }
 
 pub fn is_green(color: TestColor) -> Bool { color.g > color.r and color.g > color.b }
@@ -109,15 +88,4 @@ pub fn is_bare(world: World, place: Vec2) -> Bool {
 pub fn open_grass(world: World) -> List<Vec2> {
   spiral = List.filled_by(150, turn => world.camera.center + direction(F32(turn)) * F32(turn * 2))
   spiral.filter(place => is_bare(world, place))
-}
-
-pub fn drag(tab: BrowserTab, from: Vec2, to: Vec2) {
-  tab.point_at(css("canvas"), from.x, from.y)
-  tab.pointer_down()
-  for step in 1..=10 {
-    at = from.mix(to, F32(step) / 10)
-    tab.point_at(css("canvas"), at.x, at.y)
-  }
-
-  tab.pointer_up()
 }
