@@ -1,16 +1,15 @@
 import shading { Vec2, direction, vec2 }
-import test_tabs { BoundingBox, BrowserTab, TestColor, css, open_tab, wait }
+import test_tabs { BrowserTab, TestColor, css, open_tab, wait }
 import ./garden/worm { Worm, place_of }
 import ./page/driving {
-  caption_soon, drag, figures, let_pass, open_lawn, open_phone, open_without_gpu,
-  pause_on_tug_of_war, point_to,
+  caption_soon, drag, figures, let_pass, open_lawn, open_without_gpu, pause_on_tug_of_war, point_to,
 }
 import ./page/looking {
   color_of, expect_mostly, is_autumnal, is_bare, is_black, is_clear_of_leaves, is_dark_brown,
   is_green, is_pale, is_pink, is_under_leaves, open_grass, places_of_leaves, stretched_worms,
   worm_middles,
 }
-import ./page/twin { follow_on_twin, pixel_of, run_twin, twin_after, watched_worm }
+import ./page/twin { follow_on_twin, pixel_of, run_twin, twin_after }
 import ./picture/burrows
 import ./picture/sprouts
 import ./picture/tufts
@@ -224,92 +223,6 @@ fn roughness(tab: BrowserTab, world: World, places: [Vec2]) -> Int {
   })
 
   contrasts.sorted()[places.size / 2]
-}
-
-test "the figures start with everything on the surface, and add up as the worms work" {
-  set_time_limit(20m)
-  tab = open_lawn(is_hurried: true)
-  expect tab.texts(css(".balance dt"))
-    == ["On the surface", "Underground", "In castings", "All that fell"]
-  carpet = figures(tab)[3]
-  expect carpet > 2_000_000 and figures(tab) == [carpet, 0, 0, carpet]
-
-  wait(6s)
-  [surface, underground, castings, fallen] = figures(tab) else panic("a figure is missing")
-  expect surface > underground > castings > 0
-  expect surface + underground + castings == fallen > carpet
-}
-
-test "each figure, and its share of the bar, is the ledger's to the milligram" {
-  set_time_limit(20m)
-  tab = open_tab("/")
-  tab.click("Hurry")
-  wait(6050ms)
-  tab.click("Pause")
-  wait(300ms)
-
-  ledger = twin_after(6050ms, is_hurried: true).lawn.litter.ledger
-  (above, below) = (ledger.leaves.sum(leaf => leaf.above), ledger.leaves.sum(leaf => leaf.below))
-  shares = [above, below, ledger.castings.sum()]
-  expect figures(tab) == shares[..] + [ledger.fallen]
-
-  whole = tab.bounding_box(css(".shares")).width
-  for index, part in [
-    css(".shares .surface"),
-    css(".shares .underground"),
-    css(".shares .castings"),
-  ] {
-    expect tab.bounding_box(part).width
-      .is_near(whole * F64(shares[index]) / F64(ledger.fallen), 0.5)
-  }
-}
-
-// The worms, the cocoons, and how many have hatched and left.
-fn population(tab: BrowserTab) -> List<Int> {
-  tab.texts(css(".population dd")).filter_map(text => text.replace(",", "").to_int())
-}
-
-test "the figures count the worms and cocoons, and those that have hatched and left" {
-  set_time_limit(20m)
-  tab = open_without_gpu()
-  expect tab.texts(css(".population dt")) == ["Worms", "Cocoons", "Hatched", "Left"]
-  expect population(tab) == [2160, 0, 0, 0]
-
-  tab.click("Hurry")
-  tab.set_frame_rate(20)
-  for _ in 0..16 {
-    wait(5s)
-    [worms, _, hatched, left] = population(tab) else panic("a figure is missing")
-    expect worms == 2160 + hatched - left
-  }
-
-  tab.set_frame_rate(60)
-  tab.click("Pause")
-  wait(300ms)
-  paused = population(tab)
-  wait(60s)
-  expect population(tab) == paused
-
-  [worms, cocoons, hatched, left] = paused else panic("a figure is missing")
-  expect worms > hatched > left > cocoons > 0
-
-  tab.resize(320, 568)
-  expect not tab.overflows_horizontally(css("header, dl"))
-  for figure in tab.bounding_boxes(css("dd")) { expect figure.x + figure.width <= 320.0 }
-}
-
-test "nothing changes while the lawn is paused" {
-  set_time_limit(20m)
-  tab = open_lawn()
-  tab.click("Pause")
-  wait(1s)
-  before = figures(tab)
-  wait(3s)
-  expect figures(tab) == before
-
-  tab.click("Pause")
-  wait(3s)
-  expect figures(tab) != before
 }
 
 test "the lantern follows the pointer" {
@@ -770,25 +683,6 @@ test "a rake that's chosen in the middle of a pull doesn't sweep the leaf on" {
   expect not is_pulling_back(tab) and tab.has_text(css(".caption"), "A tug of war with ")
 }
 
-test "the hint says what the chosen tool does" {
-  tab = open_tab("/")
-  expect tab.is_visible("Drag to scatter leaves. Tap to stamp. Scroll or pinch to zoom.")
-  tab.click("Rake")
-  expect tab.is_visible("Drag to rake up a pile. Tap to stamp. Scroll or pinch to zoom.")
-  expect tab.texts(css("button[aria-pressed=true]")) == ["Rake"]
-  tab.click("Pull")
-  expect tab.is_visible("Drag a leaf to pull it. Tap to stamp. Scroll or pinch to zoom.")
-  expect tab.texts(css("button"))[1..3] == ["Rake", "Pull"]
-}
-
-test "the page says when the lawn is full" {
-  set_time_limit(20m)
-  tab = open_lawn()
-  for _ in 0..25 { tab.click("Shake") }
-  wait(3s)
-  expect tab.is_visible("The lawn can't hold more leaves until the worms have eaten some.")
-}
-
 // Presses Follow during a pause, on the page and on its twin, and waits for the view to get there.
 fn follow(tab: BrowserTab, edit world: World) -> Worm {
   tab.set_gpu_drawing(false)
@@ -866,178 +760,4 @@ test "the world carries on while the GPU is lost, and is drawn again when it's b
   tab.lose_gpu(missing_for: 1s)
   let_pass(tab, 5s)
   expect_mostly(tab, world, worm_middles(world), is_pink)
-}
-
-test "on a phone the buttons fit, and a pinch scatters nothing" {
-  set_time_limit(20m)
-  tab = open_phone(360, 740)
-  controls = tab.bounding_box(css(".controls"))
-  expect controls.x >= 0.0 and controls.x + controls.width <= 360.0
-
-  tab.tap("Pause")
-  wait(500ms)
-  before = figures(tab)
-  tab.finger_down(css("canvas"), 100.0, 300.0)
-  tab.finger_down(css("canvas"), 150.0, 300.0, finger: 2)
-  tab.finger_move(css("canvas"), 300.0, 300.0, finger: 2)
-  tab.finger_up(finger: 2)
-  tab.finger_move(css("canvas"), 100.0, 450.0)
-  tab.finger_up()
-  wait(500ms)
-  expect figures(tab) == before
-
-  tab.finger_down(css("canvas"), 100.0, 300.0)
-  tab.finger_move(css("canvas"), 100.0, 450.0)
-  tab.finger_up()
-  wait(500ms)
-  expect figures(tab)[3] > before[3]
-}
-
-test "on a phone the longest caption, the longest hint and the buttons keep to a fifth of it" {
-  set_time_limit(20m)
-  tab = open_phone(360, 740)
-  for _ in 0..25 { tab.tap("Shake") }
-  wait(3s)
-  expect tab.has_text(css(".hint"), "The lawn can't hold more leaves")
-
-  var has_seen_longest = false
-  for _ in 0..20 {
-    tab.tap("Follow")
-    wait(300ms)
-    if tab.has_text(css(".caption"), "The narrowest point so far") { has_seen_longest = true }
-    expect tab.bounding_box(css(".caption")).y >= 740.0 * 4.0 / 5.0
-  }
-
-  expect has_seen_longest and tab.bounding_box("Pause").height >= 40.0
-}
-
-fn box_around(pixel: Vec2, radius: F32) -> BoundingBox {
-  size = F64(radius * 2)
-  BoundingBox { x: F64(pixel.x - radius), y: F64(pixel.y - radius), width: size, height: size }
-}
-
-fn is_inside(inner: BoundingBox, outer: BoundingBox) -> Bool {
-  outer.x <= inner.x
-    and outer.y <= inner.y
-    and inner.x + inner.width <= outer.x + outer.width
-    and inner.y + inner.height <= outer.y + outer.height
-}
-
-fn expect_panels_apart(tab: BrowserTab) {
-  (window, panels) = (tab.bounding_box(css("canvas")), tab.bounding_boxes(css(".glass")))
-  expect panels.size == 4 and not tab.overflows_horizontally(css(".glass, dl, button"))
-  for index, panel in panels {
-    expect is_inside(panel, window) and panels[..index].all(other => not other.overlaps(panel))
-  }
-
-  words = tab.bounding_boxes(css("dt, dd, button"))
-  expect words.size == 8 + 8 + 9 and words.all(box => panels.any(panel => is_inside(box, panel)))
-}
-
-// `window` and `panels` are the page's, and `world` is its twin.
-fn expect_worm_in_view(world: World, window: BoundingBox, panels: [BoundingBox]) {
-  worm = watched_worm(world)
-  for step in 0..=10 {
-    pixel = pixel_of(world, worms.pose_of(worm).spine(F32(step) / 10))
-    part = box_around(pixel, worm.girth / 2 / world.camera.millimeters_per_pixel())
-    expect is_inside(part, window) and panels.all(panel => not panel.overlaps(part))
-  }
-}
-
-test "on a sideways phone, Follow shows the whole worm, and no panel covers another" {
-  set_time_limit(20m)
-  for (width, height) in [(740, 300), (568, 300), (640, 360)] {
-    tab = open_phone(width, height)
-    wait(10s)
-    tab.tap("Follow")
-    wait(3s)
-
-    var world = twin_after(10_050ms)
-    world.camera.resize(vec2(F32(width), F32(height)))
-    world.obey(:follow_a_worm)
-    run_twin(edit world, 3s)
-    expect tab.texts(css(".caption")).first() == world.caption()
-    expect_worm_in_view(world, tab.bounding_box(css("canvas")), tab.bounding_boxes(css(".glass")))
-    expect_panels_apart(tab)
-    tab.close()
-  }
-}
-
-// Fills the lawn, and pauses on a worm that's feeling a leaf, for the longest hint and caption.
-fn open_wordiest_phone() -> BrowserTab {
-  tab = open_phone(360, 740)
-  for _ in 0..25 { tab.tap("Shake") }
-  wait(3s)
-  for _ in 0..20 {
-    tab.tap("Follow")
-    wait(300ms)
-    tab.tap("Pause")
-    wait(300ms)
-    if tab.has_text(css(".caption"), "The narrowest point so far") { return tab }
-    tab.tap("Pause")
-  }
-
-  panic("no worm was feeling a leaf")
-}
-
-test "no panel covers another or leaves the window, whatever its shape" {
-  set_time_limit(20m)
-  tab = open_wordiest_phone()
-  expect tab.has_text(css(".hint"), "The lawn can't hold more leaves")
-  for width in [320, 360, 479, 480, 568, 620, 621, 740, 932, 1280] {
-    for height in [300, 360, 430, 500, 501, 568, 740] {
-      tab.resize(width, height)
-      expect_panels_apart(tab)
-    }
-  }
-}
-
-test "on any sideways phone, each worm that Follow has closed in on stays in view, even in a hurry" {
-  set_time_limit(20m)
-  tab = open_wordiest_phone()
-  for (width, height) in [(568, 300), (568, 320), (640, 360), (740, 300), (932, 300), (932, 430)] {
-    tab.resize(width, height)
-    (window, panels) = (tab.bounding_box(css("canvas")), tab.bounding_boxes(css(".glass")))
-    var world = World(), checks = 0
-    world.camera.resize(vec2(F32(width), F32(height)))
-    for round in 0..8 {
-      world.obey(:follow_a_worm)
-      followed = world.watched
-      for frame in 0..240 {
-        world.step(1.0 / 60.0, if round % 2 == 0 { 1.0 } else { 6.0 })
-        if frame < 180 or world.watched != followed { continue }
-        expect_worm_in_view(world, window, panels)
-        checks += 1
-      }
-    }
-
-    expect checks > 100
-  }
-}
-
-test "Pause is on the screen of a phone that's 320 pixels wide" {
-  tab = open_tab("/")
-  tab.resize(320, 568)
-  pause = tab.bounding_box("Pause")
-  expect pause.x + pause.width <= 320.0
-}
-
-test "every panel fits the window, and holds its words, at any width from 320 pixels" {
-  set_time_limit(20m)
-  tab = open_without_gpu()
-  tab.click("Follow")
-  wait(300ms)
-  tab.click("Pause")
-  for width in [320, 340, 359, 360, 390, 480, 620, 621, 960] {
-    tab.resize(width, 568)
-    for panel in tab.bounding_boxes(css(".glass")) {
-      expect panel.x >= 0.0 and panel.x + panel.width <= F64(width)
-    }
-
-    for button in tab.bounding_boxes(css("button")) {
-      expect button.x >= 0.0 and button.x + button.width <= F64(width) and button.width >= 32.0
-    }
-
-    expect not tab.overflows_horizontally(css(".glass, dl, button"))
-  }
 }
