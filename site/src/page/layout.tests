@@ -1,6 +1,6 @@
 // Where the panels are, in windows of every shape. test/fonts.py tries larger fonts.
 import shading { Vec2, vec2 }
-import test_tabs { BoundingBox, BrowserTab, css, open_tab, wait }
+import test_tabs { BoundingBox, BrowserTab, css, wait }
 import ../picture/worms
 import ../world { World }
 import ./driving { figures, open_phone, open_without_gpu }
@@ -153,13 +153,6 @@ test "on any sideways phone, each worm that Follow has closed in on stays in vie
 
     expect checks > 100
   }
-}
-
-test "Pause is on the screen of a phone that's 320 pixels wide" {
-  tab = open_tab("/")
-  tab.resize(320, 568)
-  pause = tab.bounding_box("Pause")
-  expect pause.x + pause.width <= 320.0
 }
 
 test "every panel fits the window, and holds its words, at any width from 320 pixels" {
