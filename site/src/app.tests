@@ -1,15 +1,9 @@
 import shading { Vec2, direction, vec2 }
 import test_tabs { BrowserTab, TestColor, css, open_tab, wait }
 import ./garden/worm { Worm, place_of }
-import ./page/driving {
-  caption_soon, drag, figures, let_pass, open_lawn, open_without_gpu, pause_on_tug_of_war, point_to,
-}
-import ./page/looking {
-  color_of, expect_mostly, is_autumnal, is_bare, is_black, is_clear_of_leaves, is_dark_brown,
-  is_green, is_pale, is_pink, is_under_leaves, open_grass, places_of_leaves, stretched_worms,
-  worm_middles,
-}
-import ./page/twin { follow_on_twin, pixel_of, run_twin, twin_after }
+import ./page/driving { drag, figures, let_pass, open_lawn, open_without_gpu, point_to }
+import ./page/looking { color_of, expect_mostly, is_autumnal, is_bare, is_black, is_clear_of_leaves, is_dark_brown, is_green, is_pale, is_pink, is_under_leaves, open_grass, places_of_leaves, stretched_worms, worm_middles }
+import ./page/twin { follow_on_twin, pixel_of, twin_after }
 import ./picture/burrows
 import ./picture/sprouts
 import ./picture/tufts
@@ -285,152 +279,6 @@ test "the view's keys work whichever button has the focus" {
   }
 }
 
-test "the tool in hand can be used with only a keyboard" {
-  set_time_limit(20m)
-  tab = open_without_gpu()
-  tab.press_in("Pause", "enter")
-  wait(300ms)
-  before = figures(tab)[3]
-  tab.press("shift+right")
-  wait(300ms)
-  expect figures(tab)[3] > before + 10_000
-}
-
-test "a tap leaves a bootprint, and the worms around it vanish" {
-  set_time_limit(20m)
-  (tab, world) = (open_lawn(), twin_after(4050ms))
-  let_pass(tab, 4s)
-  toe = world.camera.center - vec2(0, 42)  // This is under a cleat, and not a groove.
-  untrodden = color_of(tab, world, toe)
-
-  point_to(tab, vec2(480, 300))
-  tab.pointer_down()
-  tab.pointer_up()
-  let_pass(tab, 1200ms)
-  expect color_of(tab, world, toe).r < untrodden.r * 4 / 5
-  expect_mostly(tab, world, worm_middles(world), color => not is_pink(color))
-}
-
-test "a stamp sends out a bright ripple" {
-  set_time_limit(20m)
-  (tab, world) = (open_lawn(), twin_after(250ms))
-  let_pass(tab, 200ms)
-  ring = List.filled_by(99, turn => world.camera.center + direction(F32(turn)) * 187)
-  places = ring.filter(place => is_bare(world, place))
-  still = places[..5].sum(place => color_of(tab, world, place).g)
-
-  tab.press("space")
-  let_pass(tab, 250ms)
-  expect places[..5].sum(place => color_of(tab, world, place).g) > still * 6 / 5
-}
-
-test "a drag scatters leaves, which are drawn as they fall" {
-  set_time_limit(20m)
-  tab = open_lawn()
-  carpet = figures(tab)[3]
-  drag(tab, vec2(250, 400), vec2(700, 400))
-  let_pass(tab, 600ms)
-  expect figures(tab)[3] > carpet + 10_000
-
-  var world = twin_after(50ms)
-  world.obey(:grab(vec2(250, 400)))
-  world.obey(:drag(:scatter, vec2(700, 400)))
-  run_twin(edit world, 600ms)
-  falling = world.lawn.litter.leaves.filter(leaf => leaf.is_airborne()).map(leaf => leaf.at)
-  bare = World()
-  expect_mostly(tab, world, falling.filter(place => is_clear_of_leaves(bare, place)), is_autumnal)
-}
-
-test "leaves that are scattered during a pause are seen at once" {
-  set_time_limit(20m)
-  tab = open_lawn()
-  tab.click("Pause")
-  drag(tab, vec2(250, 400), vec2(700, 400))
-  let_pass(tab, 200ms)
-
-  bare = twin_after(50ms)
-  var world = copy bare
-  world.obey(:grab(vec2(250, 400)))
-  world.obey(:drag(:scatter, vec2(700, 400)))
-  thrown =
-    places_of_leaves(world)[bare.lawn.litter.leaves.size..].filter(place => is_bare(bare, place))
-  expect_mostly(tab, world, thrown, is_autumnal)
-}
-
-test "a drag with the rake leaves bare grass behind it, and a pile at its end" {
-  set_time_limit(20m)
-  tab = open_lawn()
-  tab.click("Pause")
-  tab.click("Rake")
-  wait(300ms)
-  before = figures(tab)
-  drag(tab, vec2(300, 300), vec2(640, 340))
-  let_pass(tab, 300ms)
-  expect figures(tab) == before
-
-  unraked = twin_after(50ms)
-  var world = copy unraked
-  world.obey(:grab(vec2(300, 300)))
-  world.obey(:drag(:rake, vec2(640, 340)))
-  (were, are) = (places_of_leaves(unraked), places_of_leaves(world))
-  expect_mostly(tab, world, were.filter(place => is_bare(world, place)), is_green)
-  expect_mostly(tab, world, are.filter(place => is_bare(unraked, place)), is_autumnal)
-}
-
-// A few places well inside the blade of the leaf that the gardener holds.
-fn places_on_held_leaf(world: World) -> List<Vec2> {
-  grasp = world.lawn.litter.grasp else panic("no leaf is held")
-  leaf = world.lawn.litter.leaves[grasp.leaf]
-  List.filled_by(6, step => leaf.at + direction(leaf.angle) * (leaf.radius * F32(step) / 10))
-}
-
-test "a pulled leaf is drawn under the pointer during a pause, and the figures don't change" {
-  set_time_limit(20m)
-  tab = open_lawn()
-  tab.click("Pause")
-  tab.click("Pull")
-  wait(300ms)
-  (before, unpulled) = (figures(tab), twin_after(50ms))
-  var world = copy unpulled
-  world.obey(:take_leaf(vec2(480, 300)))
-  to = open_grass(unpulled)
-      .map(place => pixel_of(world, place).map(pixels => pixels.round()))
-      .first_where(pixel => {
-        world.obey(:drag(:pull, pixel))
-        places_on_held_leaf(world).all(place => is_bare(unpulled, place))
-      })
-    else panic("there's no room for the leaf")
-
-  drag(tab, vec2(480, 300), to)
-  let_pass(tab, 300ms)
-  expect figures(tab) == before
-  expect_mostly(tab, world, places_on_held_leaf(world), is_autumnal)
-  expect_mostly(tab, world, open_grass(world), is_green)
-}
-
-test "a walk leaves a line of bootprints, and the worms along it vanish" {
-  set_time_limit(20m)
-  tab = open_lawn()
-  tab.click("Walk")
-  let_pass(tab, 4s)
-  var world = twin_after(4050ms)
-  world.obey(:grab(vec2(120, 300)))
-  world.obey(:drag(:walk, vec2(760, 300)))
-  toes = world.lawn.footsteps.map(step => step.at + vec2(42, 0))
-  untrodden = toes.map(toe => color_of(tab, world, toe))
-  expect toes.size == 3
-
-  tab.set_gpu_drawing(false)
-  drag(tab, vec2(120, 300), vec2(760, 300))
-  point_to(tab, vec2(480, 300))  // This puts the lantern back where it was.
-  let_pass(tab, 1200ms)
-  for index, toe in toes {
-    expect color_of(tab, world, toe).r < untrodden[index].r * 4 / 5
-  }
-
-  expect_mostly(tab, world, worm_middles(world), color => not is_pink(color))
-}
-
 test "the wheel zooms in and out" {
   set_time_limit(20m)
   tab = open_lawn()
@@ -444,243 +292,6 @@ test "the wheel zooms in and out" {
   world.camera.zoom(1.35 * 1.35, vec2(480, 300))
   expect_mostly(tab, world, places_of_leaves(world), is_autumnal)
   expect_mostly(tab, world, open_grass(world), is_green)
-}
-
-test "a right click doesn't startle a worm, though a left one sends it home" {
-  set_time_limit(20m)
-  tab = open_tab("/")
-  tab.resize(960, 600)
-  pause_on_tug_of_war(tab)
-
-  tab.right_click(css("canvas"))
-  expect caption_soon(tab)[0].starts_with("A tug of war with ")
-  tab.click(css("canvas"))
-  expect caption_soon(tab) == ["Resting in its burrow."]
-}
-
-test "Space presses the button that has the focus, and otherwise stamps" {
-  set_time_limit(20m)
-  tab = open_without_gpu()
-  pause_on_tug_of_war(tab)
-
-  tab.press_in("Rake", "space")
-  expect tab.attribute("Rake", "aria-pressed") == "true"
-  expect caption_soon(tab)[0].starts_with("A tug of war with ")
-  tab.press_in(css("canvas"), "space")
-  expect caption_soon(tab) == ["Resting in its burrow."]
-}
-
-// Pauses on a followed worm that's in a tug of war, and chooses Pull. Returns the pixel at the
-// middle of its leaf, and another that's 20 pixels nearer to its hole.
-fn prepare_to_pull(tab: BrowserTab) -> (Vec2, Vec2) {
-  pause_on_tug_of_war(tab)
-  tab.click("Pull")
-
-  var world = twin_after(14_050ms)
-  worm = follow_on_twin(edit world)
-  :tugging(hold) = worm.activity else panic("it isn't tugging")
-  from = pixel_of(world, world.lawn.litter.leaves[hold.edge.leaf].at)
-  (from, from + (worm.burrow() - worm.head()).normalize_or_zero() * 20)
-}
-
-fn is_pulling_back(tab: BrowserTab) -> Bool {
-  wait(300ms)
-  tab.has_text(css(".caption"), "A tug of war with you")
-}
-
-test "a worm pulls against the mouse for a minute, and Space startles it but doesn't let go" {
-  set_time_limit(20m)
-  tab = open_lawn()
-  (from, to) = prepare_to_pull(tab)
-  tab.click("Hurry")
-  point_to(tab, from)
-  tab.pointer_down()
-  point_to(tab, to)
-  let_pass(tab, 10s)
-  tab.set_gpu_drawing(false)
-  expect is_pulling_back(tab)
-
-  tab.press("space")  // The press has taken the focus from Hurry.
-  wait(150ms)
-  tab.press_in("Pause", "enter")
-  let_pass(tab, 300ms)
-  expect tab.has_text(css(".caption"), "Resting in its burrow.")
-
-  // The leaf still comes with the pointer, and covers the grass there.
-  x = [100.0, 200.0, 300.0, 700.0, 800.0].first_where(
-    across => is_green(tab.color_at(css("canvas"), across, 400.0))
-  ) else panic("there's no grass")
-  point_to(tab, vec2(F32(x), 400))
-  let_pass(tab, 200ms)
-  color = tab.color_at(css("canvas"), x, 400.0)
-  expect is_autumnal(color) and not is_green(color)
-}
-
-test "the worms haul on when a leaf that was held still is let go, by a mouse or by a finger" {
-  set_time_limit(20m)
-  for is_finger in [false, true] {
-    tab = open_lawn()
-    (on_leaf, _) = prepare_to_pull(tab)
-    tab.click("Pause")
-    if is_finger {
-      tab.finger_down(css("canvas"), on_leaf.x, on_leaf.y)
-    } else {
-      point_to(tab, on_leaf)
-      tab.pointer_down()
-    }
-
-    wait(10s)
-    expect tab.has_text(css(".caption"), "A tug of war with you and 1 neighbor")
-    if is_finger { tab.finger_up() } else { tab.pointer_up() }
-    wait(500ms)
-    expect tab.has_text(css(".caption"), "A tug of war with 1 neighbor")
-    tab.close()
-  }
-}
-
-test "a press on a leaf is timed by the gardener's clock, during a pause and during Hurry" {
-  set_time_limit(20m)
-  tab = open_lawn()
-  (on_leaf, _) = prepare_to_pull(tab)
-  point_to(tab, on_leaf)
-  tab.pointer_down()
-  wait(700ms)
-  tab.pointer_up()
-  expect caption_soon(tab) == ["A tug of war with 1 neighbor, over a birch leaf!"]
-
-  tab.click("Hurry")
-  point_to(tab, on_leaf)
-  tab.pointer_down()
-  wait(300ms)
-  expect tab.has_text(css(".caption"), "A tug of war with you")
-  tab.pointer_up()
-  wait(150ms)
-  tab.click("Pause")
-  wait(300ms)
-  expect tab.has_text(css(".caption"), "Resting in its burrow.")
-}
-
-type Release = lift | second_finger | finger_on_buttons | another_tool | interruption
-
-test "the leaf is let go by a lift, a second finger, another tool or an interruption" {
-  set_time_limit(20m)
-  tab = open_lawn()
-  (from, to) = prepare_to_pull(tab)
-  for release in Release.all {
-    tab.click("Pull")
-    tab.finger_down(css("canvas"), from.x, from.y)
-    tab.finger_move(css("canvas"), to.x, to.y)
-    tab.finger_move(css("canvas"), from.x, from.y)
-    tab.press_in("Pull", "enter")
-    expect is_pulling_back(tab)
-
-    match release {
-      :lift => tab.finger_up()
-      :second_finger => tab.finger_down(css("canvas"), to.x, to.y, finger: 2)
-      :finger_on_buttons => tab.finger_down(css(".controls"), 20.0, 20.0, finger: 2)
-      :another_tool => tab.press_in("Rake", "enter")
-      :interruption => tab.cancel_touch()
-    }
-
-    expect not is_pulling_back(tab) and tab.has_text(css(".caption"), "A tug of war with ")
-    if release is not :lift | :interruption { tab.cancel_touch() }
-  }
-}
-
-fn visit_another_tab(tab: BrowserTab) {
-  tab.hide()
-  wait(1s)
-  tab.show()
-}
-
-// The pixels of the head and the leaf of a worm that's hauling alone, on top and clear of the
-// panels.
-fn lone_hauler(world: World) -> (Vec2, Vec2) {
-  var litter = copy world.lawn.litter
-  for _, worm in world.lawn.worms {
-    :tugging(hold) = worm.activity else continue
-    leaf = litter.leaves[hold.edge.leaf]
-    (head, middle) = (pixel_of(world, worm.head()), pixel_of(world, leaf.at))
-    if leaf.holders > 1 or not [head, middle].all(at => 0 < at.x < 600 and 320 < at.y < 440) {
-      continue
-    }
-
-    litter.take_leaf(leaf.at)
-    is_alone = watching.worm_at(world.lawn, leaf.at) is none
-    if litter.is_held(hold.edge.leaf) and is_alone { return (head, middle) }
-  }
-
-  panic("no worm is hauling alone")
-}
-
-test "going to another tab lets go of a leaf, and the next press takes it again" {
-  set_time_limit(20m)
-  tab = open_without_gpu()
-  wait(14s)
-  tab.click("Pause")
-  tab.click("Pull")
-  (head, leaf) = lone_hauler(twin_after(14_050ms))
-  for _ in 0..2 {
-    point_to(tab, head)
-    point_to(tab, leaf)
-    tab.pointer_down()
-    point_to(tab, leaf.mix(head, -0.3))
-    point_to(tab, leaf)
-    expect is_pulling_back(tab)
-
-    visit_another_tab(tab)
-    expect not is_pulling_back(tab) and tab.has_text(css(".caption"), "Hauling ")
-
-    // This would tear the leaf from the worm, if it came too.
-    point_to(tab, leaf + vec2(300, 0))
-    tab.pointer_up()
-  }
-
-  point_to(tab, head)
-  expect caption_soon(tab)[0].starts_with("Hauling ")
-}
-
-// Some colors along a row of the window, once the lantern has come to rest at its left end.
-fn colors_along_row(tab: BrowserTab) -> List<TestColor> {
-  point_to(tab, vec2(340, 400))
-  let_pass(tab, 3s)
-  colors = List.filled_by(8, step => tab.color_at(css("canvas"), 400.0 + F64(step) * 30.0, 380.0))
-  tab.set_gpu_drawing(false)
-  colors
-}
-
-test "going to another tab ends a drag with any tool" {
-  set_time_limit(20m)
-  tab = open_lawn()
-  tab.click("Pause")
-  for tool in ["Scatter", "Rake", "Walk", "Look"] {
-    tab.click(tool)
-    point_to(tab, vec2(300, 400))
-    tab.pointer_down()
-    (colors, before) = (colors_along_row(tab), figures(tab))
-
-    visit_another_tab(tab)
-    point_to(tab, vec2(640, 400))
-    tab.pointer_up()
-    expect colors_along_row(tab) == colors and figures(tab) == before
-
-    drag(tab, vec2(340, 400), vec2(640, 400))
-    expect colors_along_row(tab) != colors
-  }
-}
-
-test "a rake that's chosen in the middle of a pull doesn't sweep the leaf on" {
-  set_time_limit(20m)
-  tab = open_lawn()
-  (from, to) = prepare_to_pull(tab)
-  point_to(tab, from)
-  tab.pointer_down()
-  point_to(tab, to)
-  expect is_pulling_back(tab)
-
-  tab.press_in("Rake", "enter")
-  point_to(tab, vec2(950, 10))
-  expect not is_pulling_back(tab) and tab.has_text(css(".caption"), "A tug of war with ")
 }
 
 // Presses Follow during a pause, on the page and on its twin, and waits for the view to get there.

@@ -53,6 +53,12 @@ pub fn drag(tab: BrowserTab, from: Vec2, to: Vec2) {
   tab.pointer_up()
 }
 
+pub fn visit_another_tab(tab: BrowserTab) {
+  tab.hide()
+  wait(1s)
+  tab.show()
+}
+
 // The four figures of the balance, in milligrams.
 pub fn figures(tab: BrowserTab) -> List<Int> {
   tab.texts(css(".balance dd"))
