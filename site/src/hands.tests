@@ -1,6 +1,7 @@
 // A test's tab can't drag with the right button, or aim the wheel, so these make their own events.
+import ./garden/worm { Worm }
 import ./page/looking { is_clear_of_leaves }
-import ./page/twin { pixel_of }
+import ./page/twin { follow_on_twin, pixel_of, run_twin, twin_after }
 import ./rules/ledger { LeafId }
 import ./world { World }
 
@@ -268,6 +269,58 @@ test "Shift and the right arrow pull the leaf in the middle to the right, and le
   way = vec2(384, 0) * world.camera.millimeters_per_pixel()
   expect (world.lawn.litter.leaves[in_middle].at - was - way).length() < 0.01
   expect world.lawn.litter.grasp is none
+}
+
+fn worms_out(world: World) -> List<Worm> { world.lawn.worms.values().filter(worm => worm.is_out()) }
+
+test "a tap's tremor waits for the end of a pause" {
+  var world = twin_after(14s), mouse = Gesture {}
+  were_out = worms_out(world)
+  obey_all(edit world, mouse.stroke_from(480.0, 300.0, main_button, 480.0, 300.0, :scatter))
+  run_twin(edit world, 10s, speed: 0.0)
+  expect worms_out(world) == were_out
+  expect were_out.any(worm => (worm.burrow() - world.camera.center).length() <= 520)
+
+  run_twin(edit world, 1.5s)
+  expect worms_out(world).all(worm => (worm.burrow() - world.camera.center).length() > 520)
+}
+
+test "in the opening view, a walk of 190 pixels leaves no print, and one of 200 leaves one" {
+  (pixels, prints) = each((190.0, 0), (200.0, 1))
+  var mouse = Gesture {}
+  world = world_after(mouse.stroke(main_button, 300.0 + pixels, 300.0, :walk))
+  expect world.lawn.footsteps.size == prints
+}
+
+fn type_key(edit world: World, key: Str) {
+  var keys = Gesture {}
+  obey_all(edit world, keys.press_key(KeyEvent { key }, 960.0, 600.0, none))
+}
+
+test "an arrow stops the view following a worm, which is watched until just after it's home" {
+  var world = twin_after(14s)
+  followed = follow_on_twin(edit world).id
+  type_key(edit world, "ArrowRight")
+  camera = copy world.camera
+  run_twin(edit world, 2s)
+  expect world.camera == camera and world.watched == followed
+
+  type_key(edit world, " ")
+  while world.lawn.worms[followed].is_out() { world.step(1.0 / 60.0) }
+  run_twin(edit world, 1.4s)
+  expect world.watched == followed
+  run_twin(edit world, 200ms)
+  expect world.caption() is none
+  run_twin(edit world, 5s)
+  expect world.caption() is none
+}
+
+test "+ closes in to 379 mm across, and - draws back until the lawn's whole height shows" {
+  var world = World()
+  for _ in 0..10 { type_key(edit world, "+") }
+  expect world.camera.view().size.x.round() == 379
+  for _ in 0..10 { type_key(edit world, "-") }
+  expect world.camera.view().size.map(side => side.round()) == vec2(5184, 3240)
 }
 
 const mouse_id = 1
