@@ -1,6 +1,7 @@
 import shading { vec2 }
 import ../rules/body { Body, Spot }
 import ../rules/ledger { BurrowId }
+import ./fixtures { cherry_leaf, litter_of }
 import ./leaf { Leaf }
 import ./outline
 import ./species { Species }
@@ -10,10 +11,8 @@ import ./species { Species }
 data Patch { worms: List<Worm>, litter: Litter, dice: Dice }
 
 fn patch_with(worms: List<Worm>, seed: u32, radius: F32 = 50, species: Species = :cherry) -> Patch {
-  var litter = Litter()
-  litter.add(Leaf { species, radius, mass: 600, quirk: 0.5, at: vec2(500, 500), angle: 0 })
-
-  Patch { worms, litter, dice: Dice(seed) }
+  leaf = Leaf { ..cherry_leaf(vec2(500, 500)), species, radius }
+  Patch { worms, litter: litter_of([leaf]), dice: Dice(seed) }
 }
 
 // A worm that's 130 mm long, and is on its way to `goal`.
@@ -147,23 +146,31 @@ test "a worm drags a leaf home, stands it up, and in time turns it all into cast
   expect patch.litter.tufts.is_empty() and patch.litter.ledger.castings[5] == 600
 }
 
-// A worm that already has hold of whichever point of the leaf is nearest to `at`.
-fn holding(worm: Worm, litter: Litter, at: Vec2) -> Worm {
-  edge = litter.edge_near(at) else panic("there's no leaf there")
-  Worm {
-    ..worm,
-    activity: :tugging(Hold { memory: Memory(litter.touch(edge)), edge }),
-    patience: 99,
+// Worms 1 and 2 have their holes in line with the leaf, at these values of x. Each already has hold
+// of the nearer end.
+fn patch_tugged_from(holes: [Int]) -> Patch {
+  var patch = patch_with([], 1)
+
+  // `edge_near` only finds a leaf once a step has sorted it into its cell.
+  patch.litter.step(0)
+  for index, x in holes {
+    end = if x < 500 { vec2(450, 500) } else { vec2(550, 500) }
+    edge = patch.litter.edge_near(end) else panic("there's no leaf there")
+    hold = Hold { memory: Memory(patch.litter.touch(edge)), edge }
+    patch.worms.push(Worm {
+      ..worm_at(index + 1, x, 500, end),
+      activity: :tugging(hold),
+      patience: 99,
+    })
   }
+
+  patch
 }
 
 test "the stouter worm wins a tug of war, when the other is stretched to its full length" {
-  var patch = patch_with([], 1)
-  patch.litter.step(0)
-  patch.worms = [
-    holding(Worm { ..worm_at(1, 350, 500, Vec2.zero()), girth: 6.5 }, patch.litter, vec2(450, 500)),
-    holding(Worm { ..worm_at(2, 650, 500, Vec2.zero()), girth: 10 }, patch.litter, vec2(550, 500)),
-  ]
+  var patch = patch_tugged_from([350, 650])
+  patch.worms[0].girth = 6.5
+  patch.worms[1].girth = 10
   expect patch.run_until(now => now.litter.leaves[0].holders == 2)
   expect patch.run_until(now => now.worms[0].activity is :snapping_back)
   expect 128 < (patch.worms[0].head() - vec2(350, 500)).length() <= 130
@@ -173,12 +180,7 @@ test "the stouter worm wins a tug of war, when the other is stretched to its ful
 }
 
 test "when two worms get a leaf home in the same step, only one has it" {
-  var patch = patch_with([], 1)
-  patch.litter.step(0)
-  patch.worms = [
-    holding(worm_at(1, 450, 500, Vec2.zero()), patch.litter, vec2(450, 500)),
-    holding(worm_at(2, 550, 500, Vec2.zero()), patch.litter, vec2(550, 500)),
-  ]
+  var patch = patch_tugged_from([450, 550])
   expect patch.run_until(_ => true)
   expect patch.litter.tufts.map(tuft => tuft.burrow) == [1]
   expect patch.worms[0].activity is :feeding and patch.worms[1].activity is :snapping_back
@@ -202,12 +204,7 @@ test "a worm finds a leaf that the gardener holds, feels along it and grips an e
 }
 
 test "rivals don't tire of a leaf that the gardener holds, and fight on when it's let go" {
-  var patch = patch_with([], 1)
-  patch.litter.step(0)
-  patch.worms = [
-    holding(worm_at(1, 350, 500, Vec2.zero()), patch.litter, vec2(450, 500)),
-    holding(worm_at(2, 650, 500, Vec2.zero()), patch.litter, vec2(550, 500)),
-  ]
+  var patch = patch_tugged_from([350, 650])
   patch.worms[0].patience = each<F32>(2, 0)
   patch.litter.take_leaf(vec2(500, 500))
   expect not patch.run_until(now => now.worms.any(worm => worm.activity is not :tugging(_)))
@@ -224,7 +221,7 @@ fn Patch.endurance(self, rivals: u16, seconds: F32) -> Int {
   var stuck = copy self, steps = 0
   while stuck.worms[0].activity is :tugging(_) {
     for _ in 0..rivals { stuck.litter.pull(Edge { leaf: 0, point: 0 }, Vec2.zero()) }
-    stuck.litter.step(0)
+    stuck.litter.step(0)  // This counts the leaf's holders, and doesn't move it.
     step(edit stuck.worms[0], edit stuck.litter, seconds, edit stuck.dice)
     steps += 1
   }
@@ -265,12 +262,7 @@ test "a worm that has hung on for a second outlasts any that has just gripped, h
 }
 
 test "a tug of war between equals still has a winner after the gardener has held the leaf" {
-  var patch = patch_with([], 1)
-  patch.litter.step(0)
-  patch.worms = [
-    holding(worm_at(1, 400, 500, Vec2.zero()), patch.litter, vec2(450, 500)),
-    holding(worm_at(2, 600, 500, Vec2.zero()), patch.litter, vec2(550, 500)),
-  ]
+  var patch = patch_tugged_from([400, 600])
   for edit worm in patch.worms { worm.patience = 5 }
   patch.hold(20, 0.1)
   expect patch.run_until(now => now.worms.any(worm => worm.activity is not :tugging(_)))
@@ -291,9 +283,7 @@ test "a worm gains nothing from holds of under a second, even if they add up to 
 }
 
 test "a worm can't take in a leaf that the gardener holds over its hole" {
-  var patch = patch_with([], 1)
-  patch.litter.step(0)
-  patch.worms = [holding(worm_at(1, 450, 500, Vec2.zero()), patch.litter, vec2(450, 500))]
+  var patch = patch_tugged_from([450])
   patch.litter.take_leaf(vec2(500, 500))
   expect not patch.run_until(now => now.worms[0].activity is not :tugging(_))
   expect patch.litter.loose == [0] and patch.worms[0].leaves_taken == 0

@@ -2,14 +2,10 @@ import shading { direction, vec2 }
 import ../rules/body { Body }
 import ../rules/ledger { LeafId }
 import ../rules/memory { Memory }
-import ./leaf { Leaf }
+import ./fixtures { cherry_leaf, run_for, stamp_at }
 import ./litter { Edge }
 import ./outline
 import ./worm { Hold, place_of, spot_at }
-
-fn run_for(edit lawn: Lawn, seconds: Int) {
-  for _ in 0..seconds * 10 { lawn.step(0.1) }
-}
 
 test "thousands of worms come out, and each keeps its tail in its own cell of the lawn" {
   var lawn = Lawn(1), seen_out = Set<Int>()
@@ -116,7 +112,7 @@ test "a footstep sends every nearby worm home at once, and they come back later"
   run_for(edit lawn, 15)
   expect count_out_within(lawn, 0, 520) > 40
 
-  lawn.tread(Footstep { at: plot.middle, heading: vec2(0, -1), is_left: true })
+  lawn.tread(stamp_at(plot.middle))
   for _ in 0..12 { lawn.step(0.1) }
   expect count_out_within(lawn, 0, 520) == 0 and count_out_within(lawn, 520, 700) > 30
 
@@ -145,7 +141,7 @@ fn do_chore(edit lawn: Lawn, chore: Chore, x: u8, y: u8) {
   match chore {
     :scatter => lawn.scatter(at)
     :rake(across, down) => lawn.rake(at, vec2(F32(across), F32(down)))
-    :tread => lawn.tread(Footstep { at, heading: vec2(0, -1), is_left: true })
+    :tread => lawn.tread(stamp_at(at))
     :shake_tree => lawn.shake_tree(at, 700)
   }
 }
@@ -245,10 +241,6 @@ fn bare_lawn(seed: u32 = 1) -> Lawn {
 }
 
 const middle_worm = 1110
-
-fn cherry_leaf(at: Vec2) -> Leaf {
-  Leaf { species: :cherry, radius: 50, mass: 600, quirk: 0.5, at, angle: 0 }
-}
 
 // Lays a leaf of 600 mg with its stalk at a worm's hole, and in its mouth.
 fn hand_leaf(edit lawn: Lawn, id: BurrowId) {
@@ -357,7 +349,7 @@ test "a cocoon that's raked and stamped on hatches where it was laid, after 30 s
   expect feed_and_count(edit lawn, middle_worm, 3) == [0, 0, 1]
   at = place_of(lawn.cocoons[0].at)
   lawn.rake(at, vec2(60, 0))
-  lawn.tread(Footstep { at, heading: vec2(0, -1), is_left: true })
+  lawn.tread(stamp_at(at))
   for _ in 1..30 * steps_a_second { lawn.step(1 / F32(steps_a_second)) }
   expect (lawn.worms.size, lawn.cocoons.size, lawn.hatched) == (2160, 1, 0)
 
@@ -381,7 +373,7 @@ test "a hatchling is startled, feeds, breeds and grows like any other worm" {
   burrow = lawn.worms[2160].burrow()
   run_for(edit lawn, 2)
   expect lawn.worms[2160].is_out()
-  lawn.tread(Footstep { at: burrow + 200, heading: vec2(0, -1), is_left: true })
+  lawn.tread(stamp_at(burrow + 200))
   run_for(edit lawn, 1)
   expect not lawn.worms[2160].is_out()
 
@@ -624,7 +616,7 @@ test "a worm hangs on to its full length, and snaps back when the leaf is drawn 
 test "a footstep startles a worm off a held leaf, and the gardener still holds it" {
   var lawn = lawn_with_tug(40)
   at = lawn.litter.leaves[0].at
-  lawn.tread(Footstep { at: at + vec2(200, 0), heading: vec2(0, -1), is_left: true })
+  lawn.tread(stamp_at(at + vec2(200, 0)))
   for _ in 0..5 { lawn.step(0.1) }
   expect lawn.worms[middle_worm].activity is :snapping_back
   run_for(edit lawn, 1)
