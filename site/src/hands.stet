@@ -47,7 +47,11 @@ fn Gesture.press(edit self, event: PointerEvent, in_hand: Tool?) -> List<Order> 
   @working = if is_gardening { Press { pointer: event.id, began: event.time_stamp } } else { none }
   @pointers.press(event)
   at = pixel(event.x, event.y)
-  [if is_gardening and in_hand == :pull { :take_leaf(at) } else { :let_go }, :point(at), :grab(at)]
+  [
+    if is_gardening and in_hand == :pull { :take_leaf(at) } else { :let_go },
+    :point(at),
+    :start_drag(at),
+  ]
 }
 
 // The browser has a bit for each button that's down. The lowest is the main button, or a finger.
@@ -123,9 +127,9 @@ fn Gesture.press_key(
   if event.shift and event.key.starts_with("Arrow") and in_hand is some(held) {
     // An arrow slides the lawn the other way, by a tenth of the window.
     to = middle - pixel(motion.dx, motion.dy) * 4
-    if held != :pull { return [:grab(middle), :drag(held, to)] }
+    if held != :pull { return [:start_drag(middle), :drag(held, to)] }
     if edit @working is some(press) and press.let_go is none { press.let_go = event.time_stamp }
-    return [:grab(middle), :pull_leaf(middle, to)]
+    return [:start_drag(middle), :pull_leaf(middle, to)]
   }
 
   [move_view(motion)]

@@ -25,7 +25,7 @@ pub type Order =
   | move_view(at: Vec2, slide: Vec2, scale: F32)
   | stamp(at: Vec2)
   | tap(at: Vec2, seconds: F64)  // Any leaf that the press took was held for `seconds`.
-  | grab(at: Vec2)
+  | start_drag(at: Vec2)         // Strides are measured from here, and the view stops following.
   | take_leaf(at: Vec2)
   | drag(tool: Tool, to: Vec2)
   | let_go
@@ -64,7 +64,7 @@ pub fn World.obey(edit self, order: Order) {
     :follow_a_worm => @follow_a_worm()
     :stamp(at) => @stamp(at)
     :tap(at, seconds) => if not @has_press_taken_leaf or seconds < seconds_to_hold { @stamp(at) }
-    :grab(at) => (@tool_at, @is_following) = (@camera.place_under(at), false)
+    :start_drag(at) => (@tool_at, @is_following) = (@camera.place_under(at), false)
     :take_leaf(at) => {
       @lawn.take_leaf(@camera.place_under(at))
       @has_press_taken_leaf = @lawn.litter.grasp is not none

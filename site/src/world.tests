@@ -2,7 +2,7 @@ import ./page/twin { pixel_of, watched_worm }
 
 test "a walk leaves evenly spaced prints, left and right in turn" {
   var world = World()
-  world.obey(:grab(vec2(100, 300)))
+  world.obey(:start_drag(vec2(100, 300)))
   for x in 101..=900 { world.obey(:drag(:walk, vec2(F32(x), 300))) }
 
   steps = world.lawn.footsteps
@@ -22,7 +22,7 @@ fn leaves_near_middle(world: World, radius: F32) -> Int {
 test "a rake clears its path, and makes no leaf vanish" {
   var world = World()
   expect leaves_near_middle(world, 60) > 1
-  world.obey(:grab(vec2(400, 300)))
+  world.obey(:start_drag(vec2(400, 300)))
   world.obey(:drag(:rake, vec2(800, 300)))
   expect leaves_near_middle(world, 60) == 0
   expect leaves_near_middle(world, 700) == leaves_near_middle(World(), 700)
@@ -63,7 +63,7 @@ test "no run of orders stops the world, or loses any leaf matter" (deeds: [(Deed
       :let_go => world.obey(:let_go)
       :pull_leaf => world.obey(:pull_leaf(vec2(480, 300), at))
       :stroke(tool) => {
-        world.obey(:grab(vec2(480, 300)))
+        world.obey(:start_drag(vec2(480, 300)))
         if tool == :pull { world.obey(:take_leaf(vec2(480, 300))) }
         world.obey(:drag(tool, at))
       }
@@ -90,7 +90,7 @@ test "a worm whose leaf is raked far away lets go, even while the night is pause
   for _ in 0..300 { world.step(1.0 / 60.0, 0.0) }
   expect world.caption()?.starts_with("A tug of war") == true
 
-  world.obey(:grab(vec2(400, 300)))
+  world.obey(:start_drag(vec2(400, 300)))
   world.obey(:drag(:rake, vec2(1400, 300)))
   expect world.caption()?.starts_with("Snapping back! This worm is ") == true
 }
@@ -102,7 +102,7 @@ test "a worm that's pulling against the gardener stays watched as the pointer pa
   rival = watched_worm(world)
   :tugging(hold) = rival.activity else panic("it isn't tugging")
   world.obey(:take_leaf(pixel_of(world, world.lawn.litter.leaves[hold.edge.leaf].at)))
-  world.obey(:grab(vec2(480, 300)))
+  world.obey(:start_drag(vec2(480, 300)))
 
   other = watching.best_near(world.lawn, rival.head(), rival.id) else panic("there's no other")
   passing = Order.point(pixel_of(world, world.lawn.worms[other].head()))

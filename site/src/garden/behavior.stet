@@ -279,7 +279,7 @@ fn tug(
 
   if litter.leaves[hold.edge.leaf].holders > 1 and not is_held { worm.patience -= 2 * seconds }
   strength = worm.girth * (0.3 + 2.4 * smoothstep(-0.3, 1, sin(worm.phase)))
-  litter.pull(hold.edge, homeward.normalize_or_zero() * strength)
+  litter.tug(hold.edge, homeward.normalize_or_zero() * strength)
   :tugging(hold)
 }
 

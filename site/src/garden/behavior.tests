@@ -220,7 +220,7 @@ test "rivals don't tire of a leaf that the gardener holds, and fight on when it'
 fn Patch.endurance(self, rivals: u16, seconds: F32) -> Int {
   var stuck = copy self, steps = 0
   while stuck.worms[0].activity is :tugging(_) {
-    for _ in 0..rivals { stuck.litter.pull(Edge { leaf: 0, point: 0 }, Vec2.zero()) }
+    for _ in 0..rivals { stuck.litter.tug(Edge { leaf: 0, point: 0 }, Vec2.zero()) }
     stuck.litter.step(0)  // This counts the leaf's holders, and doesn't move it.
     step(edit stuck.worms[0], edit stuck.litter, seconds, edit stuck.dice)
     steps += 1

@@ -18,7 +18,7 @@ pub type Mass = Milligrams where it > 0
 
 // What the worms that hold a leaf do to it in one step. The grass grips a leaf so well that it has
 // no momentum, so a force is given as the speed that it causes.
-pub data Pull { force: Vec2 = Vec2.zero(), twist: F32 = 0, worms: u16 = 0 }
+pub data Tug { force: Vec2 = Vec2.zero(), twist: F32 = 0, worms: u16 = 0 }
 
 pub data Leaf {
   species: Species,
@@ -30,8 +30,8 @@ pub data Leaf {
   height: F32 = 0,
   velocity: Vec2 = Vec2.zero(),
   age: F32 = 0,
-  pull: Pull = Pull {},
-  holders: u16 = 0,  // How many worms pulled it at the last step.
+  tug: Tug = Tug {},
+  holders: u16 = 0,  // How many worms tugged it at the last step.
 }
 
 pub fn Leaf.new(species: Species, at: Vec2, edit dice: Dice) -> Leaf {
@@ -99,20 +99,20 @@ pub fn Leaf.flutter(edit self, seconds: F32) {
   @height = max(@height - fall_speed * seconds, 0)
 }
 
-pub fn Leaf.pull_by(edit self, point: u8, force: Vec2) {
-  @pull.force += force
-  @pull.twist += (@place_of(point) - @at).cross(force)
-  @pull.worms += 1
+pub fn Leaf.tug_by(edit self, point: u8, force: Vec2) {
+  @tug.force += force
+  @tug.twist += (@place_of(point) - @at).cross(force)
+  @tug.worms += 1
 }
 
-// Pulling a leaf by its edge also swings it around, so that the held end comes to lead.
+// Tugging a leaf by its edge also swings it around, so that the held end comes to lead.
 pub fn Leaf.slide(edit self, seconds: F32) {
-  @holders = @pull.worms
+  @holders = @tug.worms
   if @holders == 0 { return }
-  @at += @pull.force * seconds
-  @angle += @pull.twist / (0.6 * @radius * @radius) * seconds
-  @pull = Pull {}
+  @at += @tug.force * seconds
+  @angle += @tug.twist / (0.6 * @radius * @radius) * seconds
+  @tug = Tug {}
 }
 
 // The gardener is stronger than any number of worms.
-pub fn Leaf.stay(edit self) { (@holders, @pull) = (@pull.worms, Pull {}) }
+pub fn Leaf.stay(edit self) { (@holders, @tug) = (@tug.worms, Tug {}) }

@@ -269,8 +269,9 @@ pub fn Litter.is_lying(self, id: LeafId) -> Bool {
   not @leaves[id].is_airborne() and @ledger.leaves[id].burrow is none
 }
 
-pub fn Litter.pull(edit self, edge: Edge, force: Vec2) {
-  @leaves[edge.leaf].pull_by(edge.point, force)
+// Adds a worm's force to those that will move its leaf at the next step.
+pub fn Litter.tug(edit self, edge: Edge, force: Vec2) {
+  @leaves[edge.leaf].tug_by(edge.point, force)
 }
 
 // Starts a lying leaf down the burrow that's at `at`.

@@ -114,17 +114,17 @@ test "a held leaf stays on the lawn, and comes back under the pointer" {
   expect litter.leaves[0].at == vec2(800, 600)
 }
 
-test "no pull moves a held leaf, or is saved up for when it's let go" {
+test "no worm's tug moves a held leaf, or is saved up for when it's let go" {
   var litter = litter_of([cherry_leaf(vec2(500, 500))])
   litter.take_leaf(vec2(500, 500))
   for _ in 0..10 {
-    litter.pull(Edge { leaf: 0, point: 0 }, vec2(0, 20))
+    litter.tug(Edge { leaf: 0, point: 0 }, vec2(0, 20))
     litter.step(0.1)
   }
 
   expect litter.leaves[0] == Leaf { ..cherry_leaf(vec2(500, 500)), holders: 1 }
   litter.let_go()
-  litter.pull(Edge { leaf: 0, point: 0 }, vec2(0, 20))
+  litter.tug(Edge { leaf: 0, point: 0 }, vec2(0, 20))
   litter.step(0.1)
   expect litter.leaves[0].at == vec2(500, 502)
 }

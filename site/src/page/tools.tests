@@ -84,7 +84,7 @@ test "a drag scatters leaves, which are drawn as they fall" {
   expect figures(tab)[3] > carpet + 10_000
 
   var world = twin_after(50ms)
-  world.obey(:grab(vec2(250, 400)))
+  world.obey(:start_drag(vec2(250, 400)))
   world.obey(:drag(:scatter, vec2(700, 400)))
   run_twin(edit world, 600ms)
   falling = world.lawn.litter.leaves.filter(leaf => leaf.is_airborne()).map(leaf => leaf.at)
@@ -101,7 +101,7 @@ test "leaves that are scattered during a pause are seen at once" {
 
   bare = twin_after(50ms)
   var world = copy bare
-  world.obey(:grab(vec2(250, 400)))
+  world.obey(:start_drag(vec2(250, 400)))
   world.obey(:drag(:scatter, vec2(700, 400)))
   thrown =
     places_of_leaves(world)[bare.lawn.litter.leaves.size..].filter(place => is_bare(bare, place))
@@ -121,7 +121,7 @@ test "a drag with the rake leaves bare grass behind it, and a pile at its end" {
 
   unraked = twin_after(50ms)
   var world = copy unraked
-  world.obey(:grab(vec2(300, 300)))
+  world.obey(:start_drag(vec2(300, 300)))
   world.obey(:drag(:rake, vec2(640, 340)))
   (were, are) = (places_of_leaves(unraked), places_of_leaves(world))
   expect_mostly(tab, world, were.filter(place => is_bare(world, place)), is_green)
@@ -134,7 +134,7 @@ test "a walk leaves a line of bootprints, and the worms along it vanish" {
   tab.click("Walk")
   let_pass(tab, 4s)
   var world = twin_after(4050ms)
-  world.obey(:grab(vec2(120, 300)))
+  world.obey(:start_drag(vec2(120, 300)))
   world.obey(:drag(:walk, vec2(760, 300)))
   toes = world.lawn.footsteps.map(step => step.at + vec2(42, 0))
   untrodden = toes.map(toe => color_of(tab, world, toe))

@@ -9,7 +9,7 @@ test "every loose leaf shows, even in a frame in which no time has passed" (deed
   for deed in deeds {
     match deed {
       :stroke(tool) => {
-        world.obey(:grab(vec2(200, 300)))
+        world.obey(:start_drag(vec2(200, 300)))
         if tool == :pull { world.obey(:take_leaf(vec2(480, 300))) }
         world.obey(:drag(tool, vec2(700, 400)))
       }
