@@ -93,7 +93,7 @@ A point's width is how much leaf crosses a small circle around it, whose radius 
 
 Many of the proofs are about one action, such as a worm making a move, a burrow closing, or your hand taking a leaf. That the lawn and the controls use each action at the right time, and do nothing else besides, is only tested.
 
-The proofs say nothing of a step that crashes or never ends, and either would stop the world. Some indexes and sums are only checked as the page runs. So are three mistakes that the code stops on: a new leaf with the number of one that's still there, a tuft in the wrong burrow, and Pull being used as if it were a sweeping tool. The proof that the world is never started afresh relies on Stet's model of a page, which is experimental.
+The proofs say nothing of a step that crashes or never ends, and either would stop the world. Some indexes and sums are only checked as the page runs. So are two mistakes that the code stops on: a new leaf with the number of one that's still there, and a tuft in the wrong burrow. The proof that the world is never started afresh relies on Stet's model of a page, which is experimental.
 
 A worm that's startled is proved to let go of its leaf and start snapping back, unless it's at home already. Which worms a footstep startles, and that they get home, are only tested, as are all other motion, the camera, the controls and the shaders.
 

@@ -3,10 +3,19 @@ import browser
 import shading { Vec2, vec2 }
 import extra/gestures { Motion }
 import ./stage
-import ./world { Order, Tool }
+import ./world { Order, Sweep }
+
+pub type Tool = sweep(Sweep) | pull
+
+fn Tool.drag_to(self, to: Vec2) -> Order {
+  match self {
+    :sweep(sweep) => :sweep(sweep, to)
+    :pull => :drag_leaf(to)
+  }
+}
 
 // With no tool in hand, a drag moves the view.
-pub var tool: Tool? = :scatter
+pub var tool: Tool? = :sweep(:scatter)
 
 // The finger or main button that's working the tool. Its times are the events' own, in
 // milliseconds.
@@ -67,7 +76,7 @@ fn Gesture.move(edit self, event: PointerEvent, buttons: Int, in_hand: Tool?) ->
   orders.push(:point(pixel(event.x, event.y)))
   motion = @pointers.move(event) else return orders
   if @working is not none and in_hand is some(held) {
-    orders + [:drag(held, pixel(motion.x, motion.y))]
+    orders + [held.drag_to(pixel(motion.x, motion.y))]
   } else {
     orders + [move_view(motion)]
   }
@@ -127,7 +136,7 @@ fn Gesture.press_key(
   if event.shift and event.key.starts_with("Arrow") and in_hand is some(held) {
     // An arrow slides the lawn the other way, by a tenth of the window.
     to = middle - pixel(motion.dx, motion.dy) * 4
-    if held != :pull { return [:start_drag(middle), :drag(held, to)] }
+    if held != :pull { return [:start_drag(middle), held.drag_to(to)] }
     if edit @working is some(press) and press.let_go is none { press.let_go = event.time_stamp }
     return [:start_drag(middle), :pull_leaf(middle, to)]
   }

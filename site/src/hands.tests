@@ -12,6 +12,10 @@ const right_button = 2
 const main_bit = 1
 const right_bit = 2
 
+fn all_tools() -> List<Tool> { Sweep.all.map(sweep => Tool.sweep(sweep)) + [:pull] }
+
+fn all_tools_and_none() -> List<Tool?> { all_tools().map(held => some(held)) + [none] }
+
 // The orders from pressing a button at (300, 300), moving to `(x, y)` and letting go.
 fn Gesture.stroke(edit self, button: Int, x: F64, y: F64, in_hand: Tool?) -> List<Order> {
   @stroke_from(300.0, 300.0, button, x, y, in_hand)
@@ -44,8 +48,7 @@ fn obey_all(edit world: World, orders: [Order]) {
 
 test "a drag with the right button slides the lawn, and leaves it alone whatever is in hand" {
   var mouse = Gesture {}
-  world =
-    world_after(mouse.stroke(right_button, 700.0, 400.0, each(:scatter, :rake, :pull, :walk, none)))
+  world = world_after(mouse.stroke(right_button, 700.0, 400.0, each(all_tools_and_none())))
   pressed = World().camera.place_under(vec2(300, 300))
   expect (world.camera.place_under(vec2(700, 400)) - pressed).length() < 0.01
   expect world.lawn == World().lawn
@@ -53,15 +56,17 @@ test "a drag with the right button slides the lawn, and leaves it alone whatever
 
 test "the main button works the tool again after the right one has been used" {
   var mouse = Gesture {}
-  _ = mouse.stroke(right_button, 700.0, 400.0, :walk)
-  world = world_after(mouse.stroke(main_button, 700.0, 300.0, :walk))
+  _ = mouse.stroke(right_button, 700.0, 400.0, :sweep(:walk))
+  world = world_after(mouse.stroke(main_button, 700.0, 300.0, :sweep(:walk)))
   expect world.lawn.footsteps.size == 2 and world.camera == World().camera
 }
 
 test "only the main button stamps" {
   var mouse = Gesture {}
-  expect world_after(mouse.stroke(right_button, 300.0, 300.0, :scatter)).lawn.footsteps.is_empty()
-  expect world_after(mouse.stroke(main_button, 300.0, 300.0, :scatter)).lawn.footsteps.size == 1
+  expect world_after(mouse.stroke(right_button, 300.0, 300.0, :sweep(:scatter))).lawn.footsteps
+    .is_empty()
+  expect world_after(mouse.stroke(main_button, 300.0, 300.0, :sweep(:scatter))).lawn.footsteps.size
+    == 1
 }
 
 test "the wheel zooms around the pointer" {
@@ -74,7 +79,7 @@ test "the wheel zooms around the pointer" {
 }
 
 test "Shift and an arrow do what a drag from the middle does, with every tool" {
-  held = each(Tool.all)
+  held = each(all_tools())
   (key, x, y) = each(
     ("ArrowLeft", 96.0, 300.0),
     ("ArrowRight", 864.0, 300.0),
@@ -91,9 +96,9 @@ test "Shift and an arrow do what a drag from the middle does, with every tool" {
 
 test "the other keys of the view move it, and leave the lawn alone" {
   (key, shift, in_hand) = each<(Text, Bool, Tool?)>(
-    ("ArrowLeft", false, :rake),
+    ("ArrowLeft", false, :sweep(:rake)),
     ("ArrowLeft", true, none),
-    ("+", true, :rake),
+    ("+", true, :sweep(:rake)),
   )
   var keys = Gesture {}
   world = world_after(keys.press_key(KeyEvent { key, shift }, 960.0, 600.0, in_hand))
@@ -210,7 +215,7 @@ test "the half second is exact, and only counts while the press has a leaf" {
   presses = [
     StillPress { ..held, length: 499 },
     StillPress { ..held, length: 500 },
-    StillPress { ..held, in_hand: :scatter },
+    StillPress { ..held, in_hand: :sweep(:scatter) },
     StillPress { ..held, key_after: 499 },
     StillPress { ..held, key_after: 500 },
     StillPress { ..held, is_on_leaf: false },
@@ -276,7 +281,7 @@ fn worms_out(world: World) -> List<Worm> { world.lawn.worms.values().filter(worm
 test "a tap's tremor waits for the end of a pause" {
   var world = twin_after(14s), mouse = Gesture {}
   were_out = worms_out(world)
-  obey_all(edit world, mouse.stroke_from(480.0, 300.0, main_button, 480.0, 300.0, :scatter))
+  obey_all(edit world, mouse.stroke_from(480.0, 300.0, main_button, 480.0, 300.0, :sweep(:scatter)))
   run_twin(edit world, 10s, speed: 0.0)
   expect worms_out(world) == were_out
   expect were_out.any(worm => (worm.burrow() - world.camera.center).length() <= 520)
@@ -288,7 +293,7 @@ test "a tap's tremor waits for the end of a pause" {
 test "in the opening view, a walk of 190 pixels leaves no print, and one of 200 leaves one" {
   (pixels, prints) = each((190.0, 0), (200.0, 1))
   var mouse = Gesture {}
-  world = world_after(mouse.stroke(main_button, 300.0 + pixels, 300.0, :walk))
+  world = world_after(mouse.stroke(main_button, 300.0 + pixels, 300.0, :sweep(:walk)))
   expect world.lawn.footsteps.size == prints
 }
 
@@ -351,7 +356,7 @@ fn Person.event(self, id: Int, button: Int) -> PointerEvent {
 }
 
 fn Person.check(edit self, orders: [Order], drags: Bool = false, taps: Bool = false) {
-  expect orders.any(order => order is :drag(_, _)) == drags
+  expect orders.any(order => order is :sweep(_, _) | :drag_leaf(_)) == drags
   expect orders.any(order => order is :tap(_, _) | :stamp(_)) == taps
   for order in orders {
     if order is :take_leaf(_) | :let_go { @is_holding = order is :take_leaf(_) }
@@ -428,6 +433,6 @@ fn Person.act(edit self, deed: Deed) {
 test "a tool acts exactly while the finger or main button that began its drag is down on the page" (
   deeds: [Deed; 30],
 ) {
-  var person = Person { in_hand: each(:scatter, :rake, :pull, :walk, none) }
+  var person = Person { in_hand: each(all_tools_and_none()) }
   for deed in deeds { person.act(deed) }
 }

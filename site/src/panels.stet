@@ -1,10 +1,9 @@
 // The figures and buttons that float over the lawn.
 import icons { Icon }
 import ./garden/lawn { Census }
-import ./hands
+import ./hands { Tool }
 import ./rules/ledger { Tally }
 import ./stage
-import ./world { Tool }
 
 // Every milligram is shown, so that the figures can be seen to add up.
 fn grams(milligrams: Int) -> Text {
@@ -43,11 +42,11 @@ pub view Population(census: Census) {
 }
 
 table hint_for(tool: Tool?) -> Str {
-  some(:scatter) => "Drag to scatter leaves."
-  some(:rake)    => "Drag to rake up a pile."
-  some(:pull)    => "Drag a leaf to pull it."
-  some(:walk)    => "Drag to walk over the lawn."
-  none           => "Drag to look around."
+  some(:sweep(:scatter)) => "Drag to scatter leaves."
+  some(:sweep(:rake))    => "Drag to rake up a pile."
+  some(:pull)            => "Drag a leaf to pull it."
+  some(:sweep(:walk))    => "Drag to walk over the lawn."
+  none                   => "Drag to look around."
 }
 
 pub view Hint() {
@@ -63,10 +62,10 @@ pub view Hint() {
 pub view Controls() {
   // A second finger lets go of a leaf, even if it lands here and not on the lawn.
   <div class="controls glass" on.pointerdown={hands.stop_pulling()}>
-    <ToolButton tool={:scatter} icon={icons.leaf} label="Scatter"/>
-    <ToolButton tool={:rake} icon={icons.brush_cleaning} label="Rake"/>
+    <ToolButton tool={:sweep(:scatter)} icon={icons.leaf} label="Scatter"/>
+    <ToolButton tool={:sweep(:rake)} icon={icons.brush_cleaning} label="Rake"/>
     <ToolButton tool={:pull} icon={icons.hand} label="Pull"/>
-    <ToolButton tool={:walk} icon={icons.footprints} label="Walk"/>
+    <ToolButton tool={:sweep(:walk)} icon={icons.footprints} label="Walk"/>
     <ToolButton tool={none} icon={icons.move} label="Look"/>
     <hr/>
     <IconButton icon={icons.tree_deciduous} label="Shake" on.click={stage.send(:shake_tree)}/>

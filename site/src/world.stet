@@ -6,13 +6,11 @@ import ./garden/lawn { Lawn, is_same_lawn }
 import ./rules/ledger { BurrowId }
 import ./watching
 
-// A tool that's dragged over the lawn acts once for each `stride`, in millimeters. Pull has no
-// stride, since its leaf keeps right up with the pointer.
-pub table Tool | stride: F32 {
-  scatter      | 20
-  rake         | 8
-  pull         | 0
-  walk         | 270
+// The tools that act once for each `stride` that they're dragged, in millimeters.
+pub table Sweep | stride: F32 {
+  scatter       | 20
+  rake          | 8
+  walk          | 270
 }
 
 // A press that has held a leaf for this long isn't a tap.
@@ -26,8 +24,9 @@ pub type Order =
   | stamp(at: Vec2)
   | tap(at: Vec2, seconds: F64)  // Any leaf that the press took was held for `seconds`.
   | start_drag(at: Vec2)         // Strides are measured from here, and the view stops following.
+  | sweep(tool: Sweep, to: Vec2)
   | take_leaf(at: Vec2)
-  | drag(tool: Tool, to: Vec2)
+  | drag_leaf(to: Vec2)
   | let_go
   | pull_leaf(from: Vec2, to: Vec2)  // Takes a leaf, drags it and lets go, apart from any press.
   | shake_tree
@@ -65,11 +64,12 @@ pub fn World.obey(edit self, order: Order) {
     :stamp(at) => @stamp(at)
     :tap(at, seconds) => if not @has_press_taken_leaf or seconds < seconds_to_hold { @stamp(at) }
     :start_drag(at) => (@tool_at, @is_following) = (@camera.place_under(at), false)
+    :sweep(tool, to) => @sweep(tool, @camera.place_under(to))
     :take_leaf(at) => {
       @lawn.take_leaf(@camera.place_under(at))
       @has_press_taken_leaf = @lawn.litter.grasp is not none
     }
-    :drag(tool, to) => @drag(tool, @camera.place_under(to))
+    :drag_leaf(to) => @lawn.drag_leaf(@camera.place_under(to))
     :let_go => {
       @lawn.let_go()
       @has_press_taken_leaf = false
@@ -122,19 +122,13 @@ fn World.stop_watching(edit self) {
   if @is_following { @follow_a_worm() } else { @watched = none }
 }
 
-fn World.drag(edit self, tool: Tool, to: Vec2) {
-  if tool == :pull {
-    @lawn.drag_leaf(to)
-    return
-  }
-
+fn World.sweep(edit self, tool: Sweep, to: Vec2) {
   while (to - @tool_at).length() >= tool.stride {
     heading = (to - @tool_at).normalize_or_zero()
     @tool_at += heading * tool.stride
     match tool {
       :scatter => @lawn.scatter(@tool_at)
       :rake => @lawn.rake(@tool_at, heading * tool.stride)
-      :pull => panic("Pull takes no strides")
       :walk => @tread(
         @tool_at + heading.perpendicular() * (if @is_left_foot_next { -70 } else { 70 }),
         heading,

@@ -3,7 +3,7 @@ import ./page/twin { pixel_of, watched_worm }
 test "a walk leaves evenly spaced prints, left and right in turn" {
   var world = World()
   world.obey(:start_drag(vec2(100, 300)))
-  for x in 101..=900 { world.obey(:drag(:walk, vec2(F32(x), 300))) }
+  for x in 101..=900 { world.obey(:sweep(:walk, vec2(F32(x), 300))) }
 
   steps = world.lawn.footsteps
   expect steps.size == 4
@@ -23,7 +23,7 @@ test "a rake clears its path, and makes no leaf vanish" {
   var world = World()
   expect leaves_near_middle(world, 60) > 1
   world.obey(:start_drag(vec2(400, 300)))
-  world.obey(:drag(:rake, vec2(800, 300)))
+  world.obey(:sweep(:rake, vec2(800, 300)))
   expect leaves_near_middle(world, 60) == 0
   expect leaves_near_middle(world, 700) == leaves_near_middle(World(), 700)
 }
@@ -35,46 +35,55 @@ test "shaking the tree brings a shower of leaves down in view" {
   expect 150 < leaves_near_middle(world, 800) - leaves_near_middle(World(), 800) < 190
 }
 
-// What a person can do, at places that run a little past the window's edges.
-type Deed =
+// What a person can do. picture/leaves.tests does these too.
+pub type Deed =
   | point
   | stamp
   | tap(tenths: u8)
   | take_leaf
+  | take_and_drag_leaf
   | let_go
   | pull_leaf
-  | stroke(Tool)
+  | sweep(Sweep)
   | zoom(u8)
   | shake_tree
   | follow
   | wait(is_hurried: Bool)
 
+// `x` and `y` run a little past the window's edges. Drags go there from its middle.
+pub fn do_deed(edit world: World, deed: Deed, x: u8, y: u8) {
+  (middle, at) = (vec2(480, 300), (vec2(F32(x), F32(y)) / 220 - 0.05) * world.camera.window)
+  match deed {
+    :point => world.obey(:point(at))
+    :stamp => world.obey(:stamp(at))
+    :tap(tenths) => world.obey(:tap(at, F64(tenths) / 10.0))
+    :take_leaf => world.obey(:take_leaf(at))
+    :take_and_drag_leaf => {
+      world.obey(:take_leaf(middle))
+      world.obey(:start_drag(middle))
+      world.obey(:drag_leaf(at))
+    }
+    :let_go => world.obey(:let_go)
+    :pull_leaf => world.obey(:pull_leaf(middle, at))
+    :sweep(sweep) => {
+      world.obey(:start_drag(middle))
+      world.obey(:sweep(sweep, at))
+    }
+    :zoom(tenths) => world.obey(:move_view(at, at - middle, F32(tenths) / 10))
+    :shake_tree => world.obey(:shake_tree)
+    :follow => world.obey(:follow_a_worm)
+    :wait(is_hurried) => for _ in 0..10 {
+      world.step(1.0 / 60.0, if is_hurried { 6.0 } else { 1.0 })
+    }
+  }
+}
+
 // A panic in a frame would stop the world for good.
-test "no run of orders stops the world, or loses any leaf matter" (deeds: [(Deed, u8, u8); 12]) {
+test "no run of orders stops the world, or loses any leaf matter" (deeds: [(Deed, u8, u8); 14]) {
   set_time_limit(3m)
   var world = World()
   for (deed, x, y) in deeds {
-    at = (vec2(F32(x), F32(y)) / 220 - 0.05) * world.camera.window
-    match deed {
-      :point => world.obey(:point(at))
-      :stamp => world.obey(:stamp(at))
-      :tap(tenths) => world.obey(:tap(at, F64(tenths) / 10.0))
-      :take_leaf => world.obey(:take_leaf(at))
-      :let_go => world.obey(:let_go)
-      :pull_leaf => world.obey(:pull_leaf(vec2(480, 300), at))
-      :stroke(tool) => {
-        world.obey(:start_drag(vec2(480, 300)))
-        if tool == :pull { world.obey(:take_leaf(vec2(480, 300))) }
-        world.obey(:drag(tool, at))
-      }
-      :zoom(tenths) => world.obey(:move_view(at, at - vec2(480, 300), F32(tenths) / 10))
-      :shake_tree => world.obey(:shake_tree)
-      :follow => world.obey(:follow_a_worm)
-      :wait(is_hurried) => for _ in 0..10 {
-        world.step(1.0 / 60.0, if is_hurried { 6.0 } else { 1.0 })
-      }
-    }
-
+    do_deed(edit world, deed, x, y)
     world.step(1.0 / 60.0, 0.0)
     expect (world.caption() is none) == (world.watched is none)
   }
@@ -91,7 +100,7 @@ test "a worm whose leaf is raked far away lets go, even while the night is pause
   expect world.caption()?.starts_with("A tug of war") == true
 
   world.obey(:start_drag(vec2(400, 300)))
-  world.obey(:drag(:rake, vec2(1400, 300)))
+  world.obey(:sweep(:rake, vec2(1400, 300)))
   expect world.caption()?.starts_with("Snapping back! This worm is ") == true
 }
 

@@ -1,5 +1,5 @@
-// The tests' own checks of the rules. They keep their own numbers and records, so that a slip in the
-// garden's code can't change them too.
+// The tests' own checks of the rules. They keep their own numbers and records, so that a slip in
+// the garden's code can't change them too.
 import shading { Vec2 }
 import ../rules/ledger { BurrowId, LeafId }
 import ./lawn { Lawn }

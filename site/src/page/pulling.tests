@@ -69,7 +69,7 @@ test "a pulled leaf is drawn under the pointer during a pause, and the figures d
   to = open_grass(unpulled)
       .map(place => pixel_of(world, place).map(pixels => pixels.round()))
       .first_where(pixel => {
-        world.obey(:drag(:pull, pixel))
+        world.obey(:drag_leaf(pixel))
         places_on_held_leaf(world).all(place => is_bare(unpulled, place))
       })
     else panic("there's no room for the leaf")

@@ -85,7 +85,7 @@ test "a drag scatters leaves, which are drawn as they fall" {
 
   var world = twin_after(50ms)
   world.obey(:start_drag(vec2(250, 400)))
-  world.obey(:drag(:scatter, vec2(700, 400)))
+  world.obey(:sweep(:scatter, vec2(700, 400)))
   run_twin(edit world, 600ms)
   falling = world.lawn.litter.leaves.filter(leaf => leaf.is_airborne()).map(leaf => leaf.at)
   bare = World()
@@ -102,7 +102,7 @@ test "leaves that are scattered during a pause are seen at once" {
   bare = twin_after(50ms)
   var world = copy bare
   world.obey(:start_drag(vec2(250, 400)))
-  world.obey(:drag(:scatter, vec2(700, 400)))
+  world.obey(:sweep(:scatter, vec2(700, 400)))
   thrown =
     places_of_leaves(world)[bare.lawn.litter.leaves.size..].filter(place => is_bare(bare, place))
   expect_mostly(tab, world, thrown, is_autumnal)
@@ -122,7 +122,7 @@ test "a drag with the rake leaves bare grass behind it, and a pile at its end" {
   unraked = twin_after(50ms)
   var world = copy unraked
   world.obey(:start_drag(vec2(300, 300)))
-  world.obey(:drag(:rake, vec2(640, 340)))
+  world.obey(:sweep(:rake, vec2(640, 340)))
   (were, are) = (places_of_leaves(unraked), places_of_leaves(world))
   expect_mostly(tab, world, were.filter(place => is_bare(world, place)), is_green)
   expect_mostly(tab, world, are.filter(place => is_bare(unraked, place)), is_autumnal)
@@ -135,7 +135,7 @@ test "a walk leaves a line of bootprints, and the worms along it vanish" {
   let_pass(tab, 4s)
   var world = twin_after(4050ms)
   world.obey(:start_drag(vec2(120, 300)))
-  world.obey(:drag(:walk, vec2(760, 300)))
+  world.obey(:sweep(:walk, vec2(760, 300)))
   toes = world.lawn.footsteps.map(step => step.at + vec2(42, 0))
   untrodden = toes.map(toe => color_of(tab, world, toe))
   expect toes.size == 3
