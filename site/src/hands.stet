@@ -17,16 +17,11 @@ fn Tool.drag_to(self, to: Vec2) -> Order {
 // With no tool in hand, a drag moves the view.
 pub var tool: Tool? = :sweep(:scatter)
 
-// The finger or main button that's working the tool. Its times are the events' own, in
-// milliseconds.
-data Press {
-  pointer: Int,
-  began: F64,
-  let_go: F64? = none,  // When a key took its leaf away, if one has.
-}
-
 // A second finger, or a mouse button other than the main one, moves the view until all are lifted.
-type Gesture { pointers: gestures.Pointers = gestures.Pointers(), working: Press? = none }
+type Gesture {
+  pointers: gestures.Pointers = gestures.Pointers(),
+  working: Int? = none,  // The id of the finger or mouse that's working the tool.
+}
 
 var gesture = Gesture {}
 
@@ -53,14 +48,11 @@ fn turn_wheel(event: PointerEvent) -> Order { move_view(gestures.wheel(event, al
 fn Gesture.press(edit self, event: PointerEvent, in_hand: Tool?) -> List<Order> {
   @pointers.cancel(event)  // Its last lift may not have been heard.
   is_gardening = event.button == 0 and @pointers.count() == 0
-  @working = if is_gardening { Press { pointer: event.id, began: event.time_stamp } } else { none }
+  @working = if is_gardening { event.id } else { none }
   @pointers.press(event)
   at = pixel(event.x, event.y)
-  [
-    if is_gardening and in_hand == :pull { :take_leaf(at) } else { :let_go },
-    :point(at),
-    :start_drag(at),
-  ]
+  is_pulling = is_gardening and in_hand == :pull
+  [if is_pulling { :take_leaf(at, event.time_stamp) } else { :let_go }, :point(at), :start_drag(at)]
 }
 
 // The browser has a bit for each button that's down. The lowest is the main button, or a finger.
@@ -83,10 +75,9 @@ fn Gesture.move(edit self, event: PointerEvent, buttons: Int, in_hand: Tool?) ->
 }
 
 fn Gesture.lift(edit self, event: PointerEvent) -> List<Order> {
-  is_tap = @pointers.lift(event)
-  if is_tap and @working is some(press) {
-    seconds = ((press.let_go else event.time_stamp) - press.began) / 1000.0
-    return [Order.tap(pixel(event.x, event.y), seconds)] + @end_press(event)
+  is_in_place = @pointers.lift(event)
+  if is_in_place and @working is not none {
+    return [Order.lift_in_place(pixel(event.x, event.y), event.time_stamp)] + @end_press(event)
   }
 
   @end_press(event)
@@ -99,7 +90,7 @@ fn Gesture.cancel(edit self, event: PointerEvent) -> List<Order> {
 
 // Stops the tool, if it's this pointer that's working it.
 fn Gesture.end_press(edit self, event: PointerEvent) -> List<Order> {
-  if @working?.pointer != event.id { return [] }
+  if @working != event.id { return [] }
   @working = none
   [:let_go]
 }
@@ -120,13 +111,7 @@ fn send_all(orders: [Order]) {
   for order in orders { stage.send(order) }
 }
 
-fn Gesture.press_key(
-  edit self,
-  event: KeyEvent,
-  width: F64,
-  height: F64,
-  in_hand: Tool?,
-) -> List<Order> {
+fn orders_for_key(event: KeyEvent, width: F64, height: F64, in_hand: Tool?) -> List<Order> {
   middle = pixel(width, height) / 2
   if event.key == " " { return [:stamp(middle)] }
 
@@ -136,9 +121,12 @@ fn Gesture.press_key(
   if event.shift and event.key.starts_with("Arrow") and in_hand is some(held) {
     // An arrow slides the lawn the other way, by a tenth of the window.
     to = middle - pixel(motion.dx, motion.dy) * 4
-    if held != :pull { return [:start_drag(middle), held.drag_to(to)] }
-    if edit @working is some(press) and press.let_go is none { press.let_go = event.time_stamp }
-    return [:start_drag(middle), :pull_leaf(middle, to)]
+    stroke: Order = match held {
+      :sweep(sweep) => :sweep(sweep, to)
+      :pull => :pull_leaf(middle, to, event.time_stamp)
+    }
+
+    return [:start_drag(middle), stroke]
   }
 
   [move_view(motion)]
@@ -146,7 +134,7 @@ fn Gesture.press_key(
 
 pub fn press_key(event: KeyEvent) {
   (width, height) = Window.size()
-  send_all(@gesture.press_key(event, F64(width), F64(height), @tool))
+  send_all(orders_for_key(event, F64(width), F64(height), @tool))
 }
 
 pub view LawnCanvas() {

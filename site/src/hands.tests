@@ -87,8 +87,8 @@ test "Shift and an arrow do what a drag from the middle does, with every tool" {
     ("ArrowDown", 480.0, 540.0),
   )
 
-  var keys = Gesture {}, mouse = Gesture {}
-  by_key = world_after(keys.press_key(KeyEvent { key, shift: true }, 960.0, 600.0, held))
+  var mouse = Gesture {}
+  by_key = world_after(orders_for_key(KeyEvent { key, shift: true }, 960.0, 600.0, held))
   by_mouse = world_after(mouse.stroke_from(480.0, 300.0, main_button, x, y, held))
   expect by_key.camera == World().camera
   expect by_key.lawn == by_mouse.lawn and by_key.lawn != World().lawn
@@ -100,8 +100,7 @@ test "the other keys of the view move it, and leave the lawn alone" {
     ("ArrowLeft", true, none),
     ("+", true, :sweep(:rake)),
   )
-  var keys = Gesture {}
-  world = world_after(keys.press_key(KeyEvent { key, shift }, 960.0, 600.0, in_hand))
+  world = world_after(orders_for_key(KeyEvent { key, shift }, 960.0, 600.0, in_hand))
   expect world.camera != World().camera and world.lawn == World().lawn
 }
 
@@ -193,7 +192,7 @@ fn expect_stamps_unless_held(presses: [StillPress], speed: F64) {
     var held_for = if press.in_hand == :pull and press.is_on_leaf { press.length } else { 0 }
     if press.in_hand == :pull and press.key_after is some(time) and time < press.length {
       key = KeyEvent { key: "ArrowUp", shift: true, time_stamp: F64(start + time) }
-      obey_all(edit world, hand.press_key(key, 960.0, 600.0, press.in_hand))
+      obey_all(edit world, orders_for_key(key, 960.0, 600.0, press.in_hand))
       held_for = min(held_for, time)
     }
 
@@ -269,7 +268,7 @@ test "Shift and the right arrow pull the leaf in the middle to the right, and le
 
   obey_all(
     edit world,
-    finger.press_key(KeyEvent { key: "ArrowRight", shift: true }, 960.0, 600.0, :pull),
+    orders_for_key(KeyEvent { key: "ArrowRight", shift: true }, 960.0, 600.0, :pull),
   )
   way = vec2(384, 0) * world.camera.millimeters_per_pixel()
   expect (world.lawn.litter.leaves[in_middle].at - was - way).length() < 0.01
@@ -298,8 +297,7 @@ test "in the opening view, a walk of 190 pixels leaves no print, and one of 200 
 }
 
 fn type_key(edit world: World, key: Str) {
-  var keys = Gesture {}
-  obey_all(edit world, keys.press_key(KeyEvent { key }, 960.0, 600.0, none))
+  obey_all(edit world, orders_for_key(KeyEvent { key }, 960.0, 600.0, none))
 }
 
 test "an arrow stops the view following a worm, which is watched until just after it's home" {
@@ -357,9 +355,9 @@ fn Person.event(self, id: Int, button: Int) -> PointerEvent {
 
 fn Person.check(edit self, orders: [Order], drags: Bool = false, taps: Bool = false) {
   expect orders.any(order => order is :sweep(_, _) | :drag_leaf(_)) == drags
-  expect orders.any(order => order is :tap(_, _) | :stamp(_)) == taps
+  expect orders.any(order => order is :lift_in_place(_, _) | :stamp(_)) == taps
   for order in orders {
-    if order is :take_leaf(_) | :let_go { @is_holding = order is :take_leaf(_) }
+    if order is :take_leaf(_, _) | :let_go { @is_holding = order is :take_leaf(_, _) }
   }
 
   expect @is_holding == (@gardener is not none and @in_hand == :pull)

@@ -3,6 +3,7 @@ import shading { Vec2, vec2 }
 import ./camera { Camera }
 import ./garden/footstep { Footstep }
 import ./garden/lawn { Lawn, is_same_lawn }
+import ./press { Press }
 import ./rules/ledger { BurrowId }
 import ./watching
 
@@ -13,22 +14,19 @@ pub table Sweep | stride: F32 {
   walk          | 270
 }
 
-// A press that has held a leaf for this long isn't a tap.
-const seconds_to_hold = 0.5
-
-// Something that the person has done. Places are in the window's pixels, and times are by the
-// person's own clock.
+// Something that the person has done. Places are in the window's pixels, and times are in
+// milliseconds, by the person's own clock.
 pub type Order =
   | point(at: Vec2)
   | move_view(at: Vec2, slide: Vec2, scale: F32)
   | stamp(at: Vec2)
-  | tap(at: Vec2, seconds: F64)  // Any leaf that the press took was held for `seconds`.
-  | start_drag(at: Vec2)         // Strides are measured from here, and the view stops following.
+  | lift_in_place(at: Vec2, time: F64)  // A press ends without having moved, and may stamp.
+  | start_drag(at: Vec2)  // Strides are measured from here, and the view stops following.
   | sweep(tool: Sweep, to: Vec2)
-  | take_leaf(at: Vec2)
+  | take_leaf(at: Vec2, time: F64)
   | drag_leaf(to: Vec2)
   | let_go
-  | pull_leaf(from: Vec2, to: Vec2)  // Takes a leaf, drags it and lets go, apart from any press.
+  | pull_leaf(from: Vec2, to: Vec2, time: F64)  // A key takes a leaf, drags it and lets go.
   | shake_tree
   | follow_a_worm
 
@@ -43,7 +41,7 @@ pub type World {
   pointer: Vec2 = vec2(0.5, 0.5),
   lantern: Vec2 = vec2(0.5, 0.5),
   tool_at: Vec2 = Vec2.zero(),  // Where on the lawn the tool last acted.
-  has_press_taken_leaf: Bool = false,
+  press: Press = :empty_handed,
   is_left_foot_next: Bool = false,
 }
   claim every method { is_same_lawn(old @lawn, @lawn) }
@@ -56,25 +54,26 @@ pub fn World.new() -> World {
 }
 
 pub fn World.obey(edit self, order: Order) {
-  claim if order is :let_go | :pull_leaf(_, _) { @lawn.litter.grasp is none }
+  claim if order is :let_go | :pull_leaf(_, _, _) { @lawn.litter.grasp is none }
 
   match order {
     :point(at) => @point(at)
     :follow_a_worm => @follow_a_worm()
     :stamp(at) => @stamp(at)
-    :tap(at, seconds) => if not @has_press_taken_leaf or seconds < seconds_to_hold { @stamp(at) }
+    :lift_in_place(at, time) => if @press.stamps_if_lifted(time) { @stamp(at) }
     :start_drag(at) => (@tool_at, @is_following) = (@camera.place_under(at), false)
     :sweep(tool, to) => @sweep(tool, @camera.place_under(to))
-    :take_leaf(at) => {
+    :take_leaf(at, time) => {
       @lawn.take_leaf(@camera.place_under(at))
-      @has_press_taken_leaf = @lawn.litter.grasp is not none
+      @press = if @lawn.litter.grasp is none { :empty_handed } else { :holding(time) }
     }
     :drag_leaf(to) => @lawn.drag_leaf(@camera.place_under(to))
     :let_go => {
       @lawn.let_go()
-      @has_press_taken_leaf = false
+      @press = :empty_handed
     }
-    :pull_leaf(from, to) => {
+    :pull_leaf(from, to, time) => {
+      @press.lose_leaf(time)
       @lawn.take_leaf(@camera.place_under(from))
       @lawn.drag_leaf(@camera.place_under(to))
       @lawn.let_go()

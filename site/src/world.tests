@@ -56,15 +56,15 @@ pub fn do_deed(edit world: World, deed: Deed, x: u8, y: u8) {
   match deed {
     :point => world.obey(:point(at))
     :stamp => world.obey(:stamp(at))
-    :tap(tenths) => world.obey(:tap(at, F64(tenths) / 10.0))
-    :take_leaf => world.obey(:take_leaf(at))
+    :tap(tenths) => world.obey(:lift_in_place(at, F64(tenths) * 100.0))
+    :take_leaf => world.obey(:take_leaf(at, 0.0))
     :take_and_drag_leaf => {
-      world.obey(:take_leaf(middle))
+      world.obey(:take_leaf(middle, 0.0))
       world.obey(:start_drag(middle))
       world.obey(:drag_leaf(at))
     }
     :let_go => world.obey(:let_go)
-    :pull_leaf => world.obey(:pull_leaf(middle, at))
+    :pull_leaf => world.obey(:pull_leaf(middle, at, 0.0))
     :sweep(sweep) => {
       world.obey(:start_drag(middle))
       world.obey(:sweep(sweep, at))
@@ -110,7 +110,7 @@ test "a worm that's pulling against the gardener stays watched as the pointer pa
   world.obey(:follow_a_worm)
   rival = watched_worm(world)
   :tugging(hold) = rival.activity else panic("it isn't tugging")
-  world.obey(:take_leaf(pixel_of(world, world.lawn.litter.leaves[hold.edge.leaf].at)))
+  world.obey(:take_leaf(pixel_of(world, world.lawn.litter.leaves[hold.edge.leaf].at), 0.0))
   world.obey(:start_drag(vec2(480, 300)))
 
   other = watching.best_near(world.lawn, rival.head(), rival.id) else panic("there's no other")

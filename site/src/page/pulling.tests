@@ -65,7 +65,7 @@ test "a pulled leaf is drawn under the pointer during a pause, and the figures d
   wait(300ms)
   (before, unpulled) = (figures(tab), twin_after(50ms))
   var world = copy unpulled
-  world.obey(:take_leaf(vec2(480, 300)))
+  world.obey(:take_leaf(vec2(480, 300), 0.0))
   to = open_grass(unpulled)
       .map(place => pixel_of(world, place).map(pixels => pixels.round()))
       .first_where(pixel => {
