@@ -16,11 +16,18 @@ const snapping_speed: F32 = 650
 // A worm makes this many touches before it chooses, unless it runs out of reach or has a rival.
 const thoroughness = 8
 
-// A worm that has just gripped a leaf will haul it for up to this many seconds.
+// A worm that has just gripped a leaf has a patience in this range, in seconds.
+const shortest_haul: F32 = 24
 const longest_haul: F32 = 48
 
-// A worm that has hung on to the gardener's leaf for this long has its strength back.
+// Each second of a tug of war with a neighbor costs this many seconds of patience extra.
+const rivalry_cost: F32 = 2
+
+// A worm that has hung on to the gardener's leaf for this long has patience for the longest haul.
 const seconds_to_recover = 1.0
+
+// Each worm gets up to this many seconds more, or two rivals would tire together and neither win.
+const recovery_spread: F32 = 24
 
 // A worm's memory of a leaf gains a point when its head comes to one, gains nothing else, and loses
 // nothing until the worm turns for home.
@@ -48,7 +55,7 @@ pub fn step(edit worm: Worm, edit litter: Litter, seconds: F32, edit dice: Dice)
   claim worm.is_at_its_handhold(litter) and keeps_places(old litter, litter)
 
   // A worm can't move a leaf that the gardener holds, but hangs on to it, and doesn't tire. After a
-  // second of that, it has strength for 48 or more.
+  // second of that, it has patience for 48 or more.
   claim keeps_held_leaf(old litter, litter)
   claim if old worm.activity is :tugging(hold)
       and old litter.is_held(hold.edge.leaf)
@@ -66,7 +73,7 @@ pub fn step(edit worm: Worm, edit litter: Litter, seconds: F32, edit dice: Dice)
   // A worm whose leaf the gardener doesn't hold has to start that second again.
   claim old worm.is_tugging_with_gardener(old litter) or worm.seconds_hanging_on == 0.0
 
-  // A worm that has strength left never drops a leaf that's there to be hauled.
+  // A worm that has patience left never drops a leaf that's there to be hauled.
   claim if old worm.activity is :tugging(hold)
       and old litter.is_lying(hold.edge.leaf)
       and old worm.is_at_its_handhold(old litter)
@@ -95,13 +102,7 @@ pub fn step(edit worm: Worm, edit litter: Litter, seconds: F32, edit dice: Dice)
       or litter.stands_by(hold.edge, worm.burrow())
   }
 
-  if worm.is_tugging_with_gardener(litter) {
-    hang_on(edit worm, seconds)
-  } else {
-    worm.seconds_hanging_on = 0.0
-    worm.patience -= seconds
-  }
-
+  has_tired = update_patience(edit worm, litter, seconds)
   worm.seconds_unfed += F64(seconds)
   worm.flex(seconds)
   worm.activity = match replace(edit worm.activity, :resting) {
@@ -110,21 +111,38 @@ pub fn step(edit worm: Worm, edit litter: Litter, seconds: F32, edit dice: Dice)
     :approaching(edge) => approach(edit worm, edge, litter, seconds, edit dice)
     :feeling(survey) => feel(edit worm, survey, litter, seconds)
     :gripping(hold) => grip(edit worm, hold, litter, seconds, edit dice)
-    :tugging(hold) => tug(edit worm, hold, edit litter, seconds, edit dice)
+    :tugging(_) if has_tired => :snapping_back
+    :tugging(hold) => tug(edit worm, hold, edit litter, edit dice)
     :feeding => feed(edit worm)
     :retreating => retreat(edit worm, retreating_speed * seconds, edit dice) else :retreating
     :snapping_back => retreat(edit worm, snapping_speed * seconds, edit dice) else :snapping_back
   }
 }
 
-// Worms recover by different amounts, or two rivals would tire together and neither would win.
-fn hang_on(edit worm: Worm, seconds: F32) {
+// This is all that time does to a worm's patience. Returns whether the worm has tired.
+fn update_patience(edit worm: Worm, litter: Litter, seconds: F32) -> Bool {
   claim if worm.seconds_hanging_on >= 1.0 { worm.patience >= 48 }
 
-  worm.seconds_hanging_on += F64(seconds)
-  if worm.seconds_hanging_on >= seconds_to_recover {
-    worm.patience = worm.patience.max_ignoring_nan(longest_haul + 24 * random(worm.id))
+  // On the gardener's leaf it stands still, and is soon refilled.
+  if worm.is_tugging_with_gardener(litter) {
+    worm.seconds_hanging_on += F64(seconds)
+    if worm.seconds_hanging_on >= seconds_to_recover {
+      refill = longest_haul + recovery_spread * random(worm.id)
+      worm.patience = worm.patience.max_ignoring_nan(refill)
+    }
+
+    return false
   }
+
+  // Otherwise it runs down, and faster if the worm goes on to heave against a neighbor.
+  worm.seconds_hanging_on = 0.0
+  worm.patience -= seconds
+  if worm.patience <= 0 { return true }
+  if worm.activity is :tugging(hold) and litter.leaves[hold.edge.leaf].holders > 1 {
+    worm.patience -= rivalry_cost * seconds
+  }
+
+  false
 }
 
 // A worm that's out drops whatever it's doing, and one that's in stays in for a while.
@@ -249,27 +267,18 @@ fn grip(
   if has_lost(worm, goal) { return :retreating }
   if not worm.creep_toward(goal, searching_speed * seconds) { return :gripping(hold) }
 
-  worm.patience = dice.between(24, longest_haul)
+  worm.patience = dice.between(shortest_haul, longest_haul)
   :tugging(hold)
 }
 
 // The worm heaves in time with its muscles. It loses its grip if the leaf is dragged beyond its
-// reach, or when it tires, which is much sooner in a tug of war with a neighbor. While the gardener
-// holds the leaf, the worm can't take it in, and doesn't tire.
-fn tug(
-  edit worm: Worm,
-  take hold: Hold,
-  edit litter: Litter,
-  seconds: F32,
-  edit dice: Dice,
-) -> Activity {
-  is_held = litter.is_held(hold.edge.leaf)
-  has_tired = worm.patience <= 0 and not is_held
-  if has_tired or not litter.is_lying(hold.edge.leaf) { return :snapping_back }
+// reach, and can't take the leaf in while the gardener holds it.
+fn tug(edit worm: Worm, take hold: Hold, edit litter: Litter, edit dice: Dice) -> Activity {
+  if not litter.is_lying(hold.edge.leaf) { return :snapping_back }
   if not worm.stretch_to(litter.place_of(hold.edge)) { return :snapping_back }
 
   homeward = worm.burrow() - worm.head()
-  if homeward.length() < worm.girth / 2 and not is_held {
+  if homeward.length() < worm.girth / 2 and not litter.is_held(hold.edge.leaf) {
     litter.plant(hold.edge, worm.id, worm.burrow())
     worm.leaves_taken += 1
     (worm.last_leaf, worm.seconds_unfed) = (hold.edge.leaf, 0.0)
@@ -277,9 +286,8 @@ fn tug(
     return :feeding
   }
 
-  if litter.leaves[hold.edge.leaf].holders > 1 and not is_held { worm.patience -= 2 * seconds }
-  strength = worm.girth * (0.3 + 2.4 * smoothstep(-0.3, 1, sin(worm.phase)))
-  litter.tug(hold.edge, homeward.normalize_or_zero() * strength)
+  force = worm.girth * (0.3 + 2.4 * smoothstep(-0.3, 1, sin(worm.phase)))
+  litter.tug(hold.edge, homeward.normalize_or_zero() * force)
   :tugging(hold)
 }
 

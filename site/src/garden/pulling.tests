@@ -64,7 +64,7 @@ test "no worm that's let win gives up without a rival" {
       and (worm.head() - worm.burrow()).length() + 40 < worm.length()
   })
 
-  // These are the 24 that have least strength left.
+  // These are the 24 that have least patience left.
   for worm in haulers.sorted_by(worm => (worm.patience * 100).to_int_clamped())[..24] {
     :tugging(hold) = worm.activity else panic("it's hauling")
     var trial = copy lawn

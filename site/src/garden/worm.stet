@@ -11,7 +11,7 @@ import ./plot
 const longest = 200 * units_per_millimeter
 pub const hatchling_length = 100 * units_per_millimeter
 const castings_per_millimeter = 50
-const seconds_to_give_up = 300.0
+const seconds_unfed_to_leave = 300.0
 
 pub type WormLength = Length where it <= longest
 
@@ -60,7 +60,11 @@ pub data Worm {
   phase: F32,          // How far its muscles are through their cycle, as an angle.
   slackness: F32 = 1,  // From 0 when it's taut to 1 when it lies in loose curves.
   activity: Activity = :resting,
-  patience: F32,                  // How many more seconds it will spend on this activity.
+  // How long it will go on resting, searching, choosing a handhold, tugging or feeding, in seconds.
+  // It's set as those begin, and a footstep can add to it at home. It runs down three times as fast
+  // against a neighbor, and on the gardener's leaf it stands still and is then refilled. See
+  // `update_patience` in behavior.stet.
+  patience: F32,
   seconds_hanging_on: F64 = 0.0,  // To the gardener's leaf, without a break.
   leaves_taken: Size = 0,
   last_leaf: LeafId? = none,
@@ -187,7 +191,7 @@ pub fn Worm.is_leaving(self, ledger: Ledger) -> Bool {
       and (every leaf in ledger.leaves { leaf.burrow != @id or leaf.above + leaf.below == 0 }))
 
   @was_hatched()
-    and @seconds_unfed >= seconds_to_give_up
+    and @seconds_unfed >= seconds_unfed_to_leave
     and not @is_out()
     and not ledger.has_leaf_in(@id, @last_leaf)
 }
