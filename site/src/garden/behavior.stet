@@ -29,21 +29,7 @@ const seconds_to_recover = 1.0
 // Each worm gets up to this many seconds more, or two rivals would tire together and neither win.
 const recovery_spread: F32 = 24
 
-// A worm's memory of a leaf gains a point when its head comes to one, gains nothing else, and loses
-// nothing until the worm turns for home.
-spec fn remembers_all(before: Worm, after: Worm, litter: Litter) -> Bool {
-  (knew, knows) = (before.activity.felt(), after.activity.felt())
-  edge = before.activity.edge() else return knows.is_empty()
-  now = after.activity.edge() else return after.activity is :retreating | :snapping_back | :feeding
-  if now.leaf != edge.leaf { return false }
-  if before.activity is :gripping(_) | :tugging(_) { return knows == knew and now == edge }
-
-  place = litter.place_of(edge)
-  has_learned = knows == knew + [litter.touch(edge)]
-  if not after.is_touching(place) { return knows == knew }
-  has_learned or (before.is_touching(place) and knows == knew)
-}
-
+// The rules that are about this step alone are spelled out at the end of the file.
 pub fn step(edit worm: Worm, edit litter: Litter, seconds: F32, edit dice: Dice) {
   proved require worm.knows_its_leaf(litter)
   claim worm.knows_its_leaf(litter) and worm.has_its_leaf(litter)
@@ -53,54 +39,13 @@ pub fn step(edit worm: Worm, edit litter: Litter, seconds: F32, edit dice: Dice)
   claim keeps_shapes(old litter, litter) and keeps_leaves(old litter, litter)
   claim remembers_all(old worm, worm, old litter)
   claim worm.is_at_its_handhold(litter) and keeps_places(old litter, litter)
-
-  // A worm can't move a leaf that the gardener holds, but hangs on to it, and doesn't tire. After a
-  // second of that, it has patience for 48 or more.
   claim keeps_held_leaf(old litter, litter)
-  claim if old worm.activity is :tugging(hold)
-      and old litter.is_held(hold.edge.leaf)
-      and old litter.is_lying(hold.edge.leaf)
-      and old worm.is_at_its_handhold(old litter) {
-    identical(worm.activity, old worm.activity)
-      and identical(worm.seconds_hanging_on, old worm.seconds_hanging_on + F64(seconds))
-      and (if worm.seconds_hanging_on >= 1.0 {
-        worm.patience >= 48 and not (worm.patience < old worm.patience)
-      } else {
-        identical(worm.patience, old worm.patience)
-      })
-  }
-
-  // A worm whose leaf the gardener doesn't hold has to start that second again.
-  claim old worm.is_tugging_with_gardener(old litter) or worm.seconds_hanging_on == 0.0
-
-  // A worm that has patience left never drops a leaf that's there to be hauled.
-  claim if old worm.activity is :tugging(hold)
-      and old litter.is_lying(hold.edge.leaf)
-      and old worm.is_at_its_handhold(old litter)
-      and old worm.patience - seconds > 0 {
-    identical(worm.activity, old worm.activity) or worm.activity is :feeding
-  }
-
-  // A leaf only goes down the burrow of a worm that has hold of it, and never moves on to another.
-  claim every id, before in old litter.ledger.leaves {
-    after = litter.ledger.leaves[id]
-    is_held = old worm.activity is :tugging(hold) and hold.edge.leaf == id
-    after == before or (is_held and before.burrow is none and after.burrow == worm.id)
-  }
-
-  // The worm counts each leaf that it takes home, and nothing else.
-  claim if old worm.activity is :tugging(hold)
-      and litter.ledger.leaves[hold.edge.leaf] != old litter.ledger.leaves[hold.edge.leaf] {
-    worm.leaves_taken == old worm.leaves_taken + 1
-  } else {
-    worm.leaves_taken == old worm.leaves_taken
-  }
-
-  // It goes in at the worm's own hole, and by the point that the worm chose.
-  claim if old worm.activity is :tugging(hold) {
-    litter.ledger.leaves[hold.edge.leaf] == old litter.ledger.leaves[hold.edge.leaf]
-      or litter.stands_by(hold.edge, worm.burrow())
-  }
+  claim hangs_on_to_held_leaf(old worm, worm, old litter, seconds)
+  claim counts_only_unbroken_holds(old worm, worm, old litter)
+  claim keeps_hold_while_patient(old worm, worm, old litter, seconds)
+  claim takes_in_only_its_leaf(old worm, old litter, litter)
+  claim takes_leaf_in_by_handhold(old worm, old litter, litter)
+  claim counts_leaves_taken(old worm, worm, old litter, litter)
 
   has_tired = update_patience(edit worm, litter, seconds)
   worm.seconds_unfed += F64(seconds)
@@ -301,4 +246,78 @@ fn retreat(edit worm: Worm, distance: F32, edit dice: Dice) -> Activity? {
   if not worm.creep_toward(worm.burrow(), distance) { return none }
   worm.patience = dice.between(3, 14)
   :resting
+}
+
+// A worm's memory of a leaf gains a point when its head comes to one, gains nothing else, and loses
+// nothing until the worm turns for home.
+spec fn remembers_all(before: Worm, after: Worm, litter: Litter) -> Bool {
+  (knew, knows) = (before.activity.felt(), after.activity.felt())
+  edge = before.activity.edge() else return knows.is_empty()
+  now = after.activity.edge() else return after.activity is :retreating | :snapping_back | :feeding
+  if now.leaf != edge.leaf { return false }
+  if before.activity is :gripping(_) | :tugging(_) { return knows == knew and now == edge }
+
+  place = litter.place_of(edge)
+  has_learned = knows == knew + [litter.touch(edge)]
+  if not after.is_touching(place) { return knows == knew }
+  has_learned or (before.is_touching(place) and knows == knew)
+}
+
+// A worm hangs on to a leaf that the gardener holds, and doesn't tire. After a second of that, it
+// has patience for 48 or more.
+spec fn hangs_on_to_held_leaf(before: Worm, after: Worm, litter: Litter, seconds: F32) -> Bool {
+  if before.activity is :tugging(hold)
+      and litter.is_held(hold.edge.leaf)
+      and litter.is_lying(hold.edge.leaf)
+      and before.is_at_its_handhold(litter) {
+    identical(after.activity, before.activity)
+      and identical(after.seconds_hanging_on, before.seconds_hanging_on + F64(seconds))
+      and (if after.seconds_hanging_on >= 1.0 {
+        after.patience >= 48 and not (after.patience < before.patience)
+      } else {
+        identical(after.patience, before.patience)
+      })
+  }
+}
+
+// A worm whose leaf the gardener doesn't hold has to start that second again.
+spec fn counts_only_unbroken_holds(before: Worm, after: Worm, litter: Litter) -> Bool {
+  before.is_tugging_with_gardener(litter) or after.seconds_hanging_on == 0.0
+}
+
+// A worm that has patience left never drops a leaf that's there to be hauled.
+spec fn keeps_hold_while_patient(before: Worm, after: Worm, litter: Litter, seconds: F32) -> Bool {
+  if before.activity is :tugging(hold)
+      and litter.is_lying(hold.edge.leaf)
+      and before.is_at_its_handhold(litter)
+      and before.patience - seconds > 0 {
+    identical(after.activity, before.activity) or after.activity is :feeding
+  }
+}
+
+// A leaf only goes down the burrow of a worm that has hold of it, and never moves on to another.
+spec fn takes_in_only_its_leaf(worm: Worm, before: Litter, after: Litter) -> Bool {
+  every id, was in before.ledger.leaves {
+    now = after.ledger.leaves[id]
+    is_its_leaf = worm.activity is :tugging(hold) and hold.edge.leaf == id
+    now == was or (is_its_leaf and was.burrow is none and now.burrow == worm.id)
+  }
+}
+
+// It goes in at the worm's own hole, and by the point that the worm chose.
+spec fn takes_leaf_in_by_handhold(worm: Worm, before: Litter, after: Litter) -> Bool {
+  if worm.activity is :tugging(hold) {
+    after.ledger.leaves[hold.edge.leaf] == before.ledger.leaves[hold.edge.leaf]
+      or after.stands_by(hold.edge, worm.burrow())
+  }
+}
+
+// The worm counts each leaf that it takes home, and nothing else.
+spec fn counts_leaves_taken(before: Worm, after: Worm, was: Litter, now: Litter) -> Bool {
+  if before.activity is :tugging(hold)
+      and now.ledger.leaves[hold.edge.leaf] != was.ledger.leaves[hold.edge.leaf] {
+    after.leaves_taken == before.leaves_taken + 1
+  } else {
+    after.leaves_taken == before.leaves_taken
+  }
 }
