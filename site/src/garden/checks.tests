@@ -4,7 +4,8 @@ import shading { Vec2 }
 import ../rules/ledger { BurrowId, LeafId }
 import ./lawn { Lawn }
 import ./litter { Edge, Litter }
-import ./worm { Worm, place_of }
+import ./units { place_of }
+import ./worm { Worm }
 
 // Each worm's burrow and length when it was new, so that none can pass by moving or growing more.
 pub data Birth { burrow: Vec2, length: F32 }

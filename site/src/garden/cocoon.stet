@@ -4,7 +4,8 @@ import shading { Vec2, direction, sqrt }
 import ../rules/body { Spot, units_per_millimeter }
 import ./dice { Dice }
 import ./litter { Litter }
-import ./worm { Worm, spot_at }
+import ./units { spot_at }
+import ./worm { Worm }
 
 pub const seconds_to_hatch = 30.0
 

@@ -7,7 +7,8 @@ import ./checks { check_cocoons }
 import ./fixtures { cherry_leaf, run_for, stamp_at }
 import ./litter { Edge }
 import ./outline
-import ./worm { Hold, place_of, spot_at }
+import ./units { place_of, spot_at }
+import ./worm { Hold }
 
 // A lawn with no leaves, whose worms stay at home until a test gives them something to do.
 fn bare_lawn(seed: u32 = 1) -> Lawn {

@@ -1,4 +1,5 @@
-// The ground that the lawn covers, in millimeters. It's divided into cells, with a burrow in each.
+// The ground that the lawn covers, in millimeters. It's divided into cells. Each of the first worms
+// has one to itself at the start, but a hatchling's burrow may be anywhere.
 import shading { Vec2, vec2 }
 import ../rules/body { Spot, units_per_millimeter }
 

@@ -1,12 +1,13 @@
 // A worm's body, and how it moves. behavior.stet decides what it does.
-import shading { Vec2, mix, sin, vec2 }
-import ../rules/body { Body, Length, Spot, farthest, units_per_millimeter }
+import shading { Vec2, mix, sin }
+import ../rules/body { Body, Length, Spot, units_per_millimeter }
 import ../rules/ledger { BurrowId, LeafId, Ledger, first_burrows }
 import ../rules/memory { Memory, Touch, Width }
 import ./dice { Dice }
 import ./litter { Edge, Litter }
 import ./outline
 import ./plot
+import ./units { place_of, spot_at }
 
 const longest = 200 * units_per_millimeter
 pub const hatchling_length = 100 * units_per_millimeter
@@ -158,15 +159,6 @@ pub fn Worm.grow(edit self, castings: Size) {
   @body.grow_to(length)
   (@girth, @hole) = (girth_at(length), hole_at(length))
 }
-
-pub fn spot_at(place: Vec2) -> Spot {
-  Spot {
-    x: (place.x * units_per_millimeter).round().to_int_clamped(-farthest, farthest),
-    y: (place.y * units_per_millimeter).round().to_int_clamped(-farthest, farthest),
-  }
-}
-
-pub fn place_of(spot: Spot) -> Vec2 { vec2(F32(spot.x), F32(spot.y)) / units_per_millimeter }
 
 pub fn Worm.burrow(self) -> Vec2 { place_of(@body.tail) }
 

@@ -1,3 +1,5 @@
+import shading { vec2 }
+
 fn worm_that_began_at(millimeters: Int) -> Worm {
   var dice = Dice(1)
   worm_of(0, Spot { x: 50_000, y: 50_000 }, millimeters * 100, edit dice)

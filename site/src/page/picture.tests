@@ -1,7 +1,7 @@
 // What the picture shows of a lawn that's left alone.
 import shading { Vec2, direction, vec2 }
 import test_tabs { BrowserTab }
-import ../garden/worm { place_of }
+import ../garden/units { place_of }
 import ../picture/burrows
 import ../picture/sprouts
 import ../picture/tufts

@@ -3,7 +3,7 @@ import gpu
 import graphics { RenderPass }
 import shading { Quad, Rgba, Vec2, abs, black, direction, mix, random, rgb, smoothstep, vec2 }
 import ../garden/cocoon { Cocoon, seconds_to_hatch }
-import ../garden/worm { place_of }
+import ../garden/units { place_of }
 import ./night { Night, shadow_slant }
 
 // `radius` is half of its length.
