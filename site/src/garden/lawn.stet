@@ -169,9 +169,11 @@ fn Lawn.move_worms(edit self, seconds: F32) -> List<BurrowId> {
 
     prove worm.knows_its_leaf(@litter)
     worm.grow(@litter.ledger.castings[worm.id])
-    next_cocoon = (worm.leaves_taken / leaves_per_cocoon + 1) * leaves_per_cocoon
+    had_taken = worm.leaves_taken
     behavior.step(edit worm, edit @litter, seconds, edit @dice)
-    if worm.leaves_taken == next_cocoon { laying.push(worm.id) }
+    if worm.leaves_taken > had_taken and worm.leaves_taken % leaves_per_cocoon == 0 {
+      laying.push(worm.id)
+    }
   }
 
   laying
@@ -238,13 +240,25 @@ pub fn Lawn.scatter(edit self, at: Vec2) {
 
 pub fn Lawn.shake_tree(edit self, at: Vec2, radius: F32) { @showers.push(Shower(at, radius)) }
 
+// This isn't a method, since the Lawn's claims don't hold until the worms have caught up.
+fn follow_leaves(edit worms: Map<BurrowId, Worm>, litter: Litter) {
+  proved require every _, worm in worms {
+    worm.knows_its_leaf(litter) and worm.has_its_leaf(litter)
+  }
+
+  claim every _, worm in worms { worm.knows_its_leaf(litter) and worm.has_its_leaf(litter) }
+  claim every _, worm in worms { worm.is_at_its_handhold(litter) }
+
+  for _, edit worm in worms {
+    invariant every id, other in worms { _rest.has(id) or other.is_at_its_handhold(litter) }
+
+    behavior.follow_leaf(edit worm, litter)
+  }
+}
+
 pub fn Lawn.rake(edit self, at: Vec2, stroke: Vec2) {
   @litter.rake(at, stroke)
-  for _, edit worm in @worms {
-    invariant every id, other in @worms { _rest.has(id) or other.is_at_its_handhold(@litter) }
-
-    behavior.follow_leaf(edit worm, @litter)
-  }
+  follow_leaves(edit @worms, @litter)
 }
 
 pub fn Lawn.take_leaf(edit self, at: Vec2) {
@@ -257,11 +271,7 @@ pub fn Lawn.drag_leaf(edit self, to: Vec2) {
   claim moves_only_held_leaf(old @litter, @litter)
 
   @litter.drag_leaf(to)
-  for _, edit worm in @worms {
-    invariant every id, other in @worms { _rest.has(id) or other.is_at_its_handhold(@litter) }
-
-    behavior.follow_leaf(edit worm, @litter)
-  }
+  follow_leaves(edit @worms, @litter)
 }
 
 pub fn Lawn.let_go(edit self) {
