@@ -1,6 +1,6 @@
 // Paints each worm as a ribbon along a curve, shaded to look round and wet.
 import gpu
-import graphics { RenderPass, Texture }
+import graphics { Blend, RenderPass, Texture }
 import math { pi }
 import shading {
   Rgba, Vec2, Vec3, Vec4, abs, black, cos, exp, mix, rgb, saturate, sin, smoothstep, sqrt, vec3,
@@ -55,11 +55,14 @@ pub fn Pose.spine(self, progress: F32) -> Vec2 {
     + sideways * @bends.dot(vec3(sin(angle), sin(2 * angle), sin(3 * angle)))
 }
 
+// Worms are drawn both before the lying leaves and after them.
+pub type Layer = under_leaves | over_leaves
+
 // A place on the ribbon. `offset` goes out to it from the spine.
 data Skin { from_head: F32, offset: Vec2 }
 
-fn Pose.corner(self, number: Size, shift: Vec2, is_over: Bool, night: Night) -> (Vec4, Skin)? {
-  if not is_over and @covered == 0 { return none }
+fn Pose.corner(self, number: Size, shift: Vec2, layer: Layer, night: Night) -> (Vec4, Skin)? {
+  if layer == :under_leaves and @covered == 0 { return none }
   segment = number / 2
   progress = F32(segment) / segments
   forward = (@spine(progress + 0.02) - @spine(progress - 0.02)).normalize_or_zero()
@@ -127,36 +130,36 @@ fn Pose.openness(self, skin: Skin) -> F32 {
   if @covered == 0 { 1 } else { smoothstep(0, 4, @length * (1 - @covered) - skin.from_head) }
 }
 
-// Worms are drawn both before the lying leaves and after them.
-pub type Layer = under_leaves | over_leaves
+// Paints a ribbon for each worm that has any part in this layer, `shift` away from where it lies.
+fn draw_ribbons(
+  edit pass: RenderPass,
+  poses: gpu.Buffer<Pose>,
+  layer: Layer,
+  night: Night,
+  paint: pure fn(Pose, Skin) -> Rgba,
+  shift: Vec2 = Vec2.zero(),
+  blend: Blend = :alpha,
+) {
+  pass.draw(
+    :triangle_strip,
+    2 * segments + 2,
+    poses.size,
+    blend,
+    (number, worm) => poses.items()[worm].corner(number, shift, layer, night),
+    (_, skin, worm) => paint(poses.items()[worm], skin),
+  )
+}
 
 pub fn draw(edit pass: RenderPass, poses: gpu.Buffer<Pose>, layer: Layer, night: Night) {
-  is_over = layer == :over_leaves
-  pass.draw(
-    :triangle_strip,
-    2 * segments + 2,
-    poses.size,
-    :alpha,
-    (number, worm) => poses.items()[worm].corner(number, shadow_slant * 2.5, is_over, night),
-    (_, skin, worm) => {
-      pose = poses.items()[worm]
-      black.with_alpha(
-        pose.shadow_at(skin) * (if is_over { pose.openness(skin) } else { 1 - pose.openness(skin) })
-      )
-    },
-  )
-  pass.draw(
-    :triangle_strip,
-    2 * segments + 2,
-    poses.size,
-    :alpha,
-    (number, worm) => poses.items()[worm].corner(number, Vec2.zero(), is_over, night),
-    (_, skin, worm) => {
-      pose = poses.items()[worm]
-      color = pose.color_at(skin, night)
-      color.rgb().with_alpha(color.a * (if is_over { pose.openness(skin) } else { 1 }))
-    },
-  )
+  draw_ribbons(edit pass, poses, layer, night, shift: shadow_slant * 2.5, (pose, skin) => {
+    share = if layer == :over_leaves { pose.openness(skin) } else { 1 - pose.openness(skin) }
+    black.with_alpha(pose.shadow_at(skin) * share)
+  })
+
+  draw_ribbons(edit pass, poses, layer, night, (pose, skin) => {
+    color = pose.color_at(skin, night)
+    color.rgb().with_alpha(color.a * (if layer == :over_leaves { pose.openness(skin) } else { 1 }))
+  })
 }
 
 // Under the leaves it's a dusky shape with no gleam, on which their veins still show, and a broken
@@ -175,12 +178,7 @@ fn Pose.color_through_leaves(self, skin: Skin, night: Night) -> Rgba {
 
 // Shows worms through all that has been drawn over them.
 pub fn draw_through(edit pass: RenderPass, poses: gpu.Buffer<Pose>, night: Night) {
-  pass.draw(
-    :triangle_strip,
-    2 * segments + 2,
-    poses.size,
-    :premultiplied,
-    (number, worm) => poses.items()[worm].corner(number, Vec2.zero(), true, night),
-    (_, skin, worm) => poses.items()[worm].color_through_leaves(skin, night),
-  )
+  draw_ribbons(edit pass, poses, :over_leaves, night, blend: :premultiplied, (pose, skin) => {
+    pose.color_through_leaves(skin, night)
+  })
 }
