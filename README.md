@@ -125,6 +125,15 @@ A sideways phone is a window that's at least 480 pixels wide, at most 500 high a
 
 On an upright phone the buttons take a second row if the font is too large for one. At 360 by 740 and the usual font, the caption, the hint and the buttons keep to the lowest fifth.
 
+## Limits
+
+- Pressing Follow again often goes between just a few worms, or two during a pause.
+- At the lawn's bottom edge, a followed worm can be behind the panels, even at 960 by 600.
+- A watched worm that's close to its hole is mostly hidden by its own violet marks. That happens at 740 by 300, if you press Follow after ten seconds and wait three.
+- A walk of under 270 mm leaves no print. So at 960 by 600, Shift and an arrow take no step once Follow has closed in.
+- A leaf that you offer to one worm is often gripped by a neighbor first.
+- A pinch on the buttons magnifies the whole page.
+
 ## The code
 
 It's all in site/src.
